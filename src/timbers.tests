@@ -1,0 +1,68 @@
+const every_part = """
+  # Measured in May.
+  beam north sill #2
+  outer bark
+  120 98.5
+
+  # The second radius starts here.
+  0\t77
+  chronology Upland oak
+  first-year 44 BC
+  1.2 0.9
+  beam post
+  outer missing
+  1
+  beam tie
+  outer missing 9
+  2
+  """
+
+test "a file with every part of the format" {
+  expect parse(every_part) == Timbers {
+    beams: [
+      Beam { name: "north sill #2", outer: :bark, widths: [120.0, 98.5, 0.0, 77.0] },
+      Beam { name: "post", outer: :missing(1), widths: [1.0] },
+      Beam { name: "tie", outer: :missing(9), widths: [2.0] },
+    ],
+    chronologies: [Chronology { name: "Upland oak", first_year: -43, widths: [1.2, 0.9] }],
+  }
+}
+
+test "a file that was saved on Windows reads the same" {
+  expect parse("\u{feff}" + every_part.replace("\n", "\r\n")) == parse(every_part)
+}
+
+expect parse("") == Timbers {}
+
+test "each mistake is reported with its line" {
+  (text, line_number, problem) = each(
+    ("\n1 2 3", 2, Problem.expected_heading),
+    ("beam \nouter bark\n1", 1, Problem.no_name),
+    ("beam a\n1 2 3", 2, Problem.expected_outer),
+    ("beam a\nouter missing 0\n1", 2, Problem.expected_outer),
+    ("beam a\nouter missing 99999999999\n1", 2, Problem.expected_outer),
+    ("beam a\nouter bark 3\n1", 2, Problem.expected_outer),
+    ("chronology a\n1201\n1", 2, Problem.expected_first_year),
+    ("chronology a\nfirst-year 0\n1", 2, Problem.expected_first_year),
+    ("beam a\nbeam b\nouter bark\n1", 1, Problem.no_widths),
+    ("# Note\nbeam a\nouter bark\n", 2, Problem.no_widths),
+    ("beam a\nouter bark\n1\nbaem b\nouter bark\n1", 4, Problem.bad_width("baem")),
+  )
+  expect parse(text) fails Mistake(mistake) and mistake == Mistake { line_number, problem }
+}
+
+test "a width that can't be read is never skipped" {
+  word = each("-1", "1,5", "12O", "nan", "inf", "1e999", "?", "#")
+  expect parse("beam a\nouter bark\n\n1 {word} 2") fails Mistake {
+    line_number: 4,
+    problem: :bad_width(_),
+  }
+}
+
+expect parse(concat(["\nbeam ", [0xe9]])) fails Mistake { line_number: 2, problem: :not_utf8 }
+
+test "widths read back exactly, however they're spread over lines" (rest: List<(Width, Bool)>) {
+  var text = "beam a\nouter bark\n1"
+  for (width, starts_line) in rest { text.add("{if starts_line { "\n" } else { " " }}{width}") }
+  expect parse(text).beams[0].widths[1..] == rest.map(pair => pair.0)
+}
