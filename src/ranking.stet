@@ -15,7 +15,7 @@ pub data Candidate {
 
 // Chronologies that point to the same year agree, so each year is listed once, with its best score.
 // Otherwise a year could seem to be too close to call against itself.
-pub type Shortlist { pub readonly candidates: List<Candidate> = [] }
+pub type Shortlist { pub readonly candidates: List<Candidate> }
   claim @candidates.size <= max_years
   claim every later in 0..@candidates.size {
     every earlier in 0..later {
@@ -23,6 +23,8 @@ pub type Shortlist { pub readonly candidates: List<Candidate> = [] }
         and @candidates[earlier].last_ring != @candidates[later].last_ring
     }
   }
+
+pub fn Shortlist.new() -> Shortlist { Shortlist { candidates: [] } }
 
 // Whether the list is full of candidates that score at least this much.
 pub fn Shortlist.shuts_out(self, t_value: F64) -> Bool {

@@ -2,7 +2,7 @@
 type Few = Int where 0 <= it <= 6
 
 fn shortlist_of(offers: [(Few, Few)]) -> List<Candidate> {
-  var shortlist = Shortlist {}
+  var shortlist = Shortlist()
   for at, (year, score) in offers {
     shortlist.offer(Candidate {
       last_ring: year,

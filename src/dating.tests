@@ -1,0 +1,117 @@
+import ./plain
+import ./sample
+import ./series { Width }
+
+fn regions(seed: Int) -> List<Chronology> { sample.make(seed, 0, 3, 400).chronologies }
+
+fn beam_of(widths: [Width]) -> Beam { Beam { name: "beam", outer: :bark, widths } }
+
+fn finding_for(
+  widths: [Width],
+  chronologies: [Chronology],
+  min_overlap: MinOverlap = 50,
+) -> Finding {
+  date_all([beam_of(widths)], chronologies, min_overlap)[0]
+}
+
+fn dating_for(widths: [Width], chronologies: [Chronology]) -> Dating {
+  :scored(dating) = finding_for(widths, chronologies) else panic("the beam wasn't scored")
+  dating
+}
+
+type Region = Int where 0 <= it < 3
+type LongCount = Int where 50 <= it <= 400
+
+test "a long, clean copy gets its true date back, with or without a growth trend" (
+  seed: u16,
+  region: Region,
+  rings: LongCount,
+  place: u16,
+  has_trend: Bool,
+) {
+  chronologies = regions(seed)
+  start = Int(place) % (400 - rings + 1)
+  widths = List.filled_by(rings, age => {
+    trend = if has_trend { 0.5 + 3.0 * (-F64(age) / 25.0).exp() } else { 1.0 }
+    Width(chronologies[region].widths[start + age] * trend)
+  })
+
+  dating = dating_for(widths, chronologies)
+  expect (dating.best.last_ring, dating.best.chronology) == (1621 + start + rings - 1, region)
+  expect dating.best.shared_rings == rings
+  expect dating.best.correlation > if has_trend { 0.999 } else { 1.0 - 1e-12 }
+  expect dating.verdict is :clear
+}
+
+test "a beam that overhangs a chronology is dated, if it shares just enough rings" {
+  whole = regions(1)[0]
+  middle = Chronology { name: "middle", first_year: 1721, widths: whole.widths[100..300] }
+  (start, rings, shared) = each((50, 100, 50), (250, 100, 50), (0, 400, 200))
+  best = dating_for(whole.widths[start..start + rings], [middle]).best
+  expect (best.last_ring, best.shared_rings) == (1620 + start + rings, shared)
+}
+
+test "a position with too little overlap isn't tried" {
+  whole = regions(1)[0]
+  middle = Chronology { name: "middle", first_year: 1721, widths: whole.widths[100..300] }
+  dating = dating_for(whole.widths[each(49, 251)..][..100], [middle])
+  expect dating.tries == 201
+  expect dating.verdict is :weak | :weak_and_close
+}
+
+test "chronologies that disagree by a year are too close to call" {
+  first = regions(1)[0]
+  dating = dating_for(first.widths[100..200], [first, Chronology { ..first, first_year: 1622 }])
+  expect dating.verdict is :too_close
+  expect (dating.best.last_ring, dating.runners_up[0].last_ring) == (1820, 1821)
+}
+
+test "a near copy elsewhere is too close to call against an exact one" {
+  first = regions(1)[0]
+  widths = first.widths[100..200]
+  near = List.filled_by(100, at => Width(widths[at] + F64(at % 3)))
+  dating = dating_for(widths, [first, Chronology { name: "near", first_year: 1000, widths: near }])
+  expect dating.verdict is :too_close
+  expect (dating.best.last_ring, dating.runners_up[0].last_ring) == (1820, 1099)
+}
+
+test "chronologies that agree aren't rivals" {
+  first = regions(1)[0]
+  expect dating_for(first.widths[100..200], [first, first]).verdict is :clear
+}
+
+test "a beam that can't be scored says why" {
+  chronologies = regions(1)
+  widths = chronologies[0].widths
+  expect finding_for(widths[..49], chronologies) is :too_few_rings
+  expect finding_for(List.filled(60, Width(3.0)), chronologies) is :no_pattern
+  expect finding_for(widths, [Chronology { ..chronologies[0], widths: widths[..49] }])
+    is :chronologies_too_short
+}
+
+test "the listed years are those that the plain version scores highest" (seed: u16) {
+  made = sample.make(seed, 1, 2, 250)
+  widths = made.beams[0].beam.widths
+  var best_by_year = Map<Int, F64>()
+  for chronology in made.chronologies {
+    for score in plain.scores(series.detrend(widths), series.detrend(chronology.widths), 46) {
+      edit best = best_by_year.get_or_insert(1770 + score.shift + widths.size, score.t_value)
+      best = max(best, score.t_value)
+    }
+  }
+
+  expected = best_by_year.entry_list().sorted_by(entry => -entry.value)[..4]
+  dating = dating_for(widths, made.chronologies)
+  listed = [dating.best] + dating.runners_up
+  expect listed.map(each => each.last_ring) == expected.map(entry => entry.key)
+  for at, entry in expected { expect (listed[at].t_value - entry.value).abs() < 1e-9 }
+}
+
+test "any widths at all give a finding" (widths: List<Width>, reference: List<Width>, year: i32) {
+  finding =
+    finding_for(widths, [Chronology { name: "any", first_year: year, widths: reference }], 7)
+  if finding is :scored(dating) {
+    expect dating.best.correlation.abs() <= 1.0 + 1e-12
+    expect 0.0 <= dating.luck <= 1.0
+  }
+}
