@@ -26,7 +26,7 @@ pub fn text(timbers: Timbers, findings: [Finding], min_overlap: Int) -> Text {
   }
 
   clear = findings.count(finding => finding is :scored(dating) and dating.verdict is :clear)
-  report + "Clearly dated: {clear} of {findings.size.with_noun("beam", "beams")}.\n"
+  report + "Clearly dated: {clear.with_commas()} of {findings.size.with_noun("beam", "beams")}.\n"
 }
 
 table headline(verdict: Verdict) -> Str {
