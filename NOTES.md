@@ -4,6 +4,8 @@
 - **Should the earliest felling year allow for sapwood?** How much sapwood a tree had depends on its
   species and region, and a guess could put the "earliest" year after the true one. So the program
   adds only the rings that the beam's record says are lost, and one if it gives no number.
+- **Should the program look for miscounted rings?** The spec doesn't ask it to, and it doesn't. A beam
+  with an overlooked ring can get a clear date that's a year early, as README.md warns.
 
 ## Rules that must always hold
 1. Every score is, within rounding, the one that I'd get by trying one year at a time, and every
@@ -15,3 +17,16 @@
    than the tree could have been cut.
 6. A mistake in my file is pointed out by its line. It's never skipped, since one lost ring would
    shift the date.
+
+## Other rules
+- The two rings at each end of an overlap count toward it, but aren't compared themselves. So the
+  least overlap that can be asked for is 7 rings.
+- A position at which either series is flat has a correlation of 0.
+- A t-value is worked out as if at least 2% of the variance were unexplained, so an exact copy has a
+  finite score, and a near copy elsewhere is too close to call against it.
+- Among equal scores, the chronology that was given first is listed first, and then the earlier year.
+- If only one year has enough overlap, there's no lead, and the chance of luck alone decides.
+- A beam may overhang a chronology's end, so a candidate year can be in the future.
+- There's no year 0: 1 BC is followed by 1. A first year, or a count of lost rings, has to fit in 32 bits.
+- The first mistake in any file stops the run with no report. So does having no beam or no chronology.
+- Names needn't be unique. Beams are reported in the order that they were given.
