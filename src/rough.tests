@@ -1,0 +1,68 @@
+import random
+
+fn noise(seed: Int, size: Size) -> List<F32> {
+  var rng = random.new(seed)
+  List.filled_by(size, _ => F32(rng.below(65_537) - 32_768))
+}
+
+fn zeros(size: Size) -> List<F32> { List.filled(size, F32(0)) }
+
+// Slides the beams as one team, and compares each group with sums that are added up one by one.
+fn expect_exact_sums(beams: [List<F32>], chronology: [F32], first: Size, count: Size) {
+  longest = beams.map(beam => beam.size).max() else 0
+  room = first + count * row_size + longest + 2 * step_size
+  years = round_chronology(zeros(3) + chronology.list() + zeros(room)).items
+  rings =
+    beams.map(beam => round_beam(beam + zeros(beam.size.round_up(row_size) - beam.size)).items)
+  var team = Team(longest), visits = 0
+  for member, items in rings { team.set(member, items, i32(member)) }
+
+  slide(team, Strip(years), first, count, (member, row, highest) => {
+    if member >= beams.size { return }
+    visits += 1
+    for lane in 0..lanes {
+      sums = List.filled_by(group_size, at => {
+        shift = first + row * row_size + lane * group_size + at
+        var sum = member
+        for ring in 0..beams[member].size { sum += rings[member][ring] * years[shift + ring] }
+        sum
+      })
+
+      expect sums.max() == Int(highest[lane])
+    }
+  })
+
+  expect visits == beams.size * count
+}
+
+type RowCount = Int where 0 <= it <= 3
+
+test "a team's sums are those of its rounded series" (
+  seed: u32,
+  sizes: List<u8>,
+  first: u8,
+  count: RowCount,
+) {
+  beams = sizes.first_items(team_size).map(size => noise(Int(seed) + size, size / 2))
+  expect_exact_sums(beams, noise(seed, 300), first / 4 * 4, count)
+}
+
+test "a full team, of sizes on either side of a step's and a row's" {
+  beams = [1, 3, 15, 16, 17, 63, 64, 65].map(size => noise(size, size))
+  expect_exact_sums(beams, noise(0, 300), 0, 3)
+}
+
+test "the longest beam and the most extreme terms don't overflow" {
+  rhythm = each([1, 1, 1, 1], [-1, -1, -1, -1], [1, -1, 1, -1], [1, -1, -1, 1], [0, 0, 0, 1])
+  series = List.filled_by(max_beam_size, at => F32(32_768 * rhythm[at % 4]))
+  expect_exact_sums([series], series, 0, 1)
+}
+
+test "rounding moves no item by more than half a step" (numbers: List<i16>) {
+  series = zeros(3)
+    + numbers.map(number => F32(number))
+    + zeros((numbers.size + 6).round_up(64) - numbers.size - 3)
+  for Rounded { scale, items } in [round_beam(series), round_chronology(series)] {
+    for at, item in items { expect (series[at] * scale - F32(item)).abs() <= 0.5 }
+  }
+}
