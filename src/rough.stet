@@ -273,3 +273,11 @@ inline fn add_products<rows>(
     }
   }
 }
+
+// Adds up a row by halves, which takes four vector additions.
+pub inline fn total(row: [F32; lanes]) -> F32 {
+  var eight = [F32(0); 8], four = [F32(0); 4]
+  for lane in 0..8 { eight[lane] = row[lane] + row[lane + 8] }
+  for lane in 0..4 { four[lane] = eight[lane] + eight[lane + 4] }
+  (four[0] + four[2]) + (four[1] + four[3])
+}

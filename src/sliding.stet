@@ -9,7 +9,7 @@ const lanes = 32
 
 // A t-value is worked out as if at least this share of the variance were unexplained. Otherwise an
 // exact copy would score infinity, and a near copy would seem to be far behind it.
-const least_unexplained = 0.02
+pub const least_unexplained = 0.02
 
 // A t-value takes at least three pairs.
 pub type PairCount = Int where 3 <= it < 1 << 32
@@ -46,6 +46,12 @@ pub fn Track.size(self) -> Size { @sums.size - 1 }
 
 pub fn Track.indexes(self) -> [F64] { @padded[lanes..lanes + @size()] }
 
+// Item i is the total of the first i indexes.
+pub fn Track.totals(self) -> [F64] { @sums }
+
+// The indexes from `from` on, and then enough zeros to finish any vector.
+pub fn Track.padded_from(self, from: Int) -> [F64] { @padded[lanes + from..] }
+
 // How well two series agree at one shift. Where either is flat, both measures are 0.
 pub data Score { shift: Int, pairs: Int, correlation: F64, t_value: F64 }
 
@@ -59,12 +65,12 @@ pub simd fn slide(beam: Track, chronology: Track, min_pairs: PairCount, visit: f
     overlaps = overlaps_from(beam, chronology, first)
     var correlations = [0.0; lanes], t_values = [0.0; lanes]
     for lane in 0..lanes {
-      count = overlaps.counts[lane]
-      covariance = count * products[lane] - overlaps.sum_products[lane]
-      spread = overlaps.spreads[lane]
-      r = if spread > 0.0 { covariance / spread.sqrt() } else { 0.0 }
-      correlations[lane] = r
-      t_values[lane] = r * ((count - 2.0) / max(1.0 - r * r, least_unexplained)).sqrt()
+      (correlations[lane], t_values[lane]) = measures(
+        overlaps.counts[lane],
+        products[lane],
+        overlaps.sum_products[lane],
+        overlaps.spreads[lane],
+      )
     }
 
     for lane in 0..min(lanes, end - first) {
@@ -73,6 +79,13 @@ pub simd fn slide(beam: Track, chronology: Track, min_pairs: PairCount, visit: f
       visit(Score { shift, pairs, correlation: correlations[lane], t_value: t_values[lane] })
     }
   }
+}
+
+// Returns the correlation and the t-value. `Overlaps` explains the arguments.
+pub inline fn measures(count: F64, products: F64, sum_product: F64, spreads: F64) -> (F64, F64) {
+  covariance = count * products - sum_product
+  r = if spreads > 0.0 { covariance / spreads.sqrt() } else { 0.0 }
+  (r, r * ((count - 2.0) / max(1.0 - r * r, least_unexplained)).sqrt())
 }
 
 // Returns the sum of the overlapping items' products, for `lanes` shifts from `first` on.
@@ -131,7 +144,7 @@ inline fn overlaps_from(beam: Track, chronology: Track, first: Int) -> Overlaps 
   overlaps
 }
 
-inline fn Track.sum_and_spread(self, from: Int, to: Int) -> (F64, F64) {
+pub inline fn Track.sum_and_spread(self, from: Int, to: Int) -> (F64, F64) {
   require 0 <= from <= to <= @size()
 
   sum = @sums[to] - @sums[from]
@@ -139,4 +152,4 @@ inline fn Track.sum_and_spread(self, from: Int, to: Int) -> (F64, F64) {
 }
 
 // The variance, times the count squared. It's exactly 0 if the items are all equal.
-inline fn spread_of(count: F64, sum: F64, squares: F64) -> F64 { count * squares - sum * sum }
+pub inline fn spread_of(count: F64, sum: F64, squares: F64) -> F64 { count * squares - sum * sum }
