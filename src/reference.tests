@@ -1,0 +1,44 @@
+import ./shapes { Shape }
+import ./sliding { Track }
+
+type SmallCount = Int where 3 <= it <= 30
+
+fn norm(items: [F64]) -> F64 {
+  mean = items.sum() / F64(items.size)
+  items.sum(item => (item - mean).powi(2)).sqrt()
+}
+
+test "a size is in its range, which is at most an eighth as wide" (size: u16) {
+  range = SizeRange.around(size)
+  expect range.least <= size <= range.most <= range.least + range.least / 8
+}
+
+test "exact scores are those of sliding, and the tables hold for each overlap" (
+  seed: u32,
+  kinds: (Shape, Shape),
+  sizes: (u8, u8),
+  min_pairs: SmallCount,
+) {
+  beam = Pattern(shapes.indexes(kinds.0, seed, min_pairs + sizes.0 / 4))
+  indexes = shapes.indexes(kinds.1, Int(seed) + 1, min_pairs + sizes.1 / 2)
+  reference = Reference(indexes, [SizeRange.around(beam.size())], min_pairs)
+  scale = F64(reference.scale)
+  expect reference.indexes() == indexes
+
+  sliding.slide(beam.track, Track(indexes), min_pairs, score => {
+    expect reference.score(beam, score.shift) == score
+
+    overlap = indexes[max(score.shift, 0)..][..score.pairs]
+    inverse_norm = F64(reference.inverse_norms_from(0, score.shift)[0])
+    expect norm(overlap) == 0.0 or inverse_norm * scale * norm(overlap) >= 1.0
+    expect scale * overlap.sum().abs() / F64(score.pairs) <= reference.largest_mean
+    errors = overlap.sum(index => (index * scale - (index * scale).round()).powi(2))
+    expect errors.sqrt() <= reference.rounding[0]
+  })
+}
+
+test "close products are a group's sums of products" {
+  beam = Pattern([-1.0, 0.0, 2.0, -1.0])
+  reference = Reference([5.0, 1.0, 4.0, 2.0, 8.0], [SizeRange.around(4)], 3)
+  expect reference.close_products(beam, -1) == [-2.0, 1.0, -5.0, 12.0]
+}
