@@ -56,22 +56,28 @@ pub fn luck(correlation: F64, worth: F64, tries: Int) -> F64 {
 
 // Neighboring indexes aren't independent, so chance correlations run higher than the count of pairs
 // suggests. This is Bartlett's formula for the count that allows for that.
-pub fn independent_pairs(pairs: Int, beam: [F64], chronology: [F64]) -> F64 {
+pub fn independent_pairs(pairs: Int, beam: Rhythm, chronology: Rhythm) -> F64 {
   var inflation = 1.0
-  for lag in 1..=max_lag {
-    inflation += 2.0 * autocorrelation(beam, lag) * autocorrelation(chronology, lag)
-  }
+  for at in 0..max_lag { inflation += 2.0 * beam.by_lag[at] * chronology.by_lag[at] }
 
   // A noisy estimate mustn't make the pairs worth more than there are.
   F64(pairs) / max(inflation, 1.0)
 }
 
-fn autocorrelation(indexes: [F64], lag: Size) -> F64 {
-  if indexes.size <= lag { return 0.0 }
+// A series' correlations with itself, at lags from 1 on.
+pub type Rhythm { by_lag: [F64; max_lag] = [0.0; max_lag] }
+
+pub fn Rhythm.new(indexes: [F64]) -> Rhythm {
+  var rhythm = Rhythm {}
+  if indexes.is_empty() { return rhythm }
 
   mean = math.sum(indexes) / F64(indexes.size)
   centered = indexes.map(index => index - mean)
   spread = math.dot(centered, centered)
-  if spread == 0.0 { return 0.0 }
-  math.dot(centered[lag..], centered[..centered.size - lag]) / spread
+  if spread == 0.0 { return rhythm }
+  for lag in 1..=min(max_lag, centered.size - 1) {
+    rhythm.by_lag[lag - 1] = math.dot(centered[lag..], centered[..centered.size - lag]) / spread
+  }
+
+  rhythm
 }

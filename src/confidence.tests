@@ -31,9 +31,9 @@ test "a mirror image or a tiny overlap is no evidence, and a copy is no accident
 }
 
 test "pairs are worth less when both series have the same rhythm" {
-  zigzag = List.filled_by(1000, at => F64(at % 2))
-  slow = List.filled_by(1000, at => F64(at / 2 % 2))
+  zigzag = Rhythm(List.filled_by(1000, at => F64(at % 2)))
+  slow = Rhythm(List.filled_by(1000, at => F64(at / 2 % 2)))
   expect independent_pairs(90, zigzag, zigzag).round() == 10.0
   expect independent_pairs(90, zigzag, slow).round() == 90.0
-  expect independent_pairs(90, zigzag, List.filled(9, 1.0)) == 90.0
+  expect independent_pairs(90, zigzag, Rhythm(List.filled(9, 1.0))) == 90.0
 }

@@ -1,9 +1,11 @@
 // Dates beams against chronologies.
 import parallel
-import ./confidence { Verdict }
-import ./ranking { Candidate, Shortlist, TValue }
+import ./confidence { Rhythm, Verdict }
+import ./ranking { Candidate, Shortlist }
+import ./rough { team_size }
+import ./search { Master, Search, Workspace }
 import ./series { edge_rings }
-import ./sliding { PairCount, Score, Track }
+import ./sliding { PairCount, Track }
 import ./timbers { Beam, Chronology }
 
 // A count of shared rings. Those at the edges have no index, and a score takes three that do.
@@ -19,8 +21,32 @@ pub data Dating {
 
 pub type Finding = scored(Dating) | too_few_rings | no_pattern | chronologies_too_short
 
-// A chronology that's ready for any number of beams.
-type Reference { first_year: i32, track: Track }
+// What all the beams are dated against.
+pub type Archive {
+  min_overlap: MinOverlap,
+  search: Search,
+  rhythms: List<Rhythm>,  // One for each chronology.
+}
+
+// `ring_counts` has to include that of every beam that will be dated.
+pub fn Archive.new(
+  chronologies: [Chronology],
+  ring_counts: [Size],
+  min_overlap: MinOverlap,
+) -> Archive {
+  masters = chronologies.map(chronology => Master {
+    first_year: chronology.first_year,
+    indexes: series.detrend(chronology.widths),
+  })
+
+  sizes =
+    ring_counts.filter(rings => rings >= min_overlap).map(rings => Size(rings - 2 * edge_rings))
+  Archive {
+    min_overlap,
+    rhythms: masters.map(master => Rhythm(master.indexes)),
+    search: Search(masters, sizes, PairCount(min_overlap - 2 * edge_rings)),
+  }
+}
 
 // Returns a finding for each beam, in order.
 pub fn date_all(
@@ -28,62 +54,55 @@ pub fn date_all(
   chronologies: [Chronology],
   min_overlap: MinOverlap,
 ) -> List<Finding> {
-  references = chronologies.map(chronology => Reference {
-    first_year: chronology.first_year,
-    track: Track(series.detrend(chronology.widths)),
-  })
-
-  parallel.map(beams, beam => date(beam, references, min_overlap))
+  archive = Archive(chronologies, beams.map(beam => beam.widths.size), min_overlap)
+  parallel.map(beams.chunks(256).list(), batch => archive.date(batch)).flatten()
 }
 
-fn date(beam: Beam, references: [Reference], min_overlap: MinOverlap) -> Finding {
+// Returns a finding for each beam, in order. Beams of similar size are searched for together, so a
+// few hundred at once are quickest.
+pub fn Archive.date(self, beams: [Beam]) -> List<Finding> {
+  var findings = List.filled(beams.size, Finding.too_few_rings)
+  var order =
+    List.filled_by(beams.size, at => at).filter(at => beams[at].widths.size >= @min_overlap)
+  order.sort_by_int(at => beams[at].widths.size)
+
+  var workspace = Workspace()
+  for team in order.chunks(team_size) {
+    var places = List<Int>(), tracks = List<Track>()
+    for at in team {
+      indexes = series.detrend(beams[at].widths)
+      if series.varies(indexes) {
+        places.push(at)
+        tracks.push(Track(indexes))
+      } else {
+        findings[at] = :no_pattern
+      }
+    }
+
+    for member, shortlist in @search.best_years(tracks, edit workspace) {
+      findings[places[member]] = @judge(tracks[member].indexes(), shortlist)
+    }
+  }
+
+  findings
+}
+
+fn Archive.judge(self, indexes: [F64], shortlist: Shortlist) -> Finding {
   // A date is never called clear while a runner-up is close behind it.
-  claim if result is :scored(dating) and dating.verdict is :clear {
+  tested claim if result is :scored(dating) and dating.verdict is :clear {
     every other in dating.runners_up { dating.best.t_value > other.t_value }
       and if dating.runners_up.first() is some(next) {
         not (dating.best.t_value - next.t_value < 1.0)
       }
   }
 
-  if beam.widths.size < min_overlap { return :too_few_rings }
-  indexes = series.detrend(beam.widths)
-  if not series.varies(indexes) { return :no_pattern }
-
-  (shortlist, tries) = search(Track(indexes), references, PairCount(min_overlap - 2 * edge_rings))
   best = shortlist.candidates.first() else return :chronologies_too_short
   runners_up = shortlist.candidates[1..]
 
+  tries = @search.tries(indexes.size)
   pairs = best.shared_rings - 2 * edge_rings
-  worth = confidence.independent_pairs(pairs, indexes, references[best.chronology].track.indexes())
+  worth = confidence.independent_pairs(pairs, Rhythm(indexes), @rhythms[best.chronology])
   luck = confidence.luck(best.correlation, worth, tries)
   verdict = confidence.verdict(best.t_value, runners_up.first()?.t_value, luck)
   :scored(Dating { best, runners_up, tries, luck, verdict })
-}
-
-// Returns the best years, and the number of positions that were scored.
-fn search(beam: Track, references: [Reference], min_pairs: PairCount) -> (Shortlist, Int) {
-  rings = beam.size() + 2 * edge_rings
-  var shortlist = Shortlist(), tries = 0
-  for chronology, reference in references {
-    sliding.slide(beam, reference.track, min_pairs, score => {
-      tries += 1
-      if not shortlist.shuts_out(score.t_value) {
-        // Both series lost the same number of rings at the start, so a shift counts rings too.
-        last_ring = reference.first_year + score.shift + rings - 1
-        shortlist.offer(candidate(score, last_ring, chronology))
-      }
-    })
-  }
-
-  (shortlist, tries)
-}
-
-fn candidate(score: Score, last_ring: Int, chronology: Size) -> Candidate {
-  Candidate {
-    last_ring,
-    chronology,
-    shared_rings: score.pairs + 2 * edge_rings,
-    correlation: score.correlation,
-    t_value: TValue(score.t_value),
-  }
 }

@@ -10,7 +10,7 @@ import ./sliding { PairCount, Track, least_unexplained }
 pub const margin = 1.0001
 
 pub type Pattern {
-  pub readonly track: Track,
+  pub readonly track: read Track,
   pub readonly centered: List<F32>,  // The indexes less their mean, and zeros to fill the last row.
   pub readonly rounded: Rounded,
   pub readonly norm: F64,      // Of the rounded items.
@@ -18,10 +18,10 @@ pub type Pattern {
   pub readonly drift: F64,     // No run of the items adds up to more, before or after rounding.
 }
 
-pub fn Pattern.new(indexes: [F64]) -> Pattern {
-  require 1 <= indexes.size <= rough.max_beam_size
+pub fn Pattern.new(track: Track) -> Pattern {
+  require 1 <= track.size() <= rough.max_beam_size
 
-  track = Track(indexes)
+  indexes = track.indexes()
   mean = track.totals()[indexes.size] / F64(indexes.size)
   centered = centered_rows(indexes, mean)
   rounded = rough.round_beam(centered)

@@ -1,5 +1,6 @@
 import random
 import ./plain
+import ./sliding { Track }
 
 fn noise(seed: Int, size: Size) -> List<F64> {
   var rng = random.new(seed)
@@ -23,7 +24,8 @@ test "a score is never above the limit for its reach" (
 ) {
   beam = noise(seed, min_pairs + rings / 4)
   chronology = noise(Int(seed) + 1, min_pairs + years / 4)
-  pattern = Pattern(beam)
+  track = Track(beam)
+  pattern = Pattern(track)
   for score in plain.scores(beam, chronology, min_pairs) {
     reach = reach_of(pattern, score)
     for first in score.shift - group_size + 1..=score.shift {
@@ -39,7 +41,8 @@ test "a score is never above the limit for its reach" (
 
 test "the limits are close for a beam that lies within the chronology" {
   beam = noise(1, 100)
-  pattern = Pattern(beam)
+  track = Track(beam)
+  pattern = Pattern(track)
   for score in plain.scores(beam, noise(2, 140), 100).filter(score => score.t_value > 0.0) {
     reach = reach_of(pattern, score)
     expect pattern.whole().t_limit(reach) < 1.001 * score.t_value
@@ -48,7 +51,8 @@ test "the limits are close for a beam that lies within the chronology" {
 }
 
 test "no run of rounded items adds up to more than the drift" (numbers: List<i16>) {
-  pattern = Pattern([0.0] + numbers.first_items(60).map(number => F64(number)))
+  track = Track([0.0] + numbers.first_items(60).map(number => F64(number)))
+  pattern = Pattern(track)
   for to in 0..=pattern.size() {
     for from in 0..to {
       expect F64(pattern.rounded.items[from..to].sum().abs()) <= pattern.drift

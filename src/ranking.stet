@@ -16,8 +16,8 @@ pub data Candidate {
 // Chronologies that point to the same year agree, so each year is listed once, with its best score.
 // Otherwise a year could seem to be too close to call against itself.
 pub type Shortlist { pub readonly candidates: List<Candidate> }
-  claim @candidates.size <= max_years
-  claim every later in 0..@candidates.size {
+  tested claim @candidates.size <= max_years
+  tested claim every later in 0..@candidates.size {
     every earlier in 0..later {
       @candidates[earlier].t_value >= @candidates[later].t_value
         and @candidates[earlier].last_ring != @candidates[later].last_ring
@@ -26,9 +26,22 @@ pub type Shortlist { pub readonly candidates: List<Candidate> }
 
 pub fn Shortlist.new() -> Shortlist { Shortlist { candidates: [] } }
 
-// Whether the list is full of candidates that score at least this much.
-pub fn Shortlist.shuts_out(self, t_value: F64) -> Bool {
-  @candidates.size == max_years and @candidates[max_years - 1].t_value >= t_value
+// A candidate that scores less than this can't get a place.
+pub inline fn Shortlist.bar(self) -> F64 {
+  if @candidates.size == max_years { @candidates[max_years - 1].t_value } else { -F64.infinity() }
+}
+
+// The same for a candidate with this year, which may be listed already.
+pub inline fn Shortlist.bar_for(self, last_ring: Int) -> F64 {
+  @candidates.first_where(listed => listed.last_ring == last_ring)?.t_value else @bar()
+}
+
+// Among equal scores, the chronology that was given first is ahead, and then the earlier year. So
+// the order of the offers doesn't matter.
+fn Candidate.is_ahead_of(self, other: Candidate) -> Bool {
+  @t_value > other.t_value
+    or (@t_value == other.t_value
+      and (@chronology, @last_ring) < (other.chronology, other.last_ring))
 }
 
 // Whether a candidate needs no place, since its year is listed with at least its score, or since it
@@ -40,26 +53,28 @@ spec fn Shortlist.covers(self, candidate: Candidate) -> Bool {
     }
 }
 
-// Among equal scores, the one that was offered first stays ahead.
 pub fn Shortlist.offer(edit self, candidate: Candidate) {
   // No year that deserves a place is ever left out or pushed out, and none is made up.
-  claim @covers(candidate)
-  claim every earlier: Candidate {
+  tested claim @covers(candidate)
+  tested claim every earlier: Candidate {
     if (old self).covers(earlier) { @covers(earlier) }
   }
 
-  claim every listed in @candidates {
+  tested claim every listed in @candidates {
     identical(listed, candidate) or any had in old @candidates { identical(listed, had) }
   }
 
-  if @shuts_out(candidate.t_value) { return }
+  if @candidates.size == max_years and not candidate.is_ahead_of(@candidates[max_years - 1]) {
+    return
+  }
+
   if @candidates.find_where(listed => listed.last_ring == candidate.last_ring) is some(at) {
-    if @candidates[at].t_value >= candidate.t_value { return }
+    if not candidate.is_ahead_of(@candidates[at]) { return }
     _ = @candidates.remove(at)
   } else if @candidates.size == max_years {
     @candidates.truncate(max_years - 1)
   }
 
-  place = @candidates.find_where(listed => listed.t_value < candidate.t_value) else @candidates.size
+  place = @candidates.find_where(listed => candidate.is_ahead_of(listed)) else @candidates.size
   @candidates.insert(place, candidate)
 }

@@ -1,9 +1,11 @@
 // With so few values, years repeat and scores tie.
 type Few = Int where 0 <= it <= 6
 
-fn shortlist_of(offers: [(Few, Few)]) -> List<Candidate> {
+fn shortlist_of(offers: [(Few, Few)], is_backward: Bool = false) -> List<Candidate> {
   var shortlist = Shortlist()
-  for at, (year, score) in offers {
+  for turn in 0..offers.size {
+    at = if is_backward { offers.size - 1 - turn } else { turn }
+    (year, score) = offers[at]
     shortlist.offer(Candidate {
       last_ring: year,
       chronology: at,
@@ -30,4 +32,8 @@ test "the shortlist is the top of a sorted list of all the offers" (offers: List
   }
 
   expect shortlist_of(offers).map(each => Int(each.chronology)) == expected.first_items(4)
+}
+
+test "the order of the offers doesn't matter" (offers: List<(Few, Few)>) {
+  expect shortlist_of(offers, is_backward: true) == shortlist_of(offers)
 }

@@ -19,7 +19,8 @@ test "exact scores are those of sliding, and the tables hold for each overlap" (
   sizes: (u8, u8),
   min_pairs: SmallCount,
 ) {
-  beam = Pattern(shapes.indexes(kinds.0, seed, min_pairs + sizes.0 / 4))
+  track = Track(shapes.indexes(kinds.0, seed, min_pairs + sizes.0 / 4))
+  beam = Pattern(track)
   indexes = shapes.indexes(kinds.1, Int(seed) + 1, min_pairs + sizes.1 / 2)
   reference = Reference(indexes, [SizeRange.around(beam.size())], min_pairs)
   scale = F64(reference.scale)
@@ -38,7 +39,8 @@ test "exact scores are those of sliding, and the tables hold for each overlap" (
 }
 
 test "close products are a group's sums of products" {
-  beam = Pattern([-1.0, 0.0, 2.0, -1.0])
+  track = Track([-1.0, 0.0, 2.0, -1.0])
+  beam = Pattern(track)
   reference = Reference([5.0, 1.0, 4.0, 2.0, 8.0], [SizeRange.around(4)], 3)
   expect reference.close_products(beam, -1) == [-2.0, 1.0, -5.0, 12.0]
 }

@@ -1,0 +1,88 @@
+import ./shapes { Shape }
+import ./sample
+
+// The search as it was before there was a screen: every position gets a full score.
+fn plain_best_years(
+  beam: Track,
+  masters: [Master],
+  min_pairs: PairCount,
+) -> (List<Candidate>, Int) {
+  var all = List<Candidate>()
+  for chronology, master in masters {
+    sliding.slide(beam, Track(master.indexes), min_pairs, score => all.push(Candidate {
+      last_ring: master.first_year + score.shift + beam.size() + 3,
+      chronology,
+      shared_rings: score.pairs + 4,
+      correlation: score.correlation,
+      t_value: TValue(score.t_value),
+    }))
+  }
+
+  var best = List<Candidate>()
+  for candidate in all.sorted_by(each => -each.t_value) {
+    if best.size == 4 { break }
+    if not best.any(listed => listed.last_ring == candidate.last_ring) { best.push(candidate) }
+  }
+
+  (best, all.size)
+}
+
+fn expect_agreement(
+  beams: [List<F64>],
+  masters: [Master],
+  min_pairs: PairCount,
+  shelf_years: Size = years_per_screen,
+) {
+  tracks = beams.sorted_by(beam => beam.size).map(beam => Track(beam))
+  search = Search(masters, beams.map(beam => Size(beam.size)), min_pairs, shelf_years)
+  var workspace = Workspace()
+  for team in tracks.chunks(team_size) {
+    found = search.best_years(team, edit workspace)
+    for member, beam in team {
+      expect (found[member].candidates, search.tries(beam.size()))
+        == plain_best_years(beam, masters, min_pairs)
+    }
+  }
+}
+
+type SmallCount = Int where 3 <= it <= 50
+type Few = List<(Shape, u8)> where it.size <= 4
+
+test "series of any shape get the plain search's years" (
+  seed: u32,
+  beams: Few,
+  chronologies: Few,
+  min_pairs: SmallCount,
+  shelf_years: u8,
+) {
+  masters = chronologies.map(((shape, size)) => Master {
+    first_year: size % 5,
+    indexes: shapes.indexes(shape, Int(seed) + size, size),
+  })
+
+  series =
+    beams.map(((shape, size)) => shapes.indexes(shape, Int(seed) - 1 - size, min_pairs + size / 2))
+  expect_agreement(series, masters, min_pairs, 4 * Int(shelf_years))
+}
+
+test "a full team of made-up beams gets the plain search's years" (seed: u16) {
+  made = sample.make(seed, 9, 2, 300)
+  masters = made.chronologies.map(each => Master {
+    first_year: each.first_year,
+    indexes: series.detrend(each.widths),
+  })
+
+  expect_agreement(made.beams.map(known => series.detrend(known.beam.widths)), masters, 46)
+}
+
+test "copies tie in the order that they were given" {
+  indexes = shapes.indexes(each(Shape.noise, Shape.repeating), 1, 200)
+  masters = [3, 1, 2, 1, 0].map(year => Master { first_year: i32(year), indexes })
+  expect_agreement([indexes[20..80].list()], masters, 46, each(1, 1000))
+}
+
+test "beams on either side of the longest that's screened" {
+  indexes = shapes.indexes(:noise, 1, 2060)
+  beams = [indexes[5..][..2048].list(), indexes[3..][..2049].list()]
+  expect_agreement(beams, [Master { first_year: 1, indexes }], 2000)
+}
