@@ -3,7 +3,8 @@ import parallel
 import ./confidence { Rhythm, Verdict }
 import ./ranking { Candidate, Shortlist }
 import ./rough { team_size }
-import ./search { Master, Search, Workspace }
+import ./screen { Survey }
+import ./search { Master, Search }
 import ./series { edge_rings }
 import ./sliding { PairCount, Track }
 import ./timbers { Beam, Chronology }
@@ -66,7 +67,7 @@ pub fn Archive.date(self, beams: [Beam]) -> List<Finding> {
     List.filled_by(beams.size, at => at).filter(at => beams[at].widths.size >= @min_overlap)
   order.sort_by_int(at => beams[at].widths.size)
 
-  var workspace = Workspace()
+  var survey = Survey()
   for team in order.chunks(team_size) {
     var places = List<Int>(), tracks = List<Track>()
     for at in team {
@@ -79,7 +80,7 @@ pub fn Archive.date(self, beams: [Beam]) -> List<Finding> {
       }
     }
 
-    for member, shortlist in @search.best_years(tracks, edit workspace) {
+    for member, shortlist in @search.best_years(tracks, edit survey) {
       findings[places[member]] = @judge(tracks[member].indexes(), shortlist)
     }
   }

@@ -15,7 +15,10 @@ pub type Pattern {
   pub readonly rounded: Rounded,
   pub readonly norm: F64,      // Of the rounded items.
   pub readonly rounding: F64,  // The norm of what rounding changed.
-  pub readonly drift: F64,     // No run of the items adds up to more, before or after rounding.
+  // Before or after rounding, all the items add up to no more than `total`, and no run of them to
+  // more than `drift`.
+  total: F64,
+  drift: F64,
 }
 
 pub fn Pattern.new(track: Track) -> Pattern {
@@ -25,11 +28,19 @@ pub fn Pattern.new(track: Track) -> Pattern {
   mean = track.totals()[indexes.size] / F64(indexes.size)
   centered = centered_rows(indexes, mean)
   rounded = rough.round_beam(centered)
-  (norm, rounding) = norms(centered, rounded)
+  (sum, norm, rounding) = norms(centered, rounded)
   root = F64(indexes.size).sqrt()
   covered = margin * rounding + (margin - 1.0) * root
   drift = margin * F64(rounded.scale) * widest_swing(track, mean) + covered * root
-  Pattern { track, centered, rounded, norm: margin * norm, rounding: covered, drift }
+  Pattern {
+    track,
+    centered,
+    rounded,
+    norm: margin * norm,
+    rounding: covered,
+    total: sum.abs() + 1.0,
+    drift,
+  }
 }
 
 simd fn centered_rows(indexes: [F64], mean: F64) -> List<F32> {
@@ -38,21 +49,22 @@ simd fn centered_rows(indexes: [F64], mean: F64) -> List<F32> {
   centered
 }
 
-// Returns the norms of the rounded items, and of their errors.
-simd fn norms(centered: [F32], rounded: Rounded) -> (F64, F64) {
+// Returns the sum and the norm of the rounded items, and the norm of their errors.
+simd fn norms(centered: [F32], rounded: Rounded) -> (F64, F64, F64) {
   require rounded.items.size == centered.size
 
-  var squares = [F32(0); lanes], errors = [F32(0); lanes]
+  var sums = [F32(0); lanes], squares = [F32(0); lanes], errors = [F32(0); lanes]
   for start in 0..centered.size - lanes + 1 by lanes {
     for lane in 0..lanes {
       item = F32(rounded.items[start + lane])
       error = centered[start + lane] * rounded.scale - item
+      sums[lane] += item
       squares[lane] += item * item
       errors[lane] += error * error
     }
   }
 
-  (F64(rough.total(squares)).sqrt(), F64(rough.total(errors)).sqrt())
+  (F64(rough.total(sums)), F64(rough.total(squares)).sqrt(), F64(rough.total(errors)).sqrt())
 }
 
 // The most that any run of the indexes adds up to, above or below their mean.
@@ -68,6 +80,15 @@ fn widest_swing(track: Track, mean: F64) -> F64 {
 }
 
 pub fn Pattern.size(self) -> Size { @track.size() }
+
+// How far from 0 the mean of a scaled chronology can be, in any overlap, and in one that reaches an
+// end of it.
+pub data Means { anywhere: F64, at_ends: F64 }
+
+// The most by which the means can make a covariance differ from a sum of products.
+pub inline fn Pattern.allowance_for(self, means: Means) -> F64 {
+  max(@total * means.anywhere, @drift * means.at_ends)
+}
 
 // What the overlaps at a group's shifts have in common.
 pub data Overlap {
@@ -105,6 +126,13 @@ pub inline fn Overlap.t_limit(self, reach: F64) -> F64 {
   explained = margin * reach * reach
   unexplained = max(@least_squares - explained, least_unexplained * @least_squares)
   if reach > 0.0 { (explained * (@most_pairs - 2.0) / unexplained).sqrt() } else { 0.0 }
+}
+
+// Whether this reach could have this t-value, which has to be positive.
+pub inline fn Overlap.allows(self, reach: F64, t_value: F64) -> Bool {
+  explained = margin * reach * reach.abs()
+  needed = t_value * t_value
+  explained * (@most_pairs - 2.0 + needed) >= needed * @least_squares
 }
 
 // The least reach that could have this t-value, which has to be positive.

@@ -31,6 +31,7 @@ test "a score is never above the limit for its reach" (
     for first in score.shift - group_size + 1..=score.shift {
       overlap = pattern.overlap(first, chronology.size, min_pairs) else panic("it was left out")
       expect score.t_value <= overlap.t_limit(reach)
+      expect score.t_value <= 0.0 or overlap.allows(reach, score.t_value)
     }
 
     if score.t_value <= 0.0 or beam.size > chronology.size { continue }

@@ -1,5 +1,5 @@
 // A chronology that's ready for beams to be screened against it.
-import ./pattern { Pattern, margin }
+import ./pattern { Means, Pattern, margin }
 import ./rough { Strip, group_size, lanes, row_size, step_size }
 import ./sliding { PairCount, Score }
 
@@ -7,7 +7,7 @@ import ./sliding { PairCount, Score }
 pub data SizeRange { least: Size, most: Size }
 
 pub fn SizeRange.around(size: Size) -> SizeRange {
-  width = 1 << max(size.bit_width() - 4, 0)
+  width = 1 << max(size.bit_width() - 5, 0)
   least = size / width * width
   SizeRange { least, most: least + width - 1 }
 }
@@ -23,8 +23,7 @@ pub type Reference {
   inverse_norms: List<List<F32>>,
   // For each range of sizes, the most that rounding changed any overlap by, as a norm.
   pub readonly rounding: List<F64>,
-  // No scaled overlap has a mean that's further from 0.
-  pub readonly largest_mean: F64,
+  pub readonly means: Means,
 }
 
 // `ranges` have to cover every beam that will be screened.
@@ -49,7 +48,10 @@ pub fn Reference.new(indexes: [F64], ranges: [SizeRange], min_pairs: PairCount) 
       range => totals.inverse_norms(range, lead, groups, min_pairs, F64(rounded.scale))
     ),
     rounding: ranges.map(range => totals.most_rounding(range.most)),
-    largest_mean: margin * F64(rounded.scale) * totals.largest_mean(min_pairs),
+    means: Means {
+      anywhere: margin * F64(rounded.scale) * totals.largest_mean(min_pairs),
+      at_ends: margin * F64(rounded.scale) * totals.largest_mean_at_ends(min_pairs, longest),
+    },
     padded,
   }
 }
@@ -139,6 +141,16 @@ fn Totals.largest_mean(self, min_pairs: PairCount) -> F64 {
   }
 
   F64(widest) / F64(min_pairs)
+}
+
+fn Totals.largest_mean_at_ends(self, min_pairs: PairCount, longest: Size) -> F64 {
+  var largest = 0.0
+  for pairs in min_pairs..=min(longest, @size()) {
+    last = @sums[@size()] - @sums[@size() - pairs]
+    largest = max(largest, F64(max(@sums[pairs].abs(), last.abs())) / F64(pairs))
+  }
+
+  largest
 }
 
 pub fn Reference.indexes(self) -> List<F64> { @padded[@lead..][..@size].map(index => F64(index)) }

@@ -8,9 +8,9 @@ fn norm(items: [F64]) -> F64 {
   items.sum(item => (item - mean).powi(2)).sqrt()
 }
 
-test "a size is in its range, which is at most an eighth as wide" (size: u16) {
+test "a size is in its range, which is at most a sixteenth as wide" (size: u16) {
   range = SizeRange.around(size)
-  expect range.least <= size <= range.most <= range.least + range.least / 8
+  expect range.least <= size <= range.most <= range.least + range.least / 16
 }
 
 test "exact scores are those of sliding, and the tables hold for each overlap" (
@@ -32,7 +32,9 @@ test "exact scores are those of sliding, and the tables hold for each overlap" (
     overlap = indexes[max(score.shift, 0)..][..score.pairs]
     inverse_norm = F64(reference.inverse_norms_from(0, score.shift)[0])
     expect norm(overlap) == 0.0 or inverse_norm * scale * norm(overlap) >= 1.0
-    expect scale * overlap.sum().abs() / F64(score.pairs) <= reference.largest_mean
+    mean = scale * overlap.sum().abs() / F64(score.pairs)
+    expect mean <= reference.means.anywhere
+    expect score.pairs == beam.size() or mean <= reference.means.at_ends
     errors = overlap.sum(index => (index * scale - (index * scale).round()).powi(2))
     expect errors.sqrt() <= reference.rounding[0]
   })

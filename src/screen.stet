@@ -3,7 +3,7 @@
 // Each rough score is raised by all that rounding could have taken from it, so a position that's
 // passed over really does score less.
 import masks
-import ./pattern { Overlap, Pattern, margin }
+import ./pattern { Means, Pattern, margin }
 import ./reference { Reference, SizeRange }
 import ./rough { Team, group_size, lanes, row_size, step_size, team_size }
 import ./sliding { PairCount }
@@ -14,10 +14,10 @@ pub type Row = [F32; lanes]
 pub type Screen {
   pub readonly references: List<Reference>,
   ranges: List<SizeRange>,
-  min_pairs: PairCount,
+  pub readonly min_pairs: PairCount,
   // The most that any of the references has.
   rounding: List<F64>,
-  largest_mean: F64,
+  means: Means,
 }
 
 // The references have to be made from the same `ranges` and `min_pairs`.
@@ -28,8 +28,12 @@ pub fn Screen.new(
 ) -> Screen {
   rounding =
     List.filled_by(ranges.size, at => references.map(each => each.rounding[at]).max() else 0.0)
-  largest_mean = references.map(each => each.largest_mean).max() else 0.0
-  Screen { references, ranges, min_pairs, rounding, largest_mean }
+  means = Means {
+    anywhere: references.map(each => each.means.anywhere).max() else 0.0,
+    at_ends: references.map(each => each.means.at_ends).max() else 0.0,
+  }
+
+  Screen { references, ranges, min_pairs, rounding, means }
 }
 
 // The rows that cover one reference.
@@ -41,6 +45,7 @@ pub type Survey {
   // For each member, the highest reach in each group, apart from the beam's own rounding.
   reaches: List<Row> = [],
   rows_each: Size = 0,
+  marks: List<Mark> = [],
   highest: [Row; team_size] = [[0.0; lanes]; team_size],  // For each member and lane.
   ranges: [Size; team_size] = [0; team_size],
 }
@@ -56,7 +61,7 @@ pub fn Screen.survey(self, beams: [Pattern], edit survey: Survey) {
     range = @ranges.find_where(each => each.least <= beam.size() <= each.most)
       else panic("the beam's size was given")
     survey.ranges[member] = range
-    allowance = beam.norm * @rounding[range] + beam.drift * @largest_mean
+    allowance = beam.norm * @rounding[range] + beam.allowance_for(@means)
     team.set(member, beam.rounded.items, i32(allowance.ceil().to_int() else panic("it's finite")))
   }
 
@@ -71,6 +76,7 @@ pub fn Screen.survey(self, beams: [Pattern], edit survey: Survey) {
   }
 
   survey.reaches.grow_to(team_size * survey.rows_each, [0.0; lanes])
+  survey.marks.grow_to(survey.rows_each, Mark {})
   survey.highest = [[0.0; lanes]; team_size]
   for at, reference in @references { survey.fill(team, reference, survey.spans[at]) }
 }
@@ -105,14 +111,14 @@ simd fn Survey.fill(edit self, team: Team, reference: Reference, span: Span) {
   @highest = highest
 }
 
-// A t-value that this many lanes seem to reach. It's only a guess at how high the best years are.
-pub simd fn Survey.guess(self, member: Size, beam: Pattern, count: Int) -> F64 {
-  require member < team_size
-
+// A reach that this many lanes have. It's only a guess at how high the best years are.
+pub inline fn Survey.guess(self, member: Size, beam: Pattern, count: Int) -> F64 {
   highest = @highest[member]
   var ranks = [i32(0); lanes], reach = F32(0)
-  for other in 0..lanes {
-    for lane in 0..lanes { ranks[lane] += i32(highest[other] >= highest[lane]) }
+  for other in highest {
+    for lane in 0..lanes {
+      ranks[lane] = ranks[lane] +% if other >= highest[lane] { 1 } else { 0 }
+    }
   }
 
   for lane in 0..lanes {
@@ -120,59 +126,105 @@ pub simd fn Survey.guess(self, member: Size, beam: Pattern, count: Int) -> F64 {
     reach = if ranked > reach { ranked } else { reach }
   }
 
-  beam.whole().t_limit(F64(reach) + beam.rounding)
+  F64(reach) + beam.rounding
 }
 
-// A group of shifts that's worth a closer look.
-pub data Lead { reference: Size, shift: Int, overlap: Overlap, t_limit: F64 }
+// A group of shifts that's worth a closer look, and a limit on its reaches.
+pub data Lead { reference: Size, shift: Int, reach: F64 }
 
-// Sets `leads` to groups that include every position with at least this t-value.
-pub simd fn Screen.find_leads(
+// The rows in which the beam lies within the chronology at every shift, or else the others.
+pub type Zone = within | overhanging
+
+// Returns groups that include every position in the zone with at least this t-value. Call it from a
+// `simd fn`.
+pub inline fn Screen.leads(
   self,
-  survey: Survey,
+  edit survey: Survey,
   member: Size,
   beam: Pattern,
+  zone: Zone,
   t_value: F64,
-  edit leads: List<Lead>,
-) {
+) -> List<Lead> {
   require t_value > 0.0
 
-  within = cutoff(beam, beam.whole().reach_for(t_value))
-  overhanging = cutoff(beam, beam.overhanging_reach_for(t_value, @min_pairs))
-  leads.clear()
+  reach = if zone is :within {
+    beam.whole().reach_for(t_value)
+  } else {
+    beam.overhanging_reach_for(t_value, @min_pairs)
+  }
+
+  // A survey says nothing about a reach that's below the beam's own rounding.
+  least = if reach > beam.rounding {
+    F32((reach - beam.rounding) / margin)
+  } else {
+    -F32.infinity()
+  }
+
+  rows = survey.reaches[member * survey.rows_each..][..survey.rows_each]
+  var count = 0
   for at, span in survey.spans {
     years = @references[at].size
-    rows = survey.reaches[member * survey.rows_each + span.first_row..][..span.rows]
-    for number, row in rows {
-      first = span.first_shift + row_size * number
-      least = if first >= 0 and first + row_size - 1 + beam.size() <= years {
-        within
-      } else if beam.size() <= years {
-        overhanging
-      } else {
-        -F32.infinity()
-      }
-
-      var found = u64(masks.bitmask_x16(lane => row[lane] >= least))
-      while found != 0 {
-        lane = masks.first_set_bit(found)
-        found = masks.clear_first_set_bit(found)
-        shift = first + group_size * lane
-        overlap = beam.overlap(shift, years, @min_pairs) else continue
-        t_limit = overlap.t_limit(F64(max(row[lane], 0.0)) + beam.rounding)
-        if t_limit >= t_value { leads.push(Lead { reference: at, shift, overlap, t_limit }) }
-      }
+    from = span.first_row + min((-span.first_shift).ceil_div(row_size), span.rows)
+    to = max(span.first_row + (years - beam.size() - span.first_shift + 1) / row_size, from)
+    end = span.first_row + span.rows
+    if zone is :within {
+      mark(rows, from, to, least, at, edit survey.marks, edit count)
+    } else if beam.size() <= years {
+      mark(rows, span.first_row, from, least, at, edit survey.marks, edit count)
+      mark(rows, to, end, least, at, edit survey.marks, edit count)
+    } else {
+      mark(rows, span.first_row, end, -F32.infinity(), at, edit survey.marks, edit count)
     }
   }
+
+  var leads = List<Lead>()
+  leads.reserve(2 * count)
+  for marked in survey.marks[..count] {
+    span = survey.spans[marked.reference]
+    first = span.first_shift + row_size * (marked.row - span.first_row)
+    var groups = u64(marked.groups)
+    while groups != 0 {
+      lane = masks.first_set_bit(groups)
+      groups = masks.clear_first_set_bit(groups)
+      highest = rows[marked.row][lane]
+      leads.push(Lead {
+        reference: marked.reference,
+        shift: first + group_size * lane,
+        reach: F64(if highest > 0.0 { highest } else { F32(0) }) + beam.rounding,
+      })
+    }
+  }
+
+  leads
 }
 
-// What a survey has to show for a position to have this reach. It says nothing below 0.
-inline fn cutoff(beam: Pattern, reach: F64) -> F32 {
-  if reach > beam.rounding { F32((reach - beam.rounding) / margin) } else { -F32.infinity() }
+// A row, with a bit for each of its groups that's a lead.
+type Mark { row: Size = 0, reference: Size = 0, groups: u16 = 0 }
+
+// Few rows have a lead, and nothing predicts which. So every row is written, and only those are
+// counted.
+inline fn mark(
+  rows: [Row],
+  from: Int,
+  to: Int,
+  least: F32,
+  reference: Size,
+  edit marks: [Mark],
+  edit count: Int,
+) {
+  edit free = marks[count..][..to - from]
+  var found = 0
+  for at, row in rows[from..to] {
+    groups = masks.bitmask_x16(lane => row[lane] >= least)
+    free[found] = Mark { row: from + at, reference, groups }
+    found += Int(groups != 0)
+  }
+
+  count += found
 }
 
-// Closer limits on the t-values at each of a lead's shifts. Call it from a `simd fn`.
-pub inline fn Screen.t_limits(
+// Closer limits on the reaches at each of a lead's shifts. Call it from a `simd fn`.
+pub inline fn Screen.close_reaches(
   self,
   survey: Survey,
   member: Size,
@@ -186,11 +238,11 @@ pub inline fn Screen.t_limits(
 
   // An F32 sum is off by far less than this share of its terms' sizes, which scaling puts in bytes.
   float_error = (margin - 1.0) * F64(beam.size()) * 128.0 * 128.0
-  allowance = float_error + beam.drift * reference.largest_mean
-  var limits = [0.0; group_size]
+  allowance = float_error + beam.allowance_for(reference.means)
+  var reaches = [0.0; group_size]
   for at in 0..group_size {
-    limits[at] = lead.overlap.t_limit((F64(products[at]) * scale + allowance) * inverse_norm)
+    reaches[at] = (F64(products[at]) * scale + allowance) * inverse_norm
   }
 
-  limits
+  reaches
 }

@@ -1,6 +1,7 @@
 // Finds each beam's best years. They're exactly those that scoring every position in full gives.
+import masks
 import parallel
-import ./pattern { Pattern }
+import ./pattern { Overlap, Pattern }
 import ./ranking { Candidate, Shortlist, TValue }
 import ./reference { Reference, SizeRange }
 import ./rough { group_size, team_size }
@@ -69,13 +70,8 @@ pub fn Search.new(
 // How many positions have enough overlap for a beam of this size.
 pub fn Search.tries(self, size: Size) -> Int { @years + @usable * (size - 2 * @min_pairs + 1) }
 
-// Memory that one search leaves for the next.
-pub type Workspace { survey: Survey, leads: List<Lead> }
-
-pub fn Workspace.new() -> Workspace { Workspace { survey: Survey(), leads: [] } }
-
 // The beams have to be in order of size, and have at least `min_pairs` items.
-pub fn Search.best_years(self, beams: [Track], edit workspace: Workspace) -> List<Shortlist> {
+pub fn Search.best_years(self, beams: [Track], edit survey: Survey) -> List<Shortlist> {
   require beams.size <= team_size
 
   var shortlists = List.filled_by(beams.size, _ => Shortlist()), patterns = List<Pattern>()
@@ -84,11 +80,11 @@ pub fn Search.best_years(self, beams: [Track], edit workspace: Workspace) -> Lis
   }
 
   for shelf in @shelves {
-    if not patterns.is_empty() { shelf.screen.survey(patterns, edit workspace.survey) }
+    if not patterns.is_empty() { shelf.screen.survey(patterns, edit survey) }
     for member, beam in beams {
       edit shortlist = shortlists[member]
       is_done = member < patterns.size
-        and shelf.follow_leads(edit workspace, member, patterns[member], @min_pairs, edit shortlist)
+        and shelf.follow_leads(edit survey, member, patterns[member], edit shortlist)
       if not is_done { shelf.score_all(beam, @min_pairs, edit shortlist) }
     }
   }
@@ -97,31 +93,29 @@ pub fn Search.best_years(self, beams: [Track], edit workspace: Workspace) -> Lis
 }
 
 // Offers every position that could get a place, or returns false if the scores are too low to tell.
-fn Shelf.follow_leads(
+simd fn Shelf.follow_leads(
   self,
-  edit workspace: Workspace,
+  edit survey: Survey,
   member: Size,
   beam: Pattern,
-  min_pairs: PairCount,
   edit shortlist: Shortlist,
 ) -> Bool {
   // The guesses only affect the speed. Rough scores run high, so the bar starts a little lower.
-  likely = workspace.survey.guess(member, beam, ranking.max_years)
-  var bar = max(0.82 * likely, shortlist.bar())
+  whole = beam.whole()
+  likely = survey.guess(member, beam, ranking.max_years)
+  var bar = max(0.82 * whole.t_limit(likely), shortlist.bar())
   while bar >= least_screened {
-    @screen.find_leads(workspace.survey, member, beam, bar, edit workspace.leads)
-
     // The likeliest go first, so that their scores rule out most of the others.
-    for lead in workspace.leads {
-      if lead.t_limit >= likely {
-        @follow(workspace.survey, member, beam, lead, min_pairs, edit shortlist)
-      }
+    var leads = @screen.leads(edit survey, member, beam, :within, bar)
+    move_to_front(edit leads, likely)
+    for lead in leads {
+      @follow(survey, member, beam, lead, whole, bar, edit shortlist)
     }
 
-    for lead in workspace.leads {
-      if shortlist.bar() <= lead.t_limit < likely {
-        @follow(workspace.survey, member, beam, lead, min_pairs, edit shortlist)
-      }
+    for lead in @screen.leads(edit survey, member, beam, :overhanging, max(bar, shortlist.bar())) {
+      overlap = beam.overlap(lead.shift, @screen.references[lead.reference].size, @screen.min_pairs)
+        else continue
+      @follow(survey, member, beam, lead, overlap, bar, edit shortlist)
     }
 
     if shortlist.bar() >= bar { return true }
@@ -131,23 +125,42 @@ fn Shelf.follow_leads(
   false
 }
 
-simd fn Shelf.follow(
+// Puts the leads with at least this reach first. It has no branch to mispredict.
+inline fn move_to_front(edit leads: [Lead], reach: F64) {
+  var front = 0
+  for at in 0..leads.size {
+    is_high = leads[at].reach >= reach
+    leads.swap(front, at)
+    front += Int(is_high)
+  }
+}
+
+// Offers those of a lead's positions that could both get a place and reach `bar`.
+inline fn Shelf.follow(
   self,
   survey: Survey,
   member: Size,
   beam: Pattern,
   lead: Lead,
-  min_pairs: PairCount,
+  overlap: Overlap,
+  bar: F64,
   edit shortlist: Shortlist,
 ) {
+  needed = if shortlist.bar() > bar { shortlist.bar() } else { bar }
+  if not overlap.allows(lead.reach, needed) { return }
+
   reference = @screen.references[lead.reference]
   source = @sources[lead.reference]
-  limits = @screen.t_limits(survey, member, beam, lead)
-  for at in 0..group_size {
+  reaches = @screen.close_reaches(survey, member, beam, lead)
+  var contenders = u64(0)
+  for at in 0..group_size { contenders |= u64(overlap.allows(reaches[at], needed)) << at }
+  while contenders != 0 {
+    at = masks.first_set_bit(contenders)
+    contenders = masks.clear_first_set_bit(contenders)
     shift = lead.shift + at
-    if limits[at] < max(shortlist.bar(), least_screened) { continue }
-    if limits[at] < shortlist.bar_for(source.last_ring(shift, beam.size())) { continue }
-    if min_pairs - beam.size() <= shift <= reference.size - min_pairs {
+    for_year = max(needed, shortlist.bar_for(source.last_ring(shift, beam.size())))
+    if overlap.allows(reaches[at], for_year)
+        and @screen.min_pairs - beam.size() <= shift <= reference.size - @screen.min_pairs {
       shortlist.offer(source.candidate(reference.score(beam, shift), beam.size()))
     }
   }

@@ -35,9 +35,9 @@ fn expect_agreement(
 ) {
   tracks = beams.sorted_by(beam => beam.size).map(beam => Track(beam))
   search = Search(masters, beams.map(beam => Size(beam.size)), min_pairs, shelf_years)
-  var workspace = Workspace()
+  var survey = Survey()
   for team in tracks.chunks(team_size) {
-    found = search.best_years(team, edit workspace)
+    found = search.best_years(team, edit survey)
     for member, beam in team {
       expect (found[member].candidates, search.tries(beam.size()))
         == plain_best_years(beam, masters, min_pairs)
