@@ -1,5 +1,4 @@
 // Dates beams against chronologies.
-import parallel
 import ./confidence { Rhythm, Verdict }
 import ./ranking { Candidate, Shortlist }
 import ./rough { team_size }
@@ -47,16 +46,6 @@ pub fn Archive.new(
     rhythms: masters.map(master => Rhythm(master.indexes)),
     search: Search(masters, sizes, PairCount(min_overlap - 2 * edge_rings)),
   }
-}
-
-// Returns a finding for each beam, in order.
-pub fn date_all(
-  beams: [Beam],
-  chronologies: [Chronology],
-  min_overlap: MinOverlap,
-) -> List<Finding> {
-  archive = Archive(chronologies, beams.map(beam => beam.widths.size), min_overlap)
-  parallel.map(beams.chunks(256).list(), batch => archive.date(batch)).flatten()
 }
 
 // Returns a finding for each beam, in order. Beams of similar size are searched for together, so a

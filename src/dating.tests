@@ -11,7 +11,7 @@ fn finding_for(
   chronologies: [Chronology],
   min_overlap: MinOverlap = 50,
 ) -> Finding {
-  date_all([beam_of(widths)], chronologies, min_overlap)[0]
+  Archive(chronologies, [widths.size], min_overlap).date([beam_of(widths)])[0]
 }
 
 fn dating_for(widths: [Width], chronologies: [Chronology]) -> Dating {

@@ -1,9 +1,11 @@
 // The command line. Only this module reads files or prints.
 import cli
+import cores
 import io
 import system
-import ./dating { MinOverlap }
-import ./report
+import ./dating { Archive, MinOverlap }
+import ./report { Part, Reporter }
+import ./rough { team_size }
 import ./sample { BeamCount, ChronologyCount, YearCount }
 import ./timbers { Timbers }
 
@@ -30,8 +32,8 @@ Command is cli.Cli
 DateOptions is cli.Cli
 SampleOptions is cli.Cli
 
-// The ways that a run can fail. Each one holds the message for the user.
-type Failure = bad_input(Text) | read_failed(Text) | write_failed(Text)
+// The ways that a run can fail. A Text is the message for the user.
+type Failure = bad_input(Text) | read_failed(Text) | write_failed(Text) | reader_left
 
 fn read_timbers(file: cli.FileOrDash) -> Timbers {
   contents = io.reader_or_stdin(file.path()).read_all() catch e { fail Failure.read_failed("{e}") }
@@ -40,7 +42,7 @@ fn read_timbers(file: cli.FileOrDash) -> Timbers {
   }
 }
 
-fn date(files: Files, min_overlap: MinOverlap) -> Text {
+fn date(files: Files, min_overlap: MinOverlap) {
   var all = Timbers {}
   for file in files {
     Timbers { beams, chronologies } = read_timbers(file)
@@ -50,17 +52,63 @@ fn date(files: Files, min_overlap: MinOverlap) -> Text {
 
   if all.beams.is_empty() { fail Failure.bad_input("the files hold no beam to date") }
   if all.chronologies.is_empty() { fail Failure.bad_input("the files hold no chronology") }
-  report.text(all, dating.date_all(all.beams, all.chronologies, min_overlap), min_overlap)
+  archive = Archive(all.chronologies, all.beams.map(beam => beam.widths.size), min_overlap)
+  reporter = Reporter(all.chronologies, min_overlap)
+  clear = cores.fold(
+    batches(all.beams.size),
+    :in_order,
+    0,
+    ((from, to)) => {
+      beams = all.beams[from..to]
+      var part = Part {}
+      part.bytes.reserve(usual_report_bytes * beams.size)
+      for at, finding in archive.date(beams) {
+        reporter.add_beam(
+          edit part,
+          beams[at].name,
+          beams[at].widths.size,
+          beams[at].outer,
+          finding,
+        )
+      }
+
+      part
+    },
+    (edit total, take part) => {
+      print(part.bytes)
+      total += part.clear
+    },
+  )
+
+  print(report.last_line(clear, all.beams.size))
+}
+
+const usual_report_bytes = 600
+
+// Large batches make better teams, and small ones at the end keep every core busy.
+fn batches(beams: Size) -> List<(Int, Int)> {
+  var ranges = List<(Int, Int)>(), from = 0
+  while from < beams {
+    size = ((beams - from) / 8).clamp(1, 256).round_up(team_size)
+    ranges.push((from, min(from + size, beams)))
+    from += size
+  }
+
+  ranges
+}
+
+fn print(output: [u8]) {
+  io.write_stdout(output) catch e {
+    if e.reason is :closed { fail Failure.reader_left }
+    fail Failure.write_failed("the output is incomplete: {e.text()}")
+  }
 }
 
 fn run(command: Command) {
-  output = match command {
+  match command {
     :date(files, options) => date(files, options.min_overlap)
-    :sample(size) => sample.make(size.seed, size.beams, size.chronologies, size.years).file_text()
-  }
-
-  io.with_stdout(print => print(output)) catch e {
-    fail Failure.write_failed("the output is incomplete: {e.text()}")
+    :sample(size) =>
+      print(sample.make(size.seed, size.beams, size.chronologies, size.years).file_text())
   }
 }
 
@@ -76,6 +124,7 @@ fn main() -> u8 {
       :bad_input(message) => report_error(1, message)
       :read_failed(message) => report_error(2, message)
       :write_failed(message) => report_error(3, message)
+      :reader_left => 141  // Quietly, as other tools do after `| head`.
     }
   }
 

@@ -4,29 +4,57 @@ import unicode
 import ./confidence { Verdict }
 import ./dating { Dating, Finding }
 import ./felling { Outer, felling }
-import ./timbers { Chronology, Timbers }
+import ./ranking { Candidate }
+import ./timbers { Chronology }
 import ./years
 
-// `findings` has an item for each beam.
-pub fn text(timbers: Timbers, findings: [Finding], min_overlap: Int) -> Text {
-  require findings.size == timbers.beams.size
+// What the reports on all the beams have in common.
+pub type Reporter {
+  min_overlap: Int,
+  names: List<Text>,
+  row_endings: List<Text>,  // For each chronology, what follows the numbers in a table's row.
+}
 
-  var report = ""
-  for at, beam in timbers.beams {
-    name = printf.replace_control_chars(beam.name)
-    report.add("{name} ({beam.widths.size.with_noun("ring", "rings")}): ")
-    report.add(match findings[at] {
-      :scored(dating) => dating_text(dating, beam.outer, timbers.chronologies)
-      :too_few_rings => "NOT DATED. A match takes at least {min_overlap} rings.\n"
-      :no_pattern => "NOT DATED. Its widths have no pattern apart from their trend.\n"
-      :chronologies_too_short => "NOT DATED. No chronology has {min_overlap} years.\n"
-    })
+pub fn Reporter.new(chronologies: [Chronology], min_overlap: Int) -> Reporter {
+  names = chronologies.map(chronology => chronology.name)
+  row_endings = names.map(name => "{unicode.format_table([["-", name]], [])[1..]}")
+  Reporter { min_overlap, names, row_endings }
+}
 
-    report.add("\n")
+// The report on some of the beams, as UTF-8.
+pub data Part { bytes: List<u8> = [], clear: Int = 0 }
+
+pub fn Reporter.add_beam(
+  self,
+  edit part: Part,
+  name: [u8],
+  rings: Int,
+  outer: Outer,
+  finding: Finding,
+) {
+  edit out = part.bytes
+  if name.all(byte => byte is ' '..='~') {
+    out.extend(name)
+  } else {
+    out.extend(printf.replace_control_chars(name.utf8_lossy()))
   }
 
-  clear = findings.count(finding => finding is :scored(dating) and dating.verdict is :clear)
-  report + "Clearly dated: {clear.with_commas()} of {findings.size.with_noun("beam", "beams")}.\n"
+  out.extend(" (")
+  add_count(edit out, rings)
+  out.extend(if rings == 1 { " ring): " } else { " rings): " })
+  match finding {
+    :scored(dating) => @add_dating(edit out, dating, outer)
+    :too_few_rings => out.extend("NOT DATED. A match takes at least {@min_overlap} rings.\n")
+    :no_pattern => out.extend("NOT DATED. Its widths have no pattern apart from their trend.\n")
+    :chronologies_too_short => out.extend("NOT DATED. No chronology has {@min_overlap} years.\n")
+  }
+
+  out.push('\n')
+  part.clear += Int(finding is :scored(dating) and dating.verdict is :clear)
+}
+
+pub fn last_line(clear: Int, beams: Int) -> Text {
+  "Clearly dated: {clear.with_commas()} of {beams.with_noun("beam", "beams")}.\n"
 }
 
 table headline(verdict: Verdict) -> Str {
@@ -36,45 +64,70 @@ table headline(verdict: Verdict) -> Str {
   :weak_and_close => "NO CONVINCING MATCH. The top years are too close to call, and could be luck."
 }
 
-fn dating_text(dating: Dating, outer: Outer, chronologies: [Chronology]) -> Text {
-  details = [felling_line(dating, outer), lead_line(dating), luck_line(dating)]
-    + candidate_table(dating, chronologies).lines().map(line => "{line}")
-  "{headline(dating.verdict)}\n" + details.map(line => "  {line}\n").join("")
-}
-
-fn felling_line(dating: Dating, outer: Outer) -> Text {
-  last_ring = years.text(dating.best.last_ring)
-  felled = match felling(dating.best.last_ring, outer) {
-    :after_growing(year) => "felled in {years.text(year)} or the winter after"
-    :no_earlier_than(year) => "outer rings missing, so felled in {years.text(year)} at the earliest"
-  }
-
-  if dating.verdict is :clear {
-    "Last ring {last_ring}: {felled}."
+fn Reporter.add_dating(self, edit out: List<u8>, dating: Dating, outer: Outer) {
+  out.extend(headline(dating.verdict))
+  out.push('\n')
+  add_felling_line(edit out, dating, outer)
+  add_lead_line(edit out, dating)
+  add_luck_line(edit out, dating)
+  if not dating.runners_up.is_empty()
+      and fits_headings(dating.best)
+      and dating.runners_up.all(each => fits_headings(each)) {
+    @add_usual_table(edit out, dating)
   } else {
-    "Only if the last ring is {last_ring}: {felled}."
+    @add_any_table(edit out, dating)
   }
 }
 
-fn lead_line(dating: Dating) -> Text {
-  next = dating.runners_up.first() else return "No other year has enough overlap to compare."
-  lead = dating.best.t_value - next.t_value
-  "Its t-value leads that of {years.text(next.last_ring)} by {lead.to_fixed(2)}."
+fn add_felling_line(edit out: List<u8>, dating: Dating, outer: Outer) {
+  if dating.verdict is :clear {
+    out.extend("  Last ring ")
+  } else {
+    out.extend("  Only if the last ring is ")
+  }
+
+  years.add(edit out, dating.best.last_ring)
+  match felling(dating.best.last_ring, outer) {
+    :after_growing(year) => {
+      out.extend(": felled in ")
+      years.add(edit out, year)
+      out.extend(" or the winter after.\n")
+    }
+    :no_earlier_than(year) => {
+      out.extend(": outer rings missing, so felled in ")
+      years.add(edit out, year)
+      out.extend(" at the earliest.\n")
+    }
+  }
 }
 
-fn luck_line(dating: Dating) -> Text {
-  tries = "{dating.tries.with_commas()} {if dating.tries == 1 { "try" } else { "tries" }}"
-  "Chance of unrelated wood matching this well in {tries}: {chance_text(dating.luck)}."
+fn add_lead_line(edit out: List<u8>, dating: Dating) {
+  next = dating.runners_up.first()
+    else return out.extend("  No other year has enough overlap to compare.\n")
+  out.extend("  Its t-value leads that of ")
+  years.add(edit out, next.last_ring)
+  out.extend(" by ")
+  add_hundredths(edit out, dating.best.t_value - next.t_value)
+  out.extend(".\n")
+}
+
+fn add_luck_line(edit out: List<u8>, dating: Dating) {
+  out.extend("  Chance of unrelated wood matching this well in ")
+  add_count(edit out, dating.tries)
+  if dating.tries == 1 { out.extend(" try: ") } else { out.extend(" tries: ") }
+  add_chance(edit out, dating.luck)
+  out.extend(".\n")
 }
 
 // The estimate is rough at both extremes, so it isn't shown in full there.
-fn chance_text(chance: F64) -> Text {
-  if chance < 0.0001 { return "under 0.01%" }
-  if chance > 0.5 { return "high" }
-  "{(100.0 * chance).to_fixed(2)}%"
+fn add_chance(edit out: List<u8>, chance: F64) {
+  if chance < 0.0001 { return out.extend("under 0.01%") }
+  if chance > 0.5 { return out.extend("high") }
+  add_hundredths(edit out, 100.0 * chance)
+  out.push('%')
 }
 
-fn candidate_table(dating: Dating, chronologies: [Chronology]) -> Text {
+fn Reporter.add_any_table(self, edit out: List<u8>, dating: Dating) {
   var rows: List<List<Text>> = [
     ["", "last ring", "t-value", "correlation", "overlap", "chronology"],
   ]
@@ -85,9 +138,93 @@ fn candidate_table(dating: Dating, chronologies: [Chronology]) -> Text {
       candidate.t_value.to_fixed(2),
       candidate.correlation.to_fixed(3),
       "{candidate.shared_rings}",
-      chronologies[candidate.chronology].name,
+      @names[candidate.chronology],
     ])
   }
 
-  unicode.format_table(rows, [:left, :right, :right, :right, :right, :left])
+  for line in unicode.format_table(rows, [:left, :right, :right, :right, :right, :left]).lines() {
+    out.extend("  {line}\n")
+  }
+}
+
+// Whether none of a candidate's numbers is wider than its column's heading.
+fn fits_headings(candidate: Candidate) -> Bool {
+  candidate.last_ring.abs() < 99_999
+    and candidate.t_value.abs() < 999.0
+    and candidate.shared_rings <= 9_999_999
+}
+
+// Nearly every table has the same columns, so its numbers can be written into a blank row.
+fn Reporter.add_usual_table(self, edit out: List<u8>, dating: Dating) {
+  out.extend("             last ring  t-value  correlation  overlap  chronology\n")
+  @add_row(edit out, "  best", dating.best)
+  for candidate in dating.runners_up { @add_row(edit out, "  runner-up", candidate) }
+}
+
+inline fn Reporter.add_row(self, edit out: List<u8>, label: Str, candidate: Candidate) {
+  start = out.size
+  out.extend([u8(' '); 53])
+  edit row = out[start..][..53]
+  row[..label.size].copy_from(label)
+  if candidate.last_ring >= 1 {
+    put_digits(edit row[..22], candidate.last_ring)
+  } else {
+    put_text(edit row[..22], years.text(candidate.last_ring))
+  }
+
+  put_fixed(edit row[..31], candidate.t_value, 2)
+  put_fixed(edit row[..44], candidate.correlation, 3)
+  put_digits(edit row, candidate.shared_rings)
+  out.extend(@row_endings[candidate.chronology])
+}
+
+// These three write at the end of a cell.
+fn put_text(edit cell: [u8], text: Str) { cell.last_items(text.size).copy_from(text) }
+
+inline fn put_digits(edit cell: [u8], number: Int) {
+  require number >= 0
+
+  var rest = u64(number), at = cell.size
+  loop {
+    at -= 1
+    cell[at] = '0' + u8(rest % 10)
+    rest /= 10
+    if rest == 0 { return }
+  }
+}
+
+inline fn put_fixed(edit cell: [u8], number: F64, places: Int) {
+  units =
+    in_units(number, F64(10.pow(places))) else return put_text(edit cell, number.to_fixed(places))
+  var rest = units
+  for place in 1..=places {
+    cell[cell.size - place] = '0' + u8(rest % 10)
+    rest /= 10
+  }
+
+  point = cell.size - places - 1
+  cell[point] = '.'
+  put_digits(edit cell[..point], rest)
+}
+
+fn add_hundredths(edit out: List<u8>, number: F64) {
+  units = in_units(number, 100.0) else return out.extend(number.to_fixed(2))
+  out.extend_number(units / 100, 10)
+  out.extend(['.', '0' + u8(units / 10 % 10), '0' + u8(units % 10)])
+}
+
+// Rounds `number` times `per_one` as `to_fixed` does. It's none unless the number is positive and
+// so far from a tie that the rounding of the product can't matter.
+inline fn in_units(number: F64, per_one: F64) -> Size? {
+  scaled = number * per_one
+  nearest = scaled.round_half_even()
+  if not (0.0 < scaled < 1e9 and (scaled - nearest).abs() < 0.499) { return none }
+  Size(try nearest.to_int(0, 1_000_000_000))
+}
+
+// Writes a count with commas between its thousands.
+fn add_count(edit out: List<u8>, count: Int) {
+  if count < 1000 { return out.extend_number(count, 10) }
+  add_count(edit out, count / 1000)
+  out.extend([',', '0' + u8(count / 100 % 10), '0' + u8(count / 10 % 10), '0' + u8(count % 10)])
 }

@@ -1,5 +1,5 @@
-import ./ranking { Candidate }
-import ./timbers { Beam }
+import ./plain_report
+import ./ranking { TValue }
 
 const best = Candidate {
   last_ring: -3,
@@ -19,11 +19,20 @@ const next = Candidate {
 
 const clear = Dating { best, runners_up: [next], tries: 4000, luck: 0.0012, verdict: :clear }
 
+fn named(names: [Str]) -> List<Chronology> {
+  names.map(name => Chronology { name, first_year: 1, widths: [] })
+}
+
 fn report_on(finding: Finding, outer: Outer = :bark, name: Str = "sill") -> Text {
-  chronologies =
-    ["Vale", "Upland oak"].map(region => Chronology { name: region, first_year: 1, widths: [] })
-  beam = Beam { name, outer, widths: [1.0, 2.0] }
-  text(Timbers { beams: [beam], chronologies }, [finding], 50)
+  var part = Part {}
+  Reporter(named(["Vale", "Upland oak"]), 50).add_beam(edit part, name, 2, outer, finding)
+  part.bytes.utf8_lossy() + last_line(part.clear, 1)
+}
+
+fn chance_text(chance: F64) -> Text {
+  var out = List<u8>()
+  add_chance(edit out, chance)
+  out.utf8_lossy()
 }
 
 test "a clear match, in full" {
@@ -76,4 +85,54 @@ test chance_text {
   0.0  => "under 0.01%"
   0.25 => "25.00%"
   1.0  => "high"
+}
+
+fn expect_plain_wording(name: Str, rings: Int, outer: Outer, dating: Dating, names: [Str]) {
+  var part = Part {}
+  Reporter(named(names), 50).add_beam(edit part, name, rings, outer, :scored(dating))
+  expect part.bytes.utf8_lossy() == plain_report.text(name, rings, outer, dating, named(names))
+}
+
+// Sixteenths and thousandths give exact ties and near ones.
+data Numbers { last_ring: i16, shared_rings: u16, correlation: i16, t_value: i16 }
+
+fn Numbers.candidate(self) -> Candidate {
+  Candidate {
+    last_ring: @last_ring,
+    chronology: @shared_rings % 2,
+    shared_rings: @shared_rings,
+    correlation: F64(@correlation % 2001) / 2000.0,
+    t_value: TValue(F64(@t_value) / if @t_value % 3 == 0 { 16.0 } else { 1000.0 }),
+  }
+}
+
+test "any finding is worded as the plain version words it" (
+  names: (Text, Text),
+  rings: u32,
+  outer: Outer,
+  top: Numbers,
+  others: List<Numbers>,
+  tries: u32,
+  luck: u16,
+  verdict: Verdict,
+) {
+  runners_up = others.first_items(3).map(numbers => numbers.candidate())
+  dating = Dating { best: top.candidate(), runners_up, tries, luck: F64(luck) / 100_000.0, verdict }
+  expect_plain_wording(names.0, rings, outer, dating, [names.1, "Vale"])
+}
+
+test "numbers that widen their columns, and odd names, are worded as the plain version words them" {
+  odd = each(
+    Candidate { ..next, last_ring: -99_998 },
+    Candidate { ..next, last_ring: -999_999 },
+    Candidate { ..next, last_ring: 2_147_483_647 },
+    Candidate { ..next, t_value: -998.999 },
+    Candidate { ..next, t_value: -1000.0 },
+    Candidate { ..next, t_value: -0.0, correlation: -0.0001 },
+    Candidate { ..next, t_value: 10_000.0 },
+    Candidate { ..next, shared_rings: 9_999_999 },
+    Candidate { ..next, shared_rings: 10_000_000 },
+  )
+  name = each("Vale", "\u{200e}", "a \u{200f}", "\u{6a6b}\ta\u{1b}", "\u{a0}", "a\u{7f}")
+  expect_plain_wording(name, 1, :bark, Dating { ..clear, runners_up: [odd] }, [name, "Upland oak"])
 }

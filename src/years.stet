@@ -36,6 +36,12 @@ pub fn parse(text: Str) -> i32? {
   i32.of(Written { number, era }.year())
 }
 
+pub fn add(edit out: List<u8>, year: Int) {
+  Written { number, era } = written(year)
+  out.extend_number(number, 10)
+  if era is :bc { out.extend(" BC") }
+}
+
 pub fn text(year: Int) -> Text {
   Written { number, era } = written(year)
   if era is :bc { "{number} BC" } else { "{number}" }
