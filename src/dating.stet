@@ -1,12 +1,13 @@
 // Dates beams against chronologies.
 import ./confidence { Rhythm, Verdict }
+import ./packing { PackedBeam }
 import ./ranking { Candidate, Shortlist }
 import ./rough { team_size }
 import ./screen { Survey }
 import ./search { Master, Search }
 import ./series { edge_rings }
 import ./sliding { PairCount, Track }
-import ./timbers { Beam, Chronology }
+import ./timbers { Chronology }
 
 // A count of shared rings. Those at the edges have no index, and a score takes three that do.
 pub type MinOverlap = Int where 7 <= it < 1 << 32
@@ -50,17 +51,16 @@ pub fn Archive.new(
 
 // Returns a finding for each beam, in order. Beams of similar size are searched for together, so a
 // few hundred at once are quickest.
-pub fn Archive.date(self, beams: [Beam]) -> List<Finding> {
+pub fn Archive.date(self, beams: [PackedBeam]) -> List<Finding> {
   var findings = List.filled(beams.size, Finding.too_few_rings)
-  var order =
-    List.filled_by(beams.size, at => at).filter(at => beams[at].widths.size >= @min_overlap)
-  order.sort_by_int(at => beams[at].widths.size)
+  var order = List.filled_by(beams.size, at => at).filter(at => beams[at].rings >= @min_overlap)
+  order.sort_by_int(at => beams[at].rings)
 
   var survey = Survey()
   for team in order.chunks(team_size) {
     var places = List<Int>(), tracks = List<Track>()
     for at in team {
-      indexes = series.detrend(beams[at].widths)
+      indexes = series.detrend(beams[at].widths())
       if series.varies(indexes) {
         places.push(at)
         tracks.push(Track(indexes))

@@ -1,17 +1,18 @@
+import ./packing { PackedBeams }
 import ./plain
 import ./sample
 import ./series { Width }
 
 fn regions(seed: Int) -> List<Chronology> { sample.make(seed, 0, 3, 400).chronologies }
 
-fn beam_of(widths: [Width]) -> Beam { Beam { name: "beam", outer: :bark, widths } }
-
 fn finding_for(
   widths: [Width],
   chronologies: [Chronology],
   min_overlap: MinOverlap = 50,
 ) -> Finding {
-  Archive(chronologies, [widths.size], min_overlap).date([beam_of(widths)])[0]
+  var beams = PackedBeams()
+  beams.add("beam", :bark, widths)
+  Archive(chronologies, [widths.size], min_overlap).date(beams.range(0, 1))[0]
 }
 
 fn dating_for(widths: [Width], chronologies: [Chronology]) -> Dating {

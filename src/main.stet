@@ -50,26 +50,20 @@ fn date(files: Files, min_overlap: MinOverlap) {
     all.chronologies.append(chronologies)
   }
 
-  if all.beams.is_empty() { fail Failure.bad_input("the files hold no beam to date") }
+  if all.beams.count == 0 { fail Failure.bad_input("the files hold no beam to date") }
   if all.chronologies.is_empty() { fail Failure.bad_input("the files hold no chronology") }
-  archive = Archive(all.chronologies, all.beams.map(beam => beam.widths.size), min_overlap)
+  archive = Archive(all.chronologies, all.beams.ring_counts.keys(), min_overlap)
   reporter = Reporter(all.chronologies, min_overlap)
   clear = cores.fold(
-    batches(all.beams.size),
+    batches(all.beams.count),
     :in_order,
     0,
     ((from, to)) => {
-      beams = all.beams[from..to]
+      beams = all.beams.range(from, to)
       var part = Part {}
       part.bytes.reserve(usual_report_bytes * beams.size)
       for at, finding in archive.date(beams) {
-        reporter.add_beam(
-          edit part,
-          beams[at].name,
-          beams[at].widths.size,
-          beams[at].outer,
-          finding,
-        )
+        reporter.add_beam(edit part, beams[at].name, beams[at].rings, beams[at].outer, finding)
       }
 
       part
@@ -80,7 +74,7 @@ fn date(files: Files, min_overlap: MinOverlap) {
     },
   )
 
-  print(report.last_line(clear, all.beams.size))
+  print(report.last_line(clear, all.beams.count))
 }
 
 const usual_report_bytes = 600

@@ -1,6 +1,8 @@
+import ./plain_timbers
+
 test "a sample's file reads back as the same timbers" (seed: u16) {
   sample = make(seed, 6, 2, 250)
-  found = timbers.parse(sample.file_text())
+  found = plain_timbers.unpacked(timbers.parse(sample.file_text()))
   expect found.beams == sample.beams.map(known => known.beam)
   expect found.chronologies == sample.chronologies
 }

@@ -1,12 +1,14 @@
 // Reads the files that hold beams and chronologies. README.md describes the format.
+import ./digits { WholeNumbers }
 import ./felling { LostRings, Outer }
+import ./packing { PackedBeams }
 import ./series { Width }
 import ./years
 
 // Widths run from the oldest ring to the youngest.
 pub data Beam { name: Text, outer: Outer, widths: List<Width> }
 pub data Chronology { name: Text, first_year: i32, widths: List<Width> }
-pub data Timbers { beams: List<Beam> = [], chronologies: List<Chronology> = [] }
+pub data Timbers { beams: PackedBeams = PackedBeams(), chronologies: List<Chronology> = [] }
 
 pub type Problem =
   | not_utf8
@@ -32,80 +34,122 @@ pub fn Problem.message(self) -> Text {
 }
 
 // A line that isn't blank or a comment, split after its first word.
-type Line { number: Int, text: Str, keyword: Str, rest: Str }
+type Line { start: Size, keyword: Str, rest: Str }
 
 fn Line.is_heading(self) -> Bool { @keyword == "beam" or @keyword == "chronology" }
 
-fn Line.mistake(self, problem: Problem) -> Mistake { Mistake { line_number: @number, problem } }
+// `at` is where a line begins, or the end of the text.
+type Cursor { text: Str, at: Size = 0 }
 
-pub fn parse(file: [u8]) -> Timbers {
-  lines = meaningful_lines(file)
-  var timbers = Timbers {}, at = 0
-  while at < lines.size {
-    heading = lines[at]
-    if not heading.is_heading() { fail heading.mistake(:expected_heading) }
-    if heading.rest.is_empty() { fail heading.mistake(:no_name) }
-
-    below = lines[at + 1..]
-    body = below[..below.find_where(line => line.is_heading()) else below.size]
-    if body.is_empty() { fail heading.mistake(:no_widths) }
-    if heading.keyword == "beam" {
-      outer = parse_outer(body[0]) else fail body[0].mistake(:expected_outer)
-      timbers.beams.push(Beam {
-        name: heading.rest,
-        outer,
-        widths: parse_widths(heading, body[1..]),
-      })
-    } else {
-      first_year = parse_first_year(body[0]) else fail body[0].mistake(:expected_first_year)
-      widths = parse_widths(heading, body[1..])
-      timbers.chronologies.push(Chronology { name: heading.rest, first_year, widths })
-    }
-
-    at += 1 + body.size
+fn Cursor.next_line(edit self) -> Line? {
+  while @at < @text.size {
+    start = @at
+    end = start + @text.bytes[start..].find_or_end('\n')
+    @at = min(end + 1, @text.size)
+    line = @text[start..end].trim()
+    if line.is_empty() or line[0] == '#' { continue }
+    keyword = line.words().first() else panic("the line isn't blank")
+    return Line { start, keyword, rest: line[keyword.size..].trim() }
   }
 
+  none
+}
+
+// Lines are only counted once there's a mistake.
+fn mistake_at(text: [u8], offset: Int, problem: Problem) -> Mistake {
+  Mistake { line_number: 1 + text[..offset].count(byte => byte == '\n'), problem }
+}
+
+fn Cursor.mistake(self, line: Line, problem: Problem) -> Mistake {
+  mistake_at(@text, line.start, problem)
+}
+
+pub fn parse(file: [u8]) -> Timbers {
+  bytes = file.strip_prefix("\u{feff}") else file
+  text = bytes.utf8()
+    else fail mistake_at(bytes, bytes.find_invalid_utf8() else panic("it isn't valid"), :not_utf8)
+  var timbers = Timbers {}, cursor = Cursor { text }, widths = Widths {}
+  var next = cursor.next_line()
+  while next is some(heading) {
+    if not heading.is_heading() { fail cursor.mistake(heading, :expected_heading) }
+    if heading.rest.is_empty() { fail cursor.mistake(heading, :no_name) }
+    detail = cursor.next_line() else fail cursor.mistake(heading, :no_widths)
+    if detail.is_heading() { fail cursor.mistake(heading, :no_widths) }
+
+    name = heading.rest
+    if heading.keyword == "beam" {
+      outer = parse_outer(detail) else fail cursor.mistake(detail, :expected_outer)
+      next = cursor.read_widths(heading, edit widths)
+      if widths.others.is_empty() {
+        timbers.beams.add_whole(name, outer, edit widths.whole.values)
+      } else {
+        timbers.beams.add(name, outer, widths.others)
+      }
+    } else {
+      first_year = parse_first_year(detail) else fail cursor.mistake(detail, :expected_first_year)
+      next = cursor.read_widths(heading, edit widths)
+      if widths.others.is_empty() { widths.widen() }
+      timbers.chronologies.push(Chronology { name, first_year, widths: widths.others.take() })
+    }
+  }
+
+  timbers.beams.shrink()
   timbers
 }
 
-fn meaningful_lines(file: [u8]) -> List<Line> {
-  without_byte_order_mark = file.strip_prefix("\u{feff}") else file
-  var lines = List<Line>(), number = 0
-  for bytes in without_byte_order_mark.split('\n') {
-    number += 1
-    text = bytes.trim().utf8() else fail Mistake { line_number: number, problem: :not_utf8 }
-    keyword = text.words().first() else continue
-    if keyword.starts_with("#") { continue }
-    lines.push(Line { number, text, keyword, rest: text[keyword.size..].trim() })
-  }
-
-  lines
-}
-
 fn parse_outer(line: Line) -> Outer? {
-  match line.text.words().list() {
-    ["outer", "bark"] => :bark
-    ["outer", "missing"] => :missing(1)
-    ["outer", "missing", count] => :missing(try LostRings.of(try count.parse_digits(10)))
-    else => none
-  }
+  if line.keyword != "outer" { return none }
+  if line.rest == "bark" { return :bark }
+  count = try line.rest.strip_prefix("missing")
+  if count.is_empty() { return :missing(1) }
+  if not count[0].is_space() { return none }
+  :missing(try LostRings.of(try count.trim().parse_digits(10)))
 }
 
 fn parse_first_year(line: Line) -> i32? {
   if line.keyword == "first-year" { years.parse(line.rest) } else { none }
 }
 
-fn parse_widths(heading: Line, lines: [Line]) -> List<Width> {
-  if lines.is_empty() { fail heading.mistake(:no_widths) }
+// A series' widths are in `whole` until one doesn't fit there, and then they're all in `others`.
+type Widths { whole: WholeNumbers = WholeNumbers(), others: List<Width> = [] }
 
-  var widths = List<Width>()
-  for line in lines {
-    for word in line.text.words() {
-      widths.push(parse_width(word) else fail line.mistake(:bad_width(word)))
+fn Widths.widen(edit self) { @others = @whole.values.map(width => Width(F64(width))) }
+
+fn Widths.push(edit self, width: Width) {
+  if @others.is_empty() {
+    if width.to_int(0, 65_535) is some(whole) and F64(whole).bits() == width.bits() {
+      return @whole.values.push(u16(whole))
     }
+
+    @widen()
   }
 
-  widths
+  @others.push(width)
+}
+
+// Reads up to the next heading, and returns that.
+fn Cursor.read_widths(edit self, heading: Line, edit widths: Widths) -> Line? {
+  widths.whole.values.clear()
+  widths.others.clear()
+  loop {
+    if widths.others.is_empty() and @at < @text.size { @at = widths.whole.add_lines(@text, @at) }
+    next = @next_line()
+    if next is some(line) and not line.is_heading() {
+      @add_width(line, line.keyword, edit widths)
+      for word in line.rest.words() { @add_width(line, word, edit widths) }
+      continue
+    }
+
+    if widths.whole.values.is_empty() and widths.others.is_empty() {
+      fail @mistake(heading, :no_widths)
+    }
+
+    return next
+  }
+}
+
+fn Cursor.add_width(self, line: Line, word: Str, edit widths: Widths) {
+  widths.push(parse_width(word) else fail @mistake(line, :bad_width(word)))
 }
 
 fn parse_width(word: Str) -> Width? { Width.of(try word.to_float()) }
