@@ -4,6 +4,7 @@ import cores
 import io
 import system
 import ./dating { Archive, MinOverlap }
+import ./pieces { Cutter, Piece, Reading }
 import ./report { Part, Reporter }
 import ./rough { team_size }
 import ./sample { BeamCount, ChronologyCount, YearCount }
@@ -35,21 +36,43 @@ SampleOptions is cli.Cli
 // The ways that a run can fail. A Text is the message for the user.
 type Failure = bad_input(Text) | read_failed(Text) | write_failed(Text) | reader_left
 
+type Input { reader: io.Reader, cutter: Cutter, has_ended: Bool = false }
+
+fn Input.next_piece(edit self) -> Piece? {
+  while not @has_ended {
+    if @reader.next() is some(chunk) {
+      if @cutter.add(chunk) is some(piece) { return piece }
+    } else {
+      @has_ended = true
+    }
+  }
+
+  @cutter.finish()
+}
+
+fn read_pieces(file: cli.FileOrDash) -> Reading {
+  input = Input { reader: io.reader_or_stdin(file.path()), cutter: Cutter() }
+  (reading, _) = cores.fold_stream(
+    input,
+    Input.next_piece,
+    :in_order,
+    Reading(),
+    piece => piece.read(),
+    Reading.append,
+  )
+  reading
+}
+
 fn read_timbers(file: cli.FileOrDash) -> Timbers {
-  contents = io.reader_or_stdin(file.path()).read_all() catch e { fail Failure.read_failed("{e}") }
-  timbers.parse(contents) catch mistake {
+  reading = read_pieces(file) catch e { fail Failure.read_failed("{e}") }
+  reading.finish() catch mistake {
     fail Failure.bad_input("{file.text()}:{mistake.line_number}: {mistake.problem.message()}")
   }
 }
 
 fn date(files: Files, min_overlap: MinOverlap) {
   var all = Timbers {}
-  for file in files {
-    Timbers { beams, chronologies } = read_timbers(file)
-    all.beams.append(beams)
-    all.chronologies.append(chronologies)
-  }
-
+  for file in files { all.append(read_timbers(file)) }
   if all.beams.count == 0 { fail Failure.bad_input("the files hold no beam to date") }
   if all.chronologies.is_empty() { fail Failure.bad_input("the files hold no chronology") }
   archive = Archive(all.chronologies, all.beams.ring_counts.keys(), min_overlap)

@@ -1,4 +1,5 @@
 // Reads the files that hold beams and chronologies. README.md describes the format.
+import masks
 import ./digits { WholeNumbers }
 import ./felling { LostRings, Outer }
 import ./packing { PackedBeams }
@@ -9,6 +10,12 @@ import ./years
 pub data Beam { name: Text, outer: Outer, widths: List<Width> }
 pub data Chronology { name: Text, first_year: i32, widths: List<Width> }
 pub data Timbers { beams: PackedBeams = PackedBeams(), chronologies: List<Chronology> = [] }
+
+pub fn Timbers.append(edit self, take later: Timbers) {
+  Timbers { beams, chronologies } = take later
+  @beams.append(beams)
+  @chronologies.append(chronologies)
+}
 
 pub type Problem =
   | not_utf8
@@ -36,7 +43,11 @@ pub fn Problem.message(self) -> Text {
 // A line that isn't blank or a comment, split after its first word.
 type Line { start: Size, keyword: Str, rest: Str }
 
-fn Line.is_heading(self) -> Bool { @keyword == "beam" or @keyword == "chronology" }
+pub fn begins_series(keyword: [u8]) -> Bool {
+  keyword == "beam".bytes or keyword == "chronology".bytes
+}
+
+fn Line.is_heading(self) -> Bool { begins_series(@keyword) }
 
 // `at` is where a line begins, or the end of the text.
 type Cursor { text: Str, at: Size = 0 }
@@ -55,17 +66,26 @@ fn Cursor.next_line(edit self) -> Line? {
   none
 }
 
-// Lines are only counted once there's a mistake.
+pub simd fn count_line_feeds(text: [u8]) -> Int {
+  var count = 0, at = 0
+  while at + 64 <= text.size {
+    count += masks.bitmask_x64(k => text[at + k] == '\n').count_ones()
+    at += 64
+  }
+
+  count + text[at..].count(byte => byte == '\n')
+}
+
 fn mistake_at(text: [u8], offset: Int, problem: Problem) -> Mistake {
-  Mistake { line_number: 1 + text[..offset].count(byte => byte == '\n'), problem }
+  Mistake { line_number: 1 + count_line_feeds(text[..offset]), problem }
 }
 
 fn Cursor.mistake(self, line: Line, problem: Problem) -> Mistake {
   mistake_at(@text, line.start, problem)
 }
 
-pub fn parse(file: [u8]) -> Timbers {
-  bytes = file.strip_prefix("\u{feff}") else file
+// Reads a file with no byte-order mark, or a piece of one that begins at a heading.
+pub fn parse(bytes: [u8]) -> Timbers {
   text = bytes.utf8()
     else fail mistake_at(bytes, bytes.find_invalid_utf8() else panic("it isn't valid"), :not_utf8)
   var timbers = Timbers {}, cursor = Cursor { text }, widths = Widths {}

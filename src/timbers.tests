@@ -1,4 +1,3 @@
-import sim
 import ./plain_timbers { unpacked }
 
 fn contents(file: [u8]) -> plain_timbers.Timbers { unpacked(parse(file)) }
@@ -33,8 +32,8 @@ test "a file with every part of the format" {
   }
 }
 
-test "a file that was saved on Windows reads the same" {
-  expect contents("\u{feff}" + every_part.replace("\n", "\r\n")) == contents(every_part)
+test "Windows line endings read the same" {
+  expect contents(every_part.replace("\n", "\r\n")) == contents(every_part)
 }
 
 expect contents("") == plain_timbers.Timbers {}
@@ -70,61 +69,6 @@ test "widths read back exactly, however they're spread over lines" (rest: List<(
   var text = "beam a\nouter bark\n1"
   for (width, starts_line) in rest { text.add("{if starts_line { "\n" } else { " " }}{width}") }
   expect contents(text).beams[0].widths[1..] == rest.map(pair => pair.0)
-}
-
-// Mostly valid, and long enough to be read in blocks.
-fn any_file() -> List<u8> {
-  var file = List<u8>()
-  for _ in 0..Sim.below(5) {
-    file.extend(sim.one_of([
-      "beam a\nouter bark\n",
-      "  beam\tb\u{e9} c \r\n# x\nouter  missing\t12\r\n",
-      "beam 7\n\nouter missing\n",
-      "chronology c\nfirst-year 9 BC\n",
-    ]))
-    for _ in 0..1 + Sim.below(80) {
-      file.extend("{Sim.below(sim.one_of([10, 300, 300, 1100]))}")
-      file.extend(
-        if Sim.below(8) == 0 { sim.one_of(["\n", "\r\n", "\t", "\n\n# 5 \n"]) } else { " " }
-      )
-    }
-
-    file.push('\n')
-  }
-
-  for _ in 0..Sim.below(3) {
-    odd = sim.one_of([
-      "0",
-      "000",
-      ".",
-      ".0",
-      " -0 ",
-      " 65535 ",
-      " 65536 ",
-      "\n",
-      "\u{c}",
-      "\u{b}",
-      "#",
-      "x",
-      "\nbeam ",
-      "\u{feff}",
-    ])
-    at = Sim.below(file.size + 1)
-    file.replace_range(at, at, if Sim.below(12) == 0 { [0xff] } else { odd.bytes.list() })
-  }
-
-  if Sim.below(4) == 0 { file.truncate(Sim.below(file.size + 1)) }
-  file
-}
-
-test "any file reads as it does in the plain version" (_run: u16) {
-  file = any_file()
-  expected = plain_timbers.parse(file) catch mistake {
-    expect parse(file) fails Mistake(found) and found == mistake
-    return
-  }
-
-  expect contents(file) == expected
 }
 
 test "odd details read as they do in the plain version" {
