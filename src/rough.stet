@@ -110,17 +110,19 @@ pub fn Strip.new(items: [i32]) -> Strip {
   Strip { bytes, stride }
 }
 
-// For each kind of term and each member, one step's four multipliers.
-type Step = [[[i8; 4]; team_size]; terms]
+// One step's four multipliers, for each member.
+type Step = [[i8; 4]; team_size]
 
 pub type Team {
-  steps: List<Step>,
+  steps_each: Size,
+  steps: List<Step>,  // All of one term's, and then the next's.
   // What to add to the sum at each shift of a group. It takes away what `bias` put in.
   offsets: [[i32; group_size]; team_size] = [[0; group_size]; team_size],
 }
 
 pub fn Team.new(longest: Size) -> Team {
-  Team { steps: List.filled(longest.ceil_div(step_size), [[[0; 4]; team_size]; terms]) }
+  steps_each = longest.ceil_div(step_size)
+  Team { steps_each, steps: List.filled(terms * steps_each, [[0; 4]; team_size]) }
 }
 
 // `items` come from `round_beam`. `extra` is added to each of this member's sums.
@@ -130,35 +132,23 @@ pub simd fn Team.set(edit self, member: Size, items: [i32], extra: i32) {
   var totals = [[i32(0); lanes]; group_size]
   for start in 0..items.size by row_size {
     row = items[start..][..row_size]
-    var h = [[i32(0); lanes]; group_size], differences = [[i32(0); lanes]; terms]
+    var rings = [[i32(0); lanes]; group_size]
     for ring in 0..group_size {
-      for lane in 0..lanes { h[ring][lane] = row[group_size * lane + ring] }
-      for lane in 0..lanes { totals[ring][lane] += h[ring][lane] }
-    }
-
-    for lane in 0..lanes {
-      (a, b, c, d) = (h[0][lane], h[1][lane], h[2][lane], h[3][lane])
-      differences[0][lane] = d - c - b + a
-      differences[1][lane] = b - a
-      differences[2][lane] = c - d
-      differences[3][lane] = c - a
-      differences[4][lane] = a
-      differences[5][lane] = -c
-      differences[6][lane] = d - b
-      differences[7][lane] = b
-      differences[8][lane] = -d
+      for lane in 0..lanes { rings[ring][lane] = row[group_size * lane + ring] }
+      for lane in 0..lanes { totals[ring][lane] += rings[ring][lane] }
     }
 
     var narrow = [[i8(0); lanes]; terms]
-    for term in 0..terms {
-      for lane in 0..lanes { narrow[term][lane] = i8(differences[term][lane]) }
+    for lane in 0..lanes {
+      all = beam_terms(rings[0][lane], rings[1][lane], rings[2][lane], rings[3][lane])
+      for term in 0..terms { narrow[term][lane] = i8(all[term]) }
     }
 
     first = start / step_size
-    for at in 0..min(row_size / step_size, @steps.size - first) {
-      edit step = @steps[first + at]
-      for term in 0..terms {
-        for k in 0..4 { step[term][member][k] = narrow[term][4 * at + k] }
+    count = min(row_size / step_size, @steps_each - first)
+    for term in 0..terms {
+      for at, edit step in @steps[term * @steps_each + first..][..count] {
+        for k in 0..4 { step[member][k] = narrow[term][4 * at + k] }
       }
     }
   }
@@ -168,90 +158,145 @@ pub simd fn Team.set(edit self, member: Size, items: [i32], extra: i32) {
   }
 }
 
-// For `count` rows of shifts from `first` on, passes `visit` a member, a row's number, and the
-// highest sum of products in each of that row's groups. Call it from a `simd fn`.
-pub inline fn slide(
-  team: Team,
-  strip: Strip,
-  first: Size,
-  count: Size,
-  visit: fn(Int, Int, [i32; lanes]),
-) {
-  require first % group_size == 0
+// Each three are for one *part* of the identity for neighbors. A part is itself worked out by the
+// identity for items two apart, from a shared term, an early one and a late one.
+inline fn beam_terms(a: i32, b: i32, c: i32, d: i32) -> [i32; terms] {
+  [d - c - b + a, b - a, c - d, c - a, a, -c, d - b, b, -d]
+}
 
-  for row in 0..count - 1 by 2 {
-    slide_rows<2>(
-      team,
-      strip,
-      first + row * row_size,
-      (member, at, highest) => visit(member, row + at, highest),
-    )
+// Rows that are slid together. A team's sums for them take 24 of AVX-512's 32 registers.
+const tile_rows = 3
+
+type Sums = [i32; lanes]
+type Tile<rows> = [[Sums; rows]; team_size]
+
+// A part's sums for a group's first two shifts, and the negated ones for its last two.
+type Part { early: Tile<tile_rows>, late: Tile<tile_rows> }
+
+pub type Row = [F32; lanes]
+
+// For each member, the highest weighted sum of products in each group.
+pub type Scores {
+  pub readonly rows_each: Size,
+  rows: List<Row>,
+  pub readonly highest: [Row; team_size],  // Of all the member's rows.
+  // Scratch space. If it were an array, the compiler would unroll the loops over it, and make extra
+  // copies of the sums.
+  parts: List<Part>,
+}
+
+pub fn Scores.new() -> Scores {
+  zeros: Tile<tile_rows> = [[[0; lanes]; tile_rows]; team_size]
+  parts = List.filled(3, Part { early: zeros, late: zeros })
+  Scores { rows_each: 0, rows: [], highest: [[0.0; lanes]; team_size], parts }
+}
+
+// Makes room for another team. Rows keep their old scores until they're slid.
+pub fn Scores.reset(edit self, members: Size, rows_each: Size) {
+  @rows_each = rows_each
+  @rows.reserve_exact(members * rows_each - @rows.size)
+  @rows.grow_to(members * rows_each, [0.0; lanes])
+  @highest = [[0.0; lanes]; team_size]
+}
+
+pub inline fn Scores.of(self, member: Size) -> [Row] { @rows[member * @rows_each..][..@rows_each] }
+
+// `count` rows of shifts from `first` on, whose scores go in the rows from `into` on.
+pub data Stretch { first: Size, count: Size, into: Size }
+
+// `weights` has a list for each member, with a factor for each group of the stretch.
+pub simd fn Scores.slide(edit self, team: Team, strip: Strip, stretch: Stretch, weights: [[F32]]) {
+  require stretch.first % group_size == 0, weights.size <= team_size
+
+  var row: Size = 0
+  while row + tile_rows <= stretch.count {
+    sum_parts<tile_rows>(edit @parts, team, strip, stretch.first + row * row_size)
+    @combine_parts<tile_rows>(team, weights, row, stretch.into + row)
+    row += tile_rows
   }
 
-  if count % 2 == 1 {
-    slide_rows<1>(
-      team,
-      strip,
-      first + (count - 1) * row_size,
-      (member, _, highest) => visit(member, count - 1, highest),
-    )
+  if stretch.count - row == 2 {
+    sum_parts<2>(edit @parts, team, strip, stretch.first + row * row_size)
+    @combine_parts<2>(team, weights, row, stretch.into + row)
+  } else if stretch.count - row == 1 {
+    sum_parts<1>(edit @parts, team, strip, stretch.first + row * row_size)
+    @combine_parts<1>(team, weights, row, stretch.into + row)
   }
 }
 
-inline fn slide_rows<rows>(
-  team: Team,
-  strip: Strip,
-  first: Int,
-  visit: fn(Int, Int, [i32; lanes]),
-) {
-  // The inner use of the identity. Both sums carry on from the product that they share. `later` is
-  // for the shift that's two years on, and has the wrong sign.
-  var earlier = [[[[i32(0); lanes]; rows]; team_size]; 3]
-  var later = [[[[i32(0); lanes]; rows]; team_size]; 3]
-  for part in 0..3 {
-    var common = [[[i32(0); lanes]; rows]; team_size]
-    add_products<rows>(edit common, team, strip, first, 3 * part)
-    var sums = common
-    add_products<rows>(edit sums, team, strip, first, 3 * part + 1)
-    earlier[part] = sums
-    add_products<rows>(edit common, team, strip, first, 3 * part + 2)
-    later[part] = common
+// The early and the late sums both carry on from the shared one. They're in separate loops, so that
+// the shared sums wait in memory and not in registers.
+inline fn sum_parts<rows>(edit parts: [Part], team: Team, strip: Strip, first: Size) {
+  for number, edit part in parts {
+    var sums = [[[i32(0); lanes]; rows]; team_size]
+    add_term<rows>(edit sums, team, strip, first, 3 * number)
+    save<rows>(edit part.late, sums)
+    add_term<rows>(edit sums, team, strip, first, 3 * number + 1)
+    save<rows>(edit part.early, sums)
   }
 
-  // The outer use of it.
+  for number, edit part in parts {
+    var sums = [[[i32(0); lanes]; rows]; team_size]
+    for member in 0..team_size {
+      for row in 0..rows { sums[member][row] = part.late[member][row] }
+    }
+
+    add_term<rows>(edit sums, team, strip, first, 3 * number + 2)
+    save<rows>(edit part.late, sums)
+  }
+}
+
+inline fn save<rows>(edit into: Tile<tile_rows>, sums: Tile<rows>) {
   for member in 0..team_size {
+    for row in 0..rows { into[member][row] = sums[member][row] }
+  }
+}
+
+inline fn Scores.combine_parts<rows>(
+  edit self,
+  team: Team,
+  weights: [[F32]],
+  first_row: Size,
+  into: Size,
+) {
+  require weights.size <= team_size
+
+  parts = @parts[..3]
+  for member, all_weights in weights {
     offsets = team.offsets[member]
+    factors = all_weights[lanes * first_row..][..lanes * rows]
+    edit saved = @rows[member * @rows_each + into..][..rows]
+    var highest = @highest[member]
     for row in 0..rows {
-      var highest = [i32(0); lanes]
+      all_weights.prefetch(lanes * (first_row + tile_rows + row))
+      var scores = [F32(0); lanes]
       for lane in 0..lanes {
-        (early, late) = (earlier[0][member][row][lane], later[0][member][row][lane])
-        at_0 = offsets[0] +% early +% earlier[1][member][row][lane]
-        at_1 = offsets[1] -% early +% earlier[2][member][row][lane]
-        at_2 = offsets[2] -% late -% later[1][member][row][lane]
-        at_3 = offsets[3] +% late -% later[2][member][row][lane]
-        highest[lane] = max(max(at_0, at_1), max(at_2, at_3))
+        (early, late) = (parts[0].early[member][row][lane], parts[0].late[member][row][lane])
+        at_0 = offsets[0] +% early +% parts[1].early[member][row][lane]
+        at_1 = offsets[1] -% early +% parts[2].early[member][row][lane]
+        at_2 = offsets[2] -% late -% parts[1].late[member][row][lane]
+        at_3 = offsets[3] +% late -% parts[2].late[member][row][lane]
+        scores[lane] = F32(max(max(at_0, at_1), max(at_2, at_3))) * factors[lanes * row + lane]
       }
 
-      visit(member, row, highest)
+      for lane in 0..lanes {
+        highest[lane] = if scores[lane] > highest[lane] { scores[lane] } else { highest[lane] }
+      }
+
+      saved[row] = scores
     }
+
+    @highest[member] = highest
   }
 }
 
 // The innermost loop is one dot-product instruction, which has no check for overflow. See
 // `max_beam_size`.
-inline fn add_products<rows>(
-  edit sums: [[[i32; lanes]; rows]; team_size],
-  team: Team,
-  strip: Strip,
-  first: Int,
-  term: Int,
-) {
-  require 0 <= term < terms
-
-  bytes = strip.bytes[term * strip.stride + first..][
-    ..step_size * team.steps.size + rows * row_size - step_size
-  ]
-  for at, step in team.steps {
+inline fn add_term<rows>(edit sums: Tile<rows>, team: Team, strip: Strip, first: Size, term: Int) {
+  steps = team.steps[term * team.steps_each..][..team.steps_each]
+  bytes =
+    strip.bytes[term * strip.stride + first..][..step_size * (steps.size - 1) + rows * row_size]
+  for at, step in steps {
     var years = [[u8(0); row_size]; rows]
     for row in 0..rows {
       for k in 0..row_size { years[row][k] = bytes[step_size * at + row_size * row + k] }
@@ -259,19 +304,22 @@ inline fn add_products<rows>(
 
     for member in 0..team_size {
       var rings = [i8(0); row_size]
-      for k in 0..row_size { rings[k] = step[term][member][k % 4] }
+      for k in 0..row_size { rings[k] = step[member][k % 4] }
       for row in 0..rows {
-        x = years[row]
         for lane in 0..lanes {
-          k = 4 * lane
-          sums[member][row][lane] = sums[member][row][lane] +% (
-            i32(x[k]) * i32(rings[k]) + i32(x[k + 1]) * i32(rings[k + 1])
-              + i32(x[k + 2]) * i32(rings[k + 2]) + i32(x[k + 3]) * i32(rings[k + 3])
-          )
+          sums[member][row][lane] =
+            sums[member][row][lane] +% four_products(years[row], rings, 4 * lane)
         }
       }
     }
   }
+}
+
+inline fn four_products(years: [u8; row_size], rings: [i8; row_size], at: Int) -> i32 {
+  i32(years[at]) * i32(rings[at])
+    + i32(years[at + 1]) * i32(rings[at + 1])
+    + i32(years[at + 2]) * i32(rings[at + 2])
+    + i32(years[at + 3]) * i32(rings[at + 3])
 }
 
 // Adds up a row by halves, which takes four vector additions.

@@ -14,28 +14,34 @@ fn expect_exact_sums(beams: [List<F32>], chronology: [F32], first: Size, count: 
   years = round_chronology(zeros(3) + chronology.list() + zeros(room)).items
   rings =
     beams.map(beam => round_beam(beam + zeros(beam.size.round_up(row_size) - beam.size)).items)
-  var team = Team(longest), visits = 0
+  var team = Team(longest), scores = Scores()
   for member, items in rings { team.set(member, items, i32(member)) }
+  weights = List.filled_by(count * lanes, group => F32(1 << (group % 3)))
+  scores.reset(beams.size, count + 1)
+  scores.slide(team, Strip(years), Stretch { first, count, into: 1 }, beams.map(_ => weights[..]))
 
-  slide(team, Strip(years), first, count, (member, row, highest) => {
-    if member >= beams.size { return }
-    visits += 1
-    for lane in 0..lanes {
+  for member, beam in beams {
+    var highest = [F32(0); lanes]
+    for group in 0..count * lanes {
       sums = List.filled_by(group_size, at => {
-        shift = first + row * row_size + lane * group_size + at
         var sum = member
-        for ring in 0..beams[member].size { sum += rings[member][ring] * years[shift + ring] }
-        sum
+        for ring in 0..beam.size {
+          sum += rings[member][ring] * years[first + group * group_size + at + ring]
+        }
+
+        F32(sum) * weights[group]
       })
 
-      expect sums.max() == Int(highest[lane])
+      score = scores.of(member)[1 + group / lanes][group % lanes]
+      expect sums.max() == score
+      highest[group % lanes] = max(highest[group % lanes], score)
     }
-  })
 
-  expect visits == beams.size * count
+    expect scores.highest[member] == highest
+  }
 }
 
-type RowCount = Int where 0 <= it <= 3
+type RowCount = Int where 0 <= it <= 5
 
 test "a team's sums are those of its rounded series" (
   seed: u32,
@@ -49,7 +55,7 @@ test "a team's sums are those of its rounded series" (
 
 test "a full team, of sizes on either side of a step's and a row's" {
   beams = [1, 3, 15, 16, 17, 63, 64, 65].map(size => noise(size, size))
-  expect_exact_sums(beams, noise(0, 300), 0, 3)
+  expect_exact_sums(beams, noise(0, 300), 0, each(3, 4, 5))
 }
 
 test "the longest beam and the most extreme terms don't overflow" {

@@ -5,10 +5,8 @@
 import masks
 import ./pattern { Means, Pattern, margin }
 import ./reference { Reference, SizeRange }
-import ./rough { Team, group_size, lanes, row_size, step_size, team_size }
+import ./rough { Row, Scores, Stretch, Team, group_size, lanes, row_size, step_size, team_size }
 import ./sliding { PairCount }
-
-pub type Row = [F32; lanes]
 
 // Chronologies that are screened in one go.
 pub type Screen {
@@ -36,18 +34,26 @@ pub fn Screen.new(
   Screen { references, ranges, min_pairs, rounding, means }
 }
 
-// The rows that cover one reference.
-type Span { first_shift: Int, first_row: Size, rows: Size }
+// Where a row of a survey begins.
+type Place { reference: Size, shift: Int }
+
+// A row in which some member may hang over an end of its chronology, which has this many items.
+type Edge { row: Size, years: Size }
+
+// The groups from the start of a row on that are leads, as a bit for each.
+type Mark { row: Size = 0, groups: u64 = 0 }
+
+// Rows are searched this many at a time, which fills a mark.
+const rows_per_mark = 4
 
 // A team's rough scores. It can be used again, to save allocating its rows.
 pub type Survey {
-  spans: List<Span> = [],
-  // For each member, the highest reach in each group, apart from the beam's own rounding.
-  reaches: List<Row> = [],
-  rows_each: Size = 0,
-  marks: List<Mark> = [],
-  highest: [Row; team_size] = [[0.0; lanes]; team_size],  // For each member and lane.
-  ranges: [Size; team_size] = [0; team_size],
+  // A score is the highest reach in a group, apart from the beam's own rounding.
+  scores: Scores = Scores(),
+  places: List<Place> = [],
+  edges: List<Edge> = [],
+  ranges: [Size; team_size] = [0; team_size],  // For each member, its range of sizes.
+  marks: List<Mark> = [],                      // Scratch space.
 }
 
 pub fn Survey.new() -> Survey { Survey {} }
@@ -67,53 +73,45 @@ pub fn Screen.survey(self, beams: [Pattern], edit survey: Survey) {
 
   // A multiple of a step, so that some of the loads are aligned.
   first_shift = -(longest - @min_pairs).round_up(step_size)
-  survey.spans.clear()
-  survey.rows_each = 0
-  for reference in @references {
-    rows = (reference.size - @min_pairs - first_shift) / row_size + 1
-    survey.spans.push(Span { first_shift, first_row: survey.rows_each, rows })
-    survey.rows_each += rows
-  }
-
-  survey.reaches.grow_to(team_size * survey.rows_each, [0.0; lanes])
-  survey.marks.grow_to(survey.rows_each, Mark {})
-  survey.highest = [[0.0; lanes]; team_size]
-  for at, reference in @references { survey.fill(team, reference, survey.spans[at]) }
-}
-
-simd fn Survey.fill(edit self, team: Team, reference: Reference, span: Span) {
-  var highest = @highest
-  ranges = @ranges
-  rows_each = @rows_each
-  edit reaches = @reaches[span.first_row..]
-  rough.slide(
-    team,
-    reference.strip,
-    reference.lead + span.first_shift,
-    span.rows,
-    (member, row, sums) => {
-      inverse_norms =
-        reference.inverse_norms_from(ranges[member], span.first_shift)[lanes * row..][..lanes]
-      var reach = [F32(0); lanes]
-      for lane in 0..lanes { reach[lane] = F32(sums[lane]) * inverse_norms[lane] }
-      for lane in 0..lanes {
-        highest[member][lane] = if reach[lane] > highest[member][lane] {
-          reach[lane]
-        } else {
-          highest[member][lane]
-        }
+  survey.places.clear()
+  survey.edges.clear()
+  var stretches = List<Stretch>()
+  for at, reference in @references {
+    into = survey.places.size
+    for shift in first_shift..reference.size - @min_pairs + 1 by row_size {
+      if shift < 0 or shift + row_size - 1 + longest > reference.size {
+        survey.edges.push(Edge { row: survey.places.size, years: reference.size })
       }
 
-      reaches[member * rows_each + row] = reach
-    },
-  )
+      survey.places.push(Place { reference: at, shift })
+    }
 
-  @highest = highest
+    stretches.push(Stretch {
+      first: reference.lead + first_shift,
+      count: survey.places.size - into,
+      into,
+    })
+  }
+
+  survey.scores.reset(beams.size, survey.places.size)
+  survey.marks.grow_to(
+    max(survey.places.size / rows_per_mark + rows_per_mark, survey.edges.size),
+    Mark {},
+  )
+  var weights = List<[F32]>()
+  for at, reference in @references {
+    weights.clear()
+    for range in survey.ranges[..beams.size] {
+      weights.push(reference.inverse_norms_from(range, first_shift))
+    }
+
+    survey.scores.slide(team, reference.strip, stretches[at], weights)
+  }
 }
 
 // A reach that this many lanes have. It's only a guess at how high the best years are.
 pub inline fn Survey.guess(self, member: Size, beam: Pattern, count: Int) -> F64 {
-  highest = @highest[member]
+  highest = @scores.highest[member]
   var ranks = [i32(0); lanes], reach = F32(0)
   for other in highest {
     for lane in 0..lanes {
@@ -132,95 +130,89 @@ pub inline fn Survey.guess(self, member: Size, beam: Pattern, count: Int) -> F64
 // A group of shifts that's worth a closer look, and a limit on its reaches.
 pub data Lead { reference: Size, shift: Int, reach: F64 }
 
-// The rows in which the beam lies within the chronology at every shift, or else the others.
-pub type Zone = within | overhanging
-
-// Returns groups that include every position in the zone with at least this t-value. Call it from a
-// `simd fn`.
-pub inline fn Screen.leads(
-  self,
-  edit survey: Survey,
+// Returns groups that include every position with at least this t-value at which the beam lies
+// within its chronology. Call it from a `simd fn`.
+pub inline fn Survey.leads_within(
+  edit self,
   member: Size,
   beam: Pattern,
-  zone: Zone,
   t_value: F64,
 ) -> List<Lead> {
-  require t_value > 0.0
+  least = least_score(beam, beam.whole().reach_for(t_value))
+  rows = @scores.of(member)
+  edit marks = @marks[..]
 
-  reach = if zone is :within {
-    beam.whole().reach_for(t_value)
-  } else {
-    beam.overhanging_reach_for(t_value, @min_pairs)
+  // Few rows have a lead, and nothing predicts which. So each is marked, and only those are
+  // counted.
+  var count: Size = 0, row: Size = 0
+  while row + rows_per_mark <= rows.size {
+    four = rows[row..][..rows_per_mark]
+    groups = reaching(four[0], least)
+      | (reaching(four[1], least) <<% 16)
+      | (reaching(four[2], least) <<% 32)
+      | (reaching(four[3], least) <<% 48)
+    marks[count] = Mark { row, groups }
+    count += Int(groups != 0)
+    row += rows_per_mark
   }
 
-  // A survey says nothing about a reach that's below the beam's own rounding.
-  least = if reach > beam.rounding {
-    F32((reach - beam.rounding) / margin)
-  } else {
-    -F32.infinity()
+  for last in row..rows.size {
+    marks[count] = Mark { row: last, groups: reaching(rows[last], least) }
+    count += 1
   }
 
-  rows = survey.reaches[member * survey.rows_each..][..survey.rows_each]
-  var count = 0
-  for at, span in survey.spans {
-    years = @references[at].size
-    from = span.first_row + min((-span.first_shift).ceil_div(row_size), span.rows)
-    to = max(span.first_row + (years - beam.size() - span.first_shift + 1) / row_size, from)
-    end = span.first_row + span.rows
-    if zone is :within {
-      mark(rows, from, to, least, at, edit survey.marks, edit count)
-    } else if beam.size() <= years {
-      mark(rows, span.first_row, from, least, at, edit survey.marks, edit count)
-      mark(rows, to, end, least, at, edit survey.marks, edit count)
-    } else {
-      mark(rows, span.first_row, end, -F32.infinity(), at, edit survey.marks, edit count)
-    }
+  @marked_leads(member, beam, count)
+}
+
+// The same for the positions at which it hangs over an end.
+pub inline fn Survey.leads_at_ends(
+  edit self,
+  member: Size,
+  beam: Pattern,
+  t_value: F64,
+  min_pairs: PairCount,
+) -> List<Lead> {
+  least = least_score(beam, beam.overhanging_reach_for(t_value, min_pairs))
+  rows = @scores.of(member)
+  edit marks = @marks[..]
+  var count: Size = 0
+  for edge in @edges {
+    // That limit doesn't hold for a beam that hangs over both ends.
+    groups = if beam.size() <= edge.years { reaching(rows[edge.row], least) } else { 0xffff }
+    marks[count] = Mark { row: edge.row, groups }
+    count += Int(groups != 0)
   }
 
+  @marked_leads(member, beam, count)
+}
+
+// A score says nothing about a reach that's below the beam's own rounding.
+inline fn least_score(beam: Pattern, reach: F64) -> F32 {
+  if reach > beam.rounding { F32((reach - beam.rounding) / margin) } else { -F32.infinity() }
+}
+
+inline fn reaching(row: Row, least: F32) -> u64 { masks.bitmask_x16(lane => row[lane] >= least) }
+
+inline fn Survey.marked_leads(self, member: Size, beam: Pattern, count: Size) -> List<Lead> {
+  rows = @scores.of(member)
   var leads = List<Lead>()
   leads.reserve(2 * count)
-  for marked in survey.marks[..count] {
-    span = survey.spans[marked.reference]
-    first = span.first_shift + row_size * (marked.row - span.first_row)
-    var groups = u64(marked.groups)
+  for mark in @marks[..count] {
+    var groups = mark.groups
     while groups != 0 {
-      lane = masks.first_set_bit(groups)
+      group = masks.first_set_bit(groups)
       groups = masks.clear_first_set_bit(groups)
-      highest = rows[marked.row][lane]
+      (row, lane) = (mark.row + group / lanes, group % lanes)
+      score = rows[row][lane]
       leads.push(Lead {
-        reference: marked.reference,
-        shift: first + group_size * lane,
-        reach: F64(if highest > 0.0 { highest } else { F32(0) }) + beam.rounding,
+        reference: @places[row].reference,
+        shift: @places[row].shift + group_size * lane,
+        reach: F64(if score > 0.0 { score } else { F32(0) }) + beam.rounding,
       })
     }
   }
 
   leads
-}
-
-// A row, with a bit for each of its groups that's a lead.
-type Mark { row: Size = 0, reference: Size = 0, groups: u16 = 0 }
-
-// Few rows have a lead, and nothing predicts which. So every row is written, and only those are
-// counted.
-inline fn mark(
-  rows: [Row],
-  from: Int,
-  to: Int,
-  least: F32,
-  reference: Size,
-  edit marks: [Mark],
-  edit count: Int,
-) {
-  edit free = marks[count..][..to - from]
-  var found = 0
-  for at, row in rows[from..to] {
-    groups = masks.bitmask_x16(lane => row[lane] >= least)
-    free[found] = Mark { row: from + at, reference, groups }
-    found += Int(groups != 0)
-  }
-
-  count += found
 }
 
 // Closer limits on the reaches at each of a lead's shifts. Call it from a `simd fn`.

@@ -106,13 +106,13 @@ simd fn Shelf.follow_leads(
   var bar = max(0.82 * whole.t_limit(likely), shortlist.bar())
   while bar >= least_screened {
     // The likeliest go first, so that their scores rule out most of the others.
-    var leads = @screen.leads(edit survey, member, beam, :within, bar)
+    var leads = survey.leads_within(member, beam, bar)
     move_to_front(edit leads, likely)
     for lead in leads {
       @follow(survey, member, beam, lead, whole, bar, edit shortlist)
     }
 
-    for lead in @screen.leads(edit survey, member, beam, :overhanging, max(bar, shortlist.bar())) {
+    for lead in survey.leads_at_ends(member, beam, max(bar, shortlist.bar()), @screen.min_pairs) {
       overlap = beam.overlap(lead.shift, @screen.references[lead.reference].size, @screen.min_pairs)
         else continue
       @follow(survey, member, beam, lead, overlap, bar, edit shortlist)
