@@ -100,14 +100,13 @@ pub inline fn Pattern.whole(self) -> Overlap {
   Overlap { most_pairs: F64(@size()), least_squares: @squares(0, @size()) }
 }
 
-// For the group that begins at `shift`, in a chronology of `years` items. It's none if no shift of
-// the group has enough overlap.
-pub inline fn Pattern.overlap(self, shift: Int, years: Size, min_pairs: PairCount) -> Overlap? {
+// For the shifts with enough overlap in the group that begins at `shift`, in a chronology of
+// `years` items.
+pub inline fn Pattern.overlap(self, shift: Int, years: Size, min_pairs: PairCount) -> Overlap {
   require min_pairs <= @size(), min_pairs <= years
 
   last = shift + group_size - 1
   most_pairs = min(@size(), years - shift) - max(0, -last)
-  if most_pairs < min_pairs { return none }
 
   // Every overlap that's long enough has these items, and a part never has more norm than a whole.
   from = min(max(0, -shift), @size() - min_pairs)

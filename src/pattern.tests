@@ -29,7 +29,7 @@ test "a score is never above the limit for its reach" (
   for score in plain.scores(beam, chronology, min_pairs) {
     reach = reach_of(pattern, score)
     for first in score.shift - group_size + 1..=score.shift {
-      overlap = pattern.overlap(first, chronology.size, min_pairs) else panic("it was left out")
+      overlap = pattern.overlap(first, chronology.size, min_pairs)
       expect score.t_value <= overlap.t_limit(reach)
       expect score.t_value <= 0.0 or overlap.allows(reach, score.t_value)
     }

@@ -160,10 +160,6 @@ pub inline fn Reference.inverse_norms_from(self, range: Size, shift: Int) -> [F3
   @inverse_norms[range][(@lead + shift) / group_size..]
 }
 
-pub inline fn Reference.prefetch(self, shift: Int, size: Size) {
-  for at in 0..size + lanes by lanes { @padded.prefetch(@lead + shift + at) }
-}
-
 // The sums of products of the centered beam and the indexes, for the group that begins at `shift`.
 // They're much closer than `rough`'s. Call it from a `simd fn`.
 pub inline fn Reference.close_products(self, beam: Pattern, shift: Int) -> [F32; group_size] {

@@ -3,7 +3,7 @@
 // Each rough score is raised by all that rounding could have taken from it, so a position that's
 // passed over really does score less.
 import masks
-import ./pattern { Means, Pattern, margin }
+import ./pattern { Means, Overlap, Pattern, margin }
 import ./reference { Reference, SizeRange }
 import ./rough { Row, Scores, Stretch, Team, group_size, lanes, row_size, step_size, team_size }
 import ./sliding { PairCount }
@@ -215,14 +215,27 @@ inline fn Survey.marked_leads(self, member: Size, beam: Pattern, count: Size) ->
   leads
 }
 
-// Closer limits on the reaches at each of a lead's shifts. Call it from a `simd fn`.
-pub inline fn Screen.close_reaches(
+// A lead with a closer limit on the reach at each of its shifts.
+pub data Contender { reference: Size, shift: Int, overlap: Overlap, reaches: [F64; group_size] }
+
+pub inline fn Contender.reach(self) -> F64 {
+  higher(higher(@reaches[0], @reaches[1]), higher(@reaches[2], @reaches[3]))
+}
+
+// Unlike `max`, this needn't look for NaN.
+inline fn higher(a: F64, b: F64) -> F64 {
+  if a > b { a } else { b }
+}
+
+// Call it from a `simd fn`.
+pub inline fn Screen.look_closer(
   self,
   survey: Survey,
   member: Size,
   beam: Pattern,
   lead: Lead,
-) -> [F64; group_size] {
+  overlap: Overlap,
+) -> Contender {
   reference = @references[lead.reference]
   products = reference.close_products(beam, lead.shift)
   inverse_norm = F64(reference.inverse_norms_from(survey.ranges[member], lead.shift)[0])
@@ -230,11 +243,11 @@ pub inline fn Screen.close_reaches(
 
   // An F32 sum is off by far less than this share of its terms' sizes, which scaling puts in bytes.
   float_error = (margin - 1.0) * F64(beam.size()) * 128.0 * 128.0
-  allowance = float_error + beam.allowance_for(reference.means)
+  allowance = float_error + beam.allowance_for(@means)
   var reaches = [0.0; group_size]
   for at in 0..group_size {
     reaches[at] = (F64(products[at]) * scale + allowance) * inverse_norm
   }
 
-  reaches
+  Contender { reference: lead.reference, shift: lead.shift, overlap, reaches }
 }

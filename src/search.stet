@@ -107,16 +107,25 @@ simd fn Shelf.follow_leads(
   while bar >= least_screened {
     // The likeliest go first, so that their scores rule out most of the others.
     var leads = survey.leads_within(member, beam, bar)
-    move_to_front(edit leads, likely)
-    for lead in leads {
-      @follow(survey, member, beam, lead, whole, bar, edit shortlist)
-    }
+    seeds = move_to_front(edit leads, lead => lead.reach >= likely)
+    @follow(survey, member, beam, leads[..seeds], _ => whole, bar, edit shortlist)
 
-    for lead in survey.leads_at_ends(member, beam, max(bar, shortlist.bar()), @screen.min_pairs) {
-      overlap = beam.overlap(lead.shift, @screen.references[lead.reference].size, @screen.min_pairs)
-        else continue
-      @follow(survey, member, beam, lead, overlap, bar, edit shortlist)
-    }
+    var needed = max(bar, shortlist.bar())
+    others = move_to_front(edit leads[seeds..], lead => whole.allows(lead.reach, needed))
+    @follow(survey, member, beam, leads[seeds..][..others], _ => whole, needed, edit shortlist)
+
+    needed = max(bar, shortlist.bar())
+    leads = survey.leads_at_ends(member, beam, needed, @screen.min_pairs)
+    at_ends = move_to_front(edit leads, lead => @overlap(beam, lead).allows(lead.reach, needed))
+    @follow(
+      survey,
+      member,
+      beam,
+      leads[..at_ends],
+      lead => @overlap(beam, lead),
+      needed,
+      edit shortlist,
+    )
 
     if shortlist.bar() >= bar { return true }
     bar = max(shortlist.bar(), min(0.75 * bar, 4.0))
@@ -125,44 +134,67 @@ simd fn Shelf.follow_leads(
   false
 }
 
-// Puts the leads with at least this reach first. It has no branch to mispredict.
-inline fn move_to_front(edit leads: [Lead], reach: F64) {
-  var front = 0
-  for at in 0..leads.size {
-    is_high = leads[at].reach >= reach
-    leads.swap(front, at)
-    front += Int(is_high)
-  }
+inline fn Shelf.overlap(self, beam: Pattern, lead: Lead) -> Overlap {
+  beam.overlap(lead.shift, @screen.references[lead.reference].size, @screen.min_pairs)
 }
 
-// Offers those of a lead's positions that could both get a place and reach `bar`.
+// Puts the items that pass first, and returns their number. It has no branch to mispredict.
+inline fn move_to_front<T: Plain>(edit items: [T], passes: fn(T) -> Bool) -> Size {
+  var front: Size = 0
+  for at in 0..items.size {
+    has_passed = passes(items[at])
+    items.swap(front, at)
+    front += Int(has_passed)
+  }
+
+  front
+}
+
+// Offers those of the leads' positions that could both get a place and reach `bar`.
 inline fn Shelf.follow(
   self,
   survey: Survey,
   member: Size,
   beam: Pattern,
-  lead: Lead,
-  overlap: Overlap,
+  leads: [Lead],
+  overlap: fn(Lead) -> Overlap,
   bar: F64,
   edit shortlist: Shortlist,
 ) {
-  needed = if shortlist.bar() > bar { shortlist.bar() } else { bar }
-  if not overlap.allows(lead.reach, needed) { return }
+  // Looking at them all before deciding on any lets the processor overlap their loads.
+  var contenders = leads.map(lead => @screen.look_closer(survey, member, beam, lead, overlap(lead)))
+  contenders.truncate(
+    move_to_front(edit contenders, each => each.overlap.allows(each.reach(), bar))
+  )
 
-  reference = @screen.references[lead.reference]
-  source = @sources[lead.reference]
-  reaches = @screen.close_reaches(survey, member, beam, lead)
-  var contenders = u64(0)
-  for at in 0..group_size { contenders |= u64(overlap.allows(reaches[at], needed)) << at }
-  while contenders != 0 {
-    at = masks.first_set_bit(contenders)
-    contenders = masks.clear_first_set_bit(contenders)
-    shift = lead.shift + at
-    for_year = max(needed, shortlist.bar_for(source.last_ring(shift, beam.size())))
-    if overlap.allows(reaches[at], for_year)
-        and @screen.min_pairs - beam.size() <= shift <= reference.size - @screen.min_pairs {
-      shortlist.offer(source.candidate(reference.score(beam, shift), beam.size()))
+  // The best one's year is often found in many chronologies, and then the rest needn't be scored.
+  best = contenders.find_max_by(each => each.reach()) else return
+  contenders.swap(0, best)
+  for contender in contenders {
+    var shifts = u64(0)
+    needed = max(bar, shortlist.bar())
+    for at in 0..group_size {
+      shifts |= u64(contender.overlap.allows(contender.reaches[at], needed)) << at
     }
+
+    while shifts != 0 {
+      at = masks.first_set_bit(shifts)
+      shifts = masks.clear_first_set_bit(shifts)
+      for_year = shortlist.bar_for(
+        @sources[contender.reference].last_ring(contender.shift + at, beam.size())
+      )
+      if for_year <= needed or contender.overlap.allows(contender.reaches[at], for_year) {
+        @offer(beam, contender.reference, contender.shift + at, edit shortlist)
+      }
+    }
+  }
+}
+
+// Scores a position in full, if it has enough overlap.
+inline fn Shelf.offer(self, beam: Pattern, at: Size, shift: Int, edit shortlist: Shortlist) {
+  reference = @screen.references[at]
+  if @screen.min_pairs - beam.size() <= shift <= reference.size - @screen.min_pairs {
+    shortlist.offer(@sources[at].candidate(reference.score(beam, shift), beam.size()))
   }
 }
 
