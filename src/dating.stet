@@ -51,13 +51,13 @@ pub fn Archive.new(
 
 // Returns a finding for each beam, in order. Beams of similar size are searched for together, so a
 // few hundred at once are quickest.
-pub fn Archive.date(self, beams: [PackedBeam]) -> List<Finding> {
+pub fn Archive.date(self, beams: [PackedBeam], edit survey: Survey) -> List<Finding> {
   var findings = List.filled(beams.size, Finding.too_few_rings)
   var order = List.filled_by(beams.size, at => at).filter(at => beams[at].rings >= @min_overlap)
   order.sort_by_int(at => beams[at].rings)
 
-  var survey = Survey()
-  for team in order.chunks(team_size) {
+  // The longest go first, since they need the most room.
+  for team in reverse order.chunks(team_size).list() {
     var places = List<Int>(), tracks = List<Track>()
     for at in team {
       indexes = series.detrend(beams[at].widths())

@@ -10,9 +10,9 @@ fn finding_for(
   chronologies: [Chronology],
   min_overlap: MinOverlap = 50,
 ) -> Finding {
-  var beams = PackedBeams()
+  var beams = PackedBeams(), survey = Survey()
   beams.add("beam", :bark, widths)
-  Archive(chronologies, [widths.size], min_overlap).date(beams.range(0, 1))[0]
+  Archive(chronologies, [widths.size], min_overlap).date(beams.range(0, 1), edit survey)[0]
 }
 
 fn dating_for(widths: [Width], chronologies: [Chronology]) -> Dating {

@@ -4,11 +4,14 @@ import cores
 import io
 import system
 import ./dating { Archive, MinOverlap }
+import ./packing { PackedBeams }
 import ./pieces { Cutter, Piece, Reading }
-import ./report { Part, Reporter }
+import ./report { Reporter }
 import ./rough { team_size }
 import ./sample { BeamCount, ChronologyCount, YearCount }
+import ./screen { Survey }
 import ./timbers { Timbers }
+import ./turns { Turns }
 
 // Dates old timbers by matching their ring widths against regional chronologies.
 type Command =
@@ -77,41 +80,34 @@ fn date(files: Files, min_overlap: MinOverlap) {
   if all.chronologies.is_empty() { fail Failure.bad_input("the files hold no chronology") }
   archive = Archive(all.chronologies, all.beams.ring_counts.keys(), min_overlap)
   reporter = Reporter(all.chronologies, min_overlap)
-  clear = cores.fold(
-    batches(all.beams.count),
-    :in_order,
-    0,
-    ((from, to)) => {
-      beams = all.beams.range(from, to)
-      var part = Part {}
-      part.bytes.reserve(usual_report_bytes * beams.size)
-      for at, finding in archive.date(beams) {
-        reporter.add_beam(edit part, beams[at].name, beams[at].rings, beams[at].outer, finding)
-      }
-
-      part
-    },
-    (edit total, take part) => {
-      print(part.bytes)
-      total += part.clear
-    },
-  )
-
-  print(report.last_line(clear, all.beams.count))
+  with Jobs = Turns(all.beams.count) {
+    workers = min(cores.count(), all.beams.count.ceil_div(team_size)).clamp(1, cores.most_threads)
+    cores.each(workers, _ => work(all.beams, archive, reporter))
+    print(report.last_line(Jobs.clear_count(), all.beams.count))
+  }
 }
+
+locked port Jobs = Turns
 
 const usual_report_bytes = 600
 
-// Large batches make better teams, and small ones at the end keep every core busy.
-fn batches(beams: Size) -> List<(Int, Int)> {
-  var ranges = List<(Int, Int)>(), from = 0
-  while from < beams {
-    size = ((beams - from) / 8).clamp(1, 256).round_up(team_size)
-    ranges.push((from, min(from + size, beams)))
-    from += size
-  }
+// Dates beams and prints their reports, until none are left.
+fn work(all: PackedBeams, archive: Archive, reporter: Reporter) {
+  var survey = Survey()
+  loop {
+    var job = Jobs.deal() else return
+    beams = all.range(job.from, job.to)
+    job.part.bytes.reserve(usual_report_bytes * beams.size)
+    for at, finding in archive.date(beams, edit survey) {
+      reporter.add_beam(edit job.part, beams[at].name, beams[at].rings, beams[at].outer, finding)
+    }
 
-  ranges
+    var due = Jobs.hand_in(job)
+    while due.take() is some(next) {
+      print(next.part.bytes)
+      due = Jobs.printed(next)
+    }
+  }
 }
 
 fn print(output: [u8]) {

@@ -26,20 +26,18 @@ pub type Track {
 // The indexes have to be small whole numbers, as `series.detrend` gives, for the totals to be
 // exact.
 pub fn Track.new(indexes: [F64]) -> Track {
-  var padded = List.filled(lanes, 0.0)
-  padded.extend(indexes)
-  padded.grow_by(lanes, 0.0)
-  Track {
-    padded,
-    sums: running_totals(indexes, index => index),
-    squares: running_totals(indexes, index => index * index),
+  var padded = List.filled(indexes.size + 2 * lanes, 0.0)
+  padded[lanes..][..indexes.size].copy_from(indexes)
+  var sums = List.filled(indexes.size + 1, 0.0), squares = List.filled(indexes.size + 1, 0.0)
+  var sum = 0.0, sum_of_squares = 0.0
+  for at, index in indexes {
+    sum += index
+    sum_of_squares += index * index
+    sums[at + 1] = sum
+    squares[at + 1] = sum_of_squares
   }
-}
 
-fn running_totals(indexes: [F64], term: fn(F64) -> F64) -> List<F64> {
-  var totals = List.filled(indexes.size + 1, 0.0)
-  for at, index in indexes { totals[at + 1] = totals[at] + term(index) }
-  totals
+  Track { padded, sums, squares }
 }
 
 pub fn Track.size(self) -> Size { @sums.size - 1 }

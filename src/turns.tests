@@ -1,0 +1,37 @@
+type Worker = Int where 0 <= it < 4
+type State = idle | dating(Job) | printing(Job)
+
+// Takes a worker's next step, as main does.
+fn step(edit turns: Turns, take state: State, edit printed: List<Int>) -> State {
+  due = match take state {
+    :idle => {
+      var job = turns.deal() else return :idle
+      expect job.part.bytes.is_empty()
+      job.part = Part { bytes: [1], clear: job.to - job.from }
+      return :dating(job)
+    }
+    :dating(job) => turns.hand_in(job)
+    :printing(job) => {
+      for beam in job.from..job.to { printed.push(beam) }
+      turns.printed(job)
+    }
+  }
+
+  if take due is some(job) { :printing(job) } else { :idle }
+}
+
+test "however the cores interleave, each beam is printed once and in order" (
+  size: u16,
+  order: List<Worker>,
+) {
+  beams = size % 2500
+  var turns = Turns(beams), states = List.filled_by(4, _ => State.idle), printed = List<Int>()
+  for worker in order + List.filled_by(480, turn => Worker(turn % 4)) {
+    states[worker] = step(edit turns, replace(edit states[worker], :idle), edit printed)
+    expect states.count(state => state is :printing(_)) <= 1
+  }
+
+  expect states.all(state => state is :idle)
+  expect printed == List.filled_by(beams, at => at)
+  expect turns.clear_count() == beams
+}
