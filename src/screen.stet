@@ -58,6 +58,8 @@ pub type Survey {
 
 pub fn Survey.new() -> Survey { Survey {} }
 
+pub fn Survey.groups(self) -> Int { lanes * @places.size }
+
 pub fn Screen.survey(self, beams: [Pattern], edit survey: Survey) {
   require 1 <= beams.size <= team_size
 

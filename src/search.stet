@@ -5,7 +5,7 @@ import ./pattern { Overlap, Pattern }
 import ./ranking { Candidate, Shortlist, TValue }
 import ./reference { Reference, SizeRange }
 import ./rough { group_size, team_size }
-import ./screen { Lead, Screen, Survey }
+import ./screen { Contender, Lead, Screen, Survey }
 import ./series { edge_rings }
 import ./sliding { PairCount, Score, Track }
 
@@ -92,7 +92,11 @@ pub fn Search.best_years(self, beams: [Track], edit survey: Survey) -> List<Shor
   shortlists
 }
 
-// Offers every position that could get a place, or returns false if the scores are too low to tell.
+// The likeliest leads go first, so that their scores rule out most of the others. Those that hang
+// over an end have the loosest limits, so they go last.
+type Stage = likeliest | others | at_ends
+
+// Offers every position that could get a place, or returns false if too few can be ruled out.
 simd fn Shelf.follow_leads(
   self,
   edit survey: Survey,
@@ -104,28 +108,36 @@ simd fn Shelf.follow_leads(
   whole = beam.whole()
   likely = survey.guess(member, beam, ranking.max_years)
   var bar = max(0.82 * whole.t_limit(likely), shortlist.bar())
+
+  // Following more leads than this would take longer than scoring every position in full.
+  var budget = 32 + survey.groups() / 4
   while bar >= least_screened {
-    // The likeliest go first, so that their scores rule out most of the others.
-    var leads = survey.leads_within(member, beam, bar)
-    seeds = move_to_front(edit leads, lead => lead.reach >= likely)
-    @follow(survey, member, beam, leads[..seeds], _ => whole, bar, edit shortlist)
+    var leads = survey.leads_within(member, beam, bar), end: Size = 0
+    for stage in Stage.all {
+      needed = max(bar, shortlist.bar())
+      start = if stage is :others { end } else { 0 }
+      if stage is :at_ends {
+        leads = survey.leads_at_ends(member, beam, needed, @screen.min_pairs)
+      }
 
-    var needed = max(bar, shortlist.bar())
-    others = move_to_front(edit leads[seeds..], lead => whole.allows(lead.reach, needed))
-    @follow(survey, member, beam, leads[seeds..][..others], _ => whole, needed, edit shortlist)
+      end = start + match stage {
+        :likeliest => move_to_front(edit leads, lead => lead.reach >= likely)
+        :others => move_to_front(edit leads[start..], lead => whole.allows(lead.reach, needed))
+        :at_ends =>
+          move_to_front(edit leads, lead => @overlap(beam, lead).allows(lead.reach, needed))
+      }
 
-    needed = max(bar, shortlist.bar())
-    leads = survey.leads_at_ends(member, beam, needed, @screen.min_pairs)
-    at_ends = move_to_front(edit leads, lead => @overlap(beam, lead).allows(lead.reach, needed))
-    @follow(
-      survey,
-      member,
-      beam,
-      leads[..at_ends],
-      lead => @overlap(beam, lead),
-      needed,
-      edit shortlist,
-    )
+      budget -= end - start
+      if budget < 0 { return false }
+
+      // Looking at them all before deciding on any lets the processor overlap their loads.
+      contenders = leads[start..end].map(lead => {
+        overlap = if stage is :at_ends { @overlap(beam, lead) } else { whole }
+        @screen.look_closer(survey, member, beam, lead, overlap)
+      })
+
+      @offer_best(beam, contenders, needed, edit shortlist)
+    }
 
     if shortlist.bar() >= bar { return true }
     bar = max(shortlist.bar(), min(0.75 * bar, 4.0))
@@ -150,19 +162,14 @@ inline fn move_to_front<T: Plain>(edit items: [T], passes: fn(T) -> Bool) -> Siz
   front
 }
 
-// Offers those of the leads' positions that could both get a place and reach `bar`.
-inline fn Shelf.follow(
+// Offers those of the contenders' positions that could both get a place and reach `bar`.
+inline fn Shelf.offer_best(
   self,
-  survey: Survey,
-  member: Size,
   beam: Pattern,
-  leads: [Lead],
-  overlap: fn(Lead) -> Overlap,
+  take contenders: List<Contender>,
   bar: F64,
   edit shortlist: Shortlist,
 ) {
-  // Looking at them all before deciding on any lets the processor overlap their loads.
-  var contenders = leads.map(lead => @screen.look_closer(survey, member, beam, lead, overlap(lead)))
   contenders.truncate(
     move_to_front(edit contenders, each => each.overlap.allows(each.reach(), bar))
   )
