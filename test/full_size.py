@@ -7,9 +7,15 @@ import subprocess
 import time
 
 
-def run(*arguments, text=""):
+def attempt(*arguments, text="", **variables):
     command = [os.environ["PROGRAM"], *map(str, arguments)]
-    return subprocess.run(command, input=text, capture_output=True, text=True, check=True).stdout
+    return subprocess.run(command, input=text, capture_output=True, text=True, env=os.environ | variables)
+
+
+def run(*arguments, **options):
+    result = attempt(*arguments, **options)
+    result.check_returncode()
+    return result.stdout
 
 
 def sample(beams, chronologies, years):
@@ -70,6 +76,20 @@ def check_a_whole_long_chronology_matches_itself():
     assert is_clear(report) and re.search(r"best +2020 +\S+ +1\.000 +20000 +region-2", report), report
 
 
+def check_cores_share_a_large_file_without_changing_its_report():
+    timbers = sample(30_000, 1, 250)
+    with open("timbers.txt", "w") as file:
+        file.write(timbers)
+    report = run("date", "timbers.txt", STET_CORES="4")
+    assert re.findall(r"^beam-(\d+) ", report, re.M) == [str(number) for number in range(1, 30_001)]
+    assert report.endswith(f"Clearly dated: {report.count('CLEAR MATCH'):,} of 30,000 beams.\n")
+    assert run("date", "-", text=timbers, STET_CORES="1") == report
+
+    line_number = timbers.count("\n") + 1
+    failed = attempt("date", "-", text=timbers + "12 x\n", STET_CORES="4")
+    assert (failed.returncode, failed.stdout) == (1, "") and f":{line_number}: 'x'" in failed.stderr
+
+
 def detrended(widths):
     around = [(sum(widths[at : at + 5]) - widths[at + 2]) / 4 for at in range(len(widths) - 4)]
     return [(own - mean) / (own + mean) for own, mean in zip(widths[2:], around)]
@@ -108,4 +128,5 @@ def check_real_vector_instructions_agree_with_one_year_at_a_time():
 check_a_hundred_beams_take_seconds_and_get_their_dates()
 check_under_one_stranger_in_a_hundred_is_dated()
 check_a_whole_long_chronology_matches_itself()
+check_cores_share_a_large_file_without_changing_its_report()
 check_real_vector_instructions_agree_with_one_year_at_a_time()
