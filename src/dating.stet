@@ -79,7 +79,7 @@ pub fn Archive.date(self, beams: [PackedBeam], edit survey: Survey) -> List<Find
 
 fn Archive.judge(self, indexes: [F64], shortlist: Shortlist) -> Finding {
   // A date is never called clear while a runner-up is close behind it.
-  tested claim if result is :scored(dating) and dating.verdict is :clear {
+  claim if result is :scored(dating) and dating.verdict is :clear {
     every other in dating.runners_up { dating.best.t_value > other.t_value }
       and if dating.runners_up.first() is some(next) {
         not (dating.best.t_value - next.t_value < 1.0)

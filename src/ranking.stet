@@ -16,8 +16,8 @@ pub data Candidate {
 // Chronologies that point to the same year agree, so each year is listed once, with its best score.
 // Otherwise a year could seem to be too close to call against itself.
 pub type Shortlist { pub readonly candidates: List<Candidate> }
-  tested claim @candidates.size <= max_years
-  tested claim every later in 0..@candidates.size {
+  claim @candidates.size <= max_years
+  claim every later in 0..@candidates.size {
     every earlier in 0..later {
       @candidates[earlier].t_value >= @candidates[later].t_value
         and @candidates[earlier].last_ring != @candidates[later].last_ring
@@ -55,12 +55,12 @@ spec fn Shortlist.covers(self, candidate: Candidate) -> Bool {
 
 pub fn Shortlist.offer(edit self, candidate: Candidate) {
   // No year that deserves a place is ever left out or pushed out, and none is made up.
-  tested claim @covers(candidate)
-  tested claim every earlier: Candidate {
+  claim @covers(candidate)
+  claim every earlier: Candidate {
     if (old self).covers(earlier) { @covers(earlier) }
   }
 
-  tested claim every listed in @candidates {
+  claim every listed in @candidates {
     identical(listed, candidate) or any had in old @candidates { identical(listed, had) }
   }
 
