@@ -23,7 +23,8 @@ pub const team_size = 8
 // One step of a sum takes this many of a beam's items.
 pub const step_size = 16
 
-// No sum can overflow, since it has at most this many products of two bytes.
+// A beam of this size keeps every sum under 2^28, so the wrapping additions here never wrap. They
+// stand for vector instructions, which have no check.
 pub const max_beam_size = 2048
 
 const terms = 9
@@ -41,7 +42,8 @@ inline fn rounded(series: [F32], largest: F32) -> Rounded {
   scale = if largest > 0.0 { largest_term / largest } else { 1.0 }
   var items = List.filled(series.size, i32(0))
   for at, item in series {
-    items[at] = i32((item * scale).round_half_even().to_int_clamped(-127, 127))
+    items[at] =
+      i32((item * scale).round_half_even().to_int(-127, 127) else panic("it was scaled to fit"))
   }
 
   Rounded { scale, items }
@@ -158,8 +160,8 @@ pub simd fn Team.set(edit self, member: Size, items: [i32], extra: i32) {
   }
 }
 
-// Each three are for one *part* of the identity for neighbors. A part is itself worked out by the
-// identity for items two apart, from a shared term, an early one and a late one.
+// Each three of these are for one *part* of the identity for neighbors. A part is itself worked out
+// by the identity for items two apart, from a shared term, an early one and a late one.
 inline fn beam_terms(a: i32, b: i32, c: i32, d: i32) -> [i32; terms] {
   [d - c - b + a, b - a, c - d, c - a, a, -c, d - b, b, -d]
 }
@@ -290,8 +292,7 @@ inline fn Scores.combine_parts<rows>(
   }
 }
 
-// The innermost loop is one dot-product instruction, which has no check for overflow. See
-// `max_beam_size`.
+// The innermost loop becomes one dot-product instruction.
 inline fn add_term<rows>(edit sums: Tile<rows>, team: Team, strip: Strip, first: Size, term: Int) {
   steps = team.steps[term * team.steps_each..][..team.steps_each]
   bytes =

@@ -117,7 +117,7 @@ pub inline fn Survey.guess(self, member: Size, beam: Pattern, count: Int) -> F64
   var ranks = [i32(0); lanes], reach = F32(0)
   for other in highest {
     for lane in 0..lanes {
-      ranks[lane] = ranks[lane] +% if other >= highest[lane] { 1 } else { 0 }
+      ranks[lane] += if other >= highest[lane] { 1 } else { 0 }
     }
   }
 
@@ -150,9 +150,9 @@ pub inline fn Survey.leads_within(
   while row + rows_per_mark <= rows.size {
     four = rows[row..][..rows_per_mark]
     groups = reaching(four[0], least)
-      | (reaching(four[1], least) <<% 16)
-      | (reaching(four[2], least) <<% 32)
-      | (reaching(four[3], least) <<% 48)
+      | (reaching(four[1], least) << 16)
+      | (reaching(four[2], least) << 32)
+      | (reaching(four[3], least) << 48)
     marks[count] = Mark { row, groups }
     count += Int(groups != 0)
     row += rows_per_mark

@@ -52,10 +52,10 @@ test "no position is missed, and no reach is above its limits" (
 
 // Random errors mostly cancel, so only a series like this shows that they're allowed for in full.
 test "a match is found even if rounding wipes it out of one series" {
-  faint = shapes.indexes(:quiet, 1, 60).map(index => 60.0 * index)
+  faint = shapes.indexes(:quiet, 1, 300).map(index => 60.0 * index)
   loud = faint.map(index => 200.0 * index)
-  expect_none_is_missed(loud, faint + [32_768.0], 46)
-  expect_none_is_missed(faint + [32_768.0], loud, 46)
+  expect_none_is_missed(loud, faint + [16_384.0, -16_384.0], 280)
+  expect_none_is_missed(faint + [16_384.0, -16_384.0], loud, 280)
 }
 
 test "a match is found even if the means of its overlap hide it" {

@@ -21,6 +21,7 @@ pub data Master { first_year: i32, indexes: List<F64> }
 // Where a reference came from.
 type Source { chronology: Size, first_year: i32 }
 
+// Some chronologies that are screened together.
 type Shelf { screen: Screen, sources: List<Source> }
 
 pub type Search {
