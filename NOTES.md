@@ -6,10 +6,13 @@
   adds only the rings that the beam's record says are lost, and one if it gives no number.
 - **Should the program look for miscounted rings?** The spec doesn't ask it to, and it doesn't. A beam
   with an overlooked ring can get a clear date that's a year early, as README.md warns.
+- **Does "the normalized correlation at every position" have to be in full precision?** I took it that
+  it doesn't, as long as the report can't tell. Every position gets a rough one, and those that could
+  be listed get a full one.
 
 ## Rules that must always hold
-1. Every score is, within rounding, the one that I'd get by trying one year at a time, and every
-   position with enough overlap gets one.
+1. Every listed score is, within rounding, the one that I'd get by trying one year at a time. Every
+   position with enough overlap is tried, and none that deserves a place in the list is passed over.
 2. A long, clean sample copied from a chronology gets its true date back, whatever its growth trend.
 3. When the top years are too close to call, the report says so, and gives no felling year as settled.
 4. A beam that belongs to none of my chronologies is hardly ever given a clear date.

@@ -1,8 +1,9 @@
 # Barn Beam Dater
 
 Dates old timbers by matching their ring widths against regional chronologies, and says how clearly
-the best year stands out. A hundred beams against twenty chronologies of 2,000 years take about
-20 ms on four cores.
+the best year stands out. Against twenty chronologies of 2,000 years, on four cores with AVX-512, a
+hundred beams take about 5 ms, and 30,000 take 0.2 s and 15 MB. Without AVX-512, they take about
+three times as long, or more on a processor with no 8-bit dot product.
 
     stet build -o tmp/beam-dater
     tmp/beam-dater sample > tmp/barn.txt    # made-up timbers, with their true dates in comments
@@ -48,9 +49,14 @@ A file can hold any mix of beams and chronologies. Real series have to be much l
 ## How a year is judged
 
 Each ring is compared with the mean of the two on either side, which removes the growth trend. Every
-position with enough overlap then gets a correlation, 32 positions at a time in vector instructions,
-and a t-value, which also counts the length of the overlap. Years are ranked by their best t-value
-in any chronology.
+position with enough overlap then gets a correlation, and a t-value, which also counts the length of
+the overlap. Years are ranked by their best t-value in any chronology.
+
+Positions are first scored roughly, in 8 bits, 64 neighboring years at a time in vector instructions.
+A rough score is raised by the most that rounding could have taken from it, and any position that
+could then be listed is scored in full. So the report is the one that scoring them all in full gives.
+That slower way is still used for a beam of over 2,052 rings, for one that's over twice as long as
+the average chronology, and where the rough scores rule out too few.
 
 | The report says | When |
 |-|-|
@@ -75,10 +81,14 @@ Proved:
   after the last ring and never after the real felling.
 
 Only tested:
-- The vector scores agree with a plain version that tries one year at a time, at every position, to
+- The full scores agree with a plain version that tries one year at a time, at every position, to
   1e-12 in the correlation. The built program's best years are also compared with a version in Python.
+- A rough score never hides a position, so the list of best years is offered every year that deserves
+  a place. The listed years and scores are exactly those of scoring every position in full.
+- The order of equal scores, and that the report is the same on any number of cores.
 - A clean copy of 50 rings or more gets its true date back, with or without a growth trend.
 - Detrending, turning a position into a year, the chance of luck, reading files, the report's
-  wording, and the speed.
+  wording, and the speed. Reading and wording are compared with plain versions too.
 
-Indexes and arithmetic that aren't proved safe are checked at run time.
+Indexes and arithmetic that aren't proved safe are checked at run time, except for the rough scores'
+sums. Those are too small to overflow, which is tested on the longest beam and the largest values.
