@@ -65,8 +65,14 @@ the average chronology, and where the rough scores rule out too few.
 | NO CONVINCING MATCH | The chance of luck is higher. If the lead is small too, the report says so. |
 | NOT DATED | The beam or all the chronologies are too short, or the beam has no pattern. |
 
-The chance of luck is an estimate that allows for the number of positions tried. On made-up timbers,
-about 1 unrelated beam in 200 was still called clear. The program hasn't been tried on real wood. It
+The chance of luck is an estimate that allows for the number of positions tried. One absent ring that
+lines up with a drought can give unrelated wood a high correlation. So the best position also gets a
+correlation of ranks, in which an extreme year counts for little more than any other, and the chance
+of luck goes by the lower of the two. That's why a high t-value can still be NO CONVINCING MATCH.
+
+In twelve made-up climates, with droughts, absent rings or coarse measurements, at most about 1
+unrelated beam in 200 was called clear. It was about 1 in 80 in the worst that was found, where one
+year in twelve is a drought and the rest hardly differ. The program hasn't been tried on real wood. It
 also trusts your count: a beam with an overlooked ring usually fails to match, but it can get a clear
 date that's a year early. Treat a runner-up that's one year from the best as a reason to recount.
 

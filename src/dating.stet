@@ -2,6 +2,7 @@
 import ./confidence { Rhythm, Verdict }
 import ./packing { PackedBeam }
 import ./ranking { Candidate, Shortlist }
+import ./ranks
 import ./rough { team_size }
 import ./screen { Survey }
 import ./search { Master, Search }
@@ -90,9 +91,15 @@ fn Archive.judge(self, indexes: [F64], shortlist: Shortlist) -> Finding {
   runners_up = shortlist.candidates[1..]
 
   tries = @search.tries(indexes.size)
-  pairs = best.shared_rings - 2 * edge_rings
-  worth = confidence.independent_pairs(pairs, Rhythm(indexes), @rhythms[best.chronology])
-  luck = confidence.luck(best.correlation, worth, tries)
+  luck = @luck(indexes, best, tries)
   verdict = confidence.verdict(best.t_value, runners_up.first()?.t_value, luck)
   :scored(Dating { best, runners_up, tries, luck, verdict })
+}
+
+// A correlation can rest on a few extreme years, so the match has to beat luck by its ranks too.
+fn Archive.luck(self, indexes: [F64], best: Candidate, tries: Int) -> F64 {
+  (rings, years) = @search.compared(indexes, best)
+  by_rank = ranks.agreement(rings, years)
+  worth = confidence.independent_pairs(rings.size, Rhythm(indexes), @rhythms[best.chronology])
+  confidence.luck(min(best.correlation, by_rank), worth, tries)
 }

@@ -76,6 +76,16 @@ test "a near copy elsewhere is too close to call against an exact one" {
   expect (dating.best.last_ring, dating.runners_up[0].last_ring) == (1820, 1099)
 }
 
+test "an absent ring that lines up with a drought doesn't date an unrelated beam" {
+  calm = (regions(1)[0].widths + regions(2)[0].widths[..80]).map(width => Width(width + 400.0))
+  var drought = copy calm[..400], stranger = copy calm[400..]
+  drought[200] = 150.0
+  stranger[40] = 0.0
+  dating = dating_for(stranger, [Chronology { name: "calm", first_year: 1000, widths: drought }])
+  expect dating.best.last_ring == 1239 and dating.best.correlation > 0.9
+  expect dating.verdict is :weak
+}
+
 test "chronologies that agree aren't rivals" {
   first = regions(1)[0]
   expect dating_for(first.widths[100..200], [first, first]).verdict is :clear

@@ -23,7 +23,7 @@ pub fn scores(beam: [F64], chronology: [F64], min_pairs: Int) -> List<Score> {
   found
 }
 
-fn pearson(xs: [F64], ys: [F64]) -> F64 {
+pub fn pearson(xs: [F64], ys: [F64]) -> F64 {
   (x_mean, y_mean) = (mean(xs), mean(ys))
   var xy = 0.0, xx = 0.0, yy = 0.0
   for at in 0..xs.size {

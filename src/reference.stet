@@ -153,7 +153,9 @@ fn Totals.largest_mean_at_ends(self, min_pairs: PairCount, longest: Size) -> F64
   largest
 }
 
-pub fn Reference.indexes(self) -> List<F64> { @padded[@lead..][..@size].map(index => F64(index)) }
+pub fn Reference.narrow_indexes(self) -> [F32] { @padded[@lead..][..@size] }
+
+pub fn Reference.indexes(self) -> List<F64> { @narrow_indexes().map(index => F64(index)) }
 
 // The table for one range of sizes, from the group that begins at `shift` on.
 pub inline fn Reference.inverse_norms_from(self, range: Size, shift: Int) -> [F32] {

@@ -71,6 +71,19 @@ pub fn Search.new(
 // How many positions have enough overlap for a beam of this size.
 pub fn Search.tries(self, size: Size) -> Int { @years + @usable * (size - 2 * @min_pairs + 1) }
 
+// The indexes of a beam and of a chronology that a candidate of this search lays side by side.
+pub fn Search.compared(self, beam: [F64], candidate: Candidate) -> ([F64], [F32]) {
+  for shelf in @shelves {
+    at = shelf.sources.find_where(source => source.chronology == candidate.chronology) else continue
+    shift = candidate.last_ring - shelf.sources[at].last_ring(0, beam.size)
+    pairs = candidate.shared_rings - 2 * edge_rings
+    years = shelf.screen.references[at].narrow_indexes()
+    return (beam[max(-shift, 0)..][..pairs], years[max(shift, 0)..][..pairs])
+  }
+
+  panic("a candidate's chronology is on a shelf")
+}
+
 // The beams have to be in order of size, and have at least `min_pairs` items.
 pub fn Search.best_years(self, beams: [Track], edit survey: Survey) -> List<Shortlist> {
   require beams.size <= team_size

@@ -1,3 +1,4 @@
+import ./plain
 import ./shapes { Shape }
 import ./sample
 
@@ -41,6 +42,12 @@ fn expect_agreement(
     for member, beam in team {
       expect (found[member].candidates, search.tries(beam.size()))
         == plain_best_years(beam, masters, min_pairs)
+      for candidate in found[member].candidates {
+        (rings, years) = search.compared(beam.indexes(), candidate)
+        correlation = plain.pearson(rings, years.map(index => F64(index)))
+        expect (rings.size + 4, years.size + 4) == (candidate.shared_rings, candidate.shared_rings)
+        expect (correlation - candidate.correlation).abs() <= 1e-12
+      }
     }
   }
 }
