@@ -23,6 +23,24 @@ pub data Dating {
 
 pub type Finding = scored(Dating) | too_few_rings | no_pattern | chronologies_too_short
 
+spec fn is_close_behind(other: Candidate, best: Candidate) -> Bool {
+  lead = best.t_value - other.t_value
+  lead < 1.0 or lead < 0.2 * best.t_value
+}
+
+// This is README.md's table of verdicts.
+spec fn Dating.follows_the_table(self) -> Bool {
+  is_close = @runners_up.first() is some(next) and is_close_behind(next, @best)
+  (@verdict is :too_close | :weak_and_close) == is_close
+    and (@verdict is :clear | :too_close) == (@luck <= 0.01)
+}
+
+spec fn Dating.stands_out(self) -> Bool {
+  @luck <= 0.01 and every other in @runners_up {
+    other.t_value < @best.t_value and not is_close_behind(other, @best)
+  }
+}
+
 // What all the beams are dated against.
 pub type Archive {
   min_overlap: MinOverlap,
@@ -53,6 +71,16 @@ pub fn Archive.new(
 // Returns a finding for each beam, in order. Beams of similar size are searched for together, so a
 // few hundred at once are quickest.
 pub fn Archive.date(self, beams: [PackedBeam], edit survey: Survey) -> List<Finding> {
+  claim result.size == beams.size
+  claim every finding in result {
+    if finding is :scored(dating) { dating.follows_the_table() }
+  }
+
+  // A date is never called clear while any runner-up is close behind it, or if it could be luck.
+  claim every finding in result {
+    if finding is :scored(dating) and dating.verdict is :clear { dating.stands_out() }
+  }
+
   var findings = List.filled(beams.size, Finding.too_few_rings)
   var order = List.filled_by(beams.size, at => at).filter(at => beams[at].rings >= @min_overlap)
   order.sort_by_int(at => beams[at].rings)
@@ -79,13 +107,8 @@ pub fn Archive.date(self, beams: [PackedBeam], edit survey: Survey) -> List<Find
 }
 
 fn Archive.judge(self, indexes: [F64], shortlist: Shortlist) -> Finding {
-  // A date is never called clear while a runner-up is close behind it.
-  claim if result is :scored(dating) and dating.verdict is :clear {
-    every other in dating.runners_up { dating.best.t_value > other.t_value }
-      and if dating.runners_up.first() is some(next) {
-        not (dating.best.t_value - next.t_value < 1.0)
-      }
-  }
+  claim if result is :scored(dating) { dating.follows_the_table() }
+  claim if result is :scored(dating) and dating.verdict is :clear { dating.stands_out() }
 
   best = shortlist.candidates.first() else return :chronologies_too_short
   runners_up = shortlist.candidates[1..]
