@@ -1,7 +1,8 @@
 // Dates beams against chronologies.
+import ./calendar { Span }
 import ./confidence { Rhythm, Verdict }
 import ./packing { PackedBeam }
-import ./ranking { Candidate, Shortlist }
+import ./ranking { Candidate, Shortlist, TValue }
 import ./ranks
 import ./rough { team_size }
 import ./screen { Survey }
@@ -47,6 +48,23 @@ pub type Archive {
   search: Search,
   rhythms: List<Rhythm>,  // One for each chronology.
 }
+  claim @search.min_overlap() == @min_overlap
+
+// Whether a finding fits a beam with this many rings. It doesn't say what the scores are.
+spec fn Archive.fits(self, rings: Int, finding: Finding) -> Bool {
+  :scored(dating) = finding else return finding is :chronologies_too_short
+  dating.tries == calendar.all_positions(@search.spans, rings, @min_overlap)
+    and calendar.is_position(@search.spans, rings, @min_overlap, dating.best)
+    and every other in dating.runners_up {
+      calendar.is_position(@search.spans, rings, @min_overlap, other)
+        and other.last_ring != dating.best.last_ring
+    }
+}
+
+spec fn Archive.is_for(self, beam: PackedBeam, finding: Finding) -> Bool {
+  if beam.rings < @min_overlap { return finding is :too_few_rings }
+  finding is :no_pattern or @fits(beam.rings, finding)
+}
 
 // `ring_counts` has to include that of every beam that will be dated.
 pub fn Archive.new(
@@ -54,6 +72,16 @@ pub fn Archive.new(
   ring_counts: [Size],
   min_overlap: MinOverlap,
 ) -> Archive {
+  claim result.min_overlap == min_overlap and result.search.spans.size == chronologies.size
+
+  // One of under four years counts as having four, which is still too few to use.
+  claim every at, each in chronologies {
+    result.search.spans[at] == Span {
+      first_year: each.first_year,
+      last_year: each.first_year + max(each.widths.size, 4) - 1,
+    }
+  }
+
   masters = chronologies.map(chronology => Master {
     first_year: chronology.first_year,
     indexes: series.detrend(chronology.widths),
@@ -71,7 +99,10 @@ pub fn Archive.new(
 // Returns a finding for each beam, in order. Beams of similar size are searched for together, so a
 // few hundred at once are quickest.
 pub fn Archive.date(self, beams: [PackedBeam], edit survey: Survey) -> List<Finding> {
+  // Each beam's finding has the years, the overlaps and the count of tries that go with its rings.
   claim result.size == beams.size
+  claim every at, beam in beams { @is_for(beam, result[at]) }
+
   claim every finding in result {
     if finding is :scored(dating) { dating.follows_the_table() }
   }
@@ -86,27 +117,92 @@ pub fn Archive.date(self, beams: [PackedBeam], edit survey: Survey) -> List<Find
   order.sort_by_int(at => beams[at].rings)
 
   // The longest go first, since they need the most room.
-  for team in reverse order.chunks(team_size).list() {
-    var places = List<Int>(), tracks = List<Track>()
-    for at in team {
-      indexes = series.detrend(beams[at].widths())
-      if series.varies(indexes) {
-        places.push(at)
-        tracks.push(Track(indexes))
-      } else {
-        findings[at] = :no_pattern
-      }
+  for number in reverse 0..order.size.ceil_div(team_size) {
+    invariant findings.size == beams.size and every finding in findings { finding.is_sound() }
+    invariant every at, beam in beams {
+      if beam.rings < @min_overlap { findings[at] is :too_few_rings }
     }
 
-    for member, shortlist in @search.best_years(tracks, edit survey) {
-      findings[places[member]] = @judge(tracks[member].indexes(), shortlist)
+    invariant every k in number * team_size..order.size {
+      @is_for(beams[order[k]], findings[order[k]])
     }
+
+    team = order[number * team_size..].first_items(team_size)
+    @date_team(beams, team, edit survey, edit findings)
+    prove every k in number * team_size..number * team_size + team.size {
+      order[k] == team[k - number * team_size]
+    }
+  }
+
+  prove every at, beam in beams {
+    if beam.rings >= @min_overlap { order.has(at) }
   }
 
   findings
 }
 
+spec fn Finding.is_sound(self) -> Bool {
+  :scored(dating) = self else return true
+  dating.follows_the_table() and if dating.verdict is :clear { dating.stands_out() }
+}
+
+// Fills in the findings of the beams whose positions are in `team`.
+fn Archive.date_team(
+  self,
+  beams: [PackedBeam],
+  team: [Int],
+  edit survey: Survey,
+  edit findings: [Finding],
+) {
+  proved require findings.size == beams.size
+  proved require every at in team { 0 <= at < beams.size and beams[at].rings >= @min_overlap }
+  claim every at in team { @is_for(beams[at], findings[at]) }
+  claim @only_improves(beams, old findings, findings)
+
+  var places = List<Int>(), tracks = List<Track>()
+  for done, at in team {
+    invariant @only_improves(beams, old findings, findings)
+    invariant places.size == tracks.size
+    invariant every member, place in places {
+      0 <= place < beams.size
+        and tracks[member].size() + 2 * edge_rings == beams[place].rings >= @min_overlap
+    }
+
+    invariant every k in 0..done { places.has(team[k]) or findings[team[k]] is :no_pattern }
+
+    indexes = series.detrend(beams[at].widths())
+    if series.varies(indexes) {
+      places.push(at)
+      tracks.push(Track(indexes))
+    } else {
+      findings[at] = :no_pattern
+    }
+  }
+
+  for member, shortlist in @search.best_years(tracks, edit survey) {
+    invariant @only_improves(beams, old findings, findings)
+    invariant every at in team { places.has(at) or findings[at] is :no_pattern }
+    invariant every k in 0..member { @is_for(beams[places[k]], findings[places[k]]) }
+
+    findings[places[member]] = @judge(tracks[member].indexes(), shortlist)
+  }
+}
+
+spec fn Archive.only_improves(
+  self,
+  beams: [PackedBeam],
+  before: [Finding],
+  now: [Finding],
+) -> Bool {
+  before.size == now.size == beams.size and every at, finding in now {
+    identical(finding, before[at]) or (@is_for(beams[at], finding) and finding.is_sound())
+  }
+}
+
 fn Archive.judge(self, indexes: [F64], shortlist: Shortlist) -> Finding {
+  proved require indexes.size + 2 * edge_rings >= @min_overlap
+  proved require @search.lists_positions(indexes.size, shortlist)
+  claim @fits(indexes.size + 2 * edge_rings, result)
   claim if result is :scored(dating) { dating.follows_the_table() }
   claim if result is :scored(dating) and dating.verdict is :clear { dating.stands_out() }
 
@@ -115,8 +211,20 @@ fn Archive.judge(self, indexes: [F64], shortlist: Shortlist) -> Finding {
 
   tries = @search.tries(indexes.size)
   luck = @luck(indexes, best, tries)
+  prove every other in runners_up {
+    if is_close_behind(other, best) { is_close_behind(runners_up[0], best) }
+  } by {
+    lower_is_further_behind(best.t_value, runners_up[0].t_value, other.t_value)
+  }
+
   verdict = confidence.verdict(best.t_value, runners_up.first()?.t_value, luck)
   :scored(Dating { best, runners_up, tries, luck, verdict })
+}
+
+// This holds even though the subtractions round.
+proof fn lower_is_further_behind(best: TValue, next: TValue, lower: TValue) {
+  require lower <= next
+  claim best - lower >= best - next
 }
 
 // A correlation can rest on a few extreme years, so the match has to beat luck by its ranks too.

@@ -95,6 +95,7 @@ pub type PackedBeam {
   bits: Size,
   packed: [u8],
 }
+  claim if @bits == float_bits { @packed.size == 8 * @rings }
 
 pub fn PackedBeams.range(self, from: Int, to: Int) -> List<PackedBeam> {
   require 0 <= from <= to <= @count
@@ -137,6 +138,8 @@ inline fn read_varint(bytes: [u8], edit at: Int) -> Size {
 }
 
 pub simd fn PackedBeam.widths(self) -> List<Width> {
+  claim result.size == @rings
+
   if @bits == float_bits {
     return @packed.load_le64s(bits => Width(F64.from_bits(bits)))
   }

@@ -23,6 +23,7 @@ pub type Pattern {
 
 pub fn Pattern.new(track: Track) -> Pattern {
   require 1 <= track.size() <= rough.max_beam_size
+  claim identical(result.track, track)
 
   indexes = track.indexes()
   mean = track.totals()[indexes.size] / F64(indexes.size)

@@ -29,6 +29,7 @@ pub type Reference {
 // `ranges` have to cover every beam that will be screened.
 pub fn Reference.new(indexes: [F64], ranges: [SizeRange], min_pairs: PairCount) -> Reference {
   require indexes.size >= min_pairs
+  claim result.size == indexes.size
 
   longest = ranges.map(range => range.most).max() else 0
   lead = max(longest - min_pairs, group_size).round_up(step_size)
@@ -181,8 +182,10 @@ pub inline fn Reference.close_products(self, beam: Pattern, shift: Int) -> [F32;
 
 // The exact score at one shift, just as `sliding.slide` gives it. Call it from a `simd fn`.
 pub inline fn Reference.score(self, beam: Pattern, shift: Int) -> Score {
+  claim result.shift == shift and result.pairs == min(beam.size(), @size - shift) - max(0, -shift)
+
   from = max(0, -shift)
-  pairs = min(beam.size(), @size - shift) - from
+  pairs = sliding.pairs_at(shift, beam.size(), @size)
   rings = beam.track.padded_from(from)[..pairs.round_up(lanes)]
   years = @padded[@lead + shift + from..][..rings.size]
   var products = [0.0; lanes], sums = [0.0; lanes], squares = [0.0; lanes]

@@ -26,6 +26,8 @@ pub type Track {
 // The indexes have to be small whole numbers, as `series.detrend` gives, for the totals to be
 // exact.
 pub fn Track.new(indexes: [F64]) -> Track {
+  claim result.size() == indexes.size and identical(result.indexes(), indexes)
+
   var padded = List.filled(indexes.size + 2 * lanes, 0.0)
   padded[lanes..][..indexes.size].copy_from(indexes)
   var sums = List.filled(indexes.size + 1, 0.0), squares = List.filled(indexes.size + 1, 0.0)
@@ -53,12 +55,25 @@ pub fn Track.padded_from(self, from: Int) -> [F64] { @padded[lanes + from..] }
 // How well two series agree at one shift. Where either is flat, both measures are 0.
 pub data Score { shift: Int, pairs: Int, correlation: F64, t_value: F64 }
 
+// How many items overlap at a shift.
+pub inline fn pairs_at(shift: Int, beam_size: Size, chronology_size: Size) -> Int {
+  min(beam_size, chronology_size - shift) - max(0, -shift)
+}
+
 // Passes `visit` the score of each shift at which at least `min_pairs` items overlap, in order.
 pub simd fn slide(beam: Track, chronology: Track, min_pairs: PairCount, visit: fn(Score)) {
+  // The shifts begin with the first that has enough overlap, and none is skipped or repeated.
+  claim before pass_on(score, _) { score.shift == min_pairs - beam.size() + pass_on.calls.size }
+  claim if beam.size() >= min_pairs and chronology.size() >= min_pairs {
+    pass_on.calls.size == beam.size() + chronology.size() - 2 * min_pairs + 1
+  }
+
   if beam.size() < min_pairs or chronology.size() < min_pairs { return }
 
   end = chronology.size() - min_pairs + 1
   for first in min_pairs - beam.size()..end by lanes {
+    invariant pass_on.calls.size == min(first, end) - (min_pairs - beam.size())
+
     products = product_sums(beam, chronology, first)
     overlaps = overlaps_from(beam, chronology, first)
     var correlations = [0.0; lanes], t_values = [0.0; lanes]
@@ -72,12 +87,20 @@ pub simd fn slide(beam: Track, chronology: Track, min_pairs: PairCount, visit: f
     }
 
     for lane in 0..min(lanes, end - first) {
+      invariant pass_on.calls.size == first + lane - (min_pairs - beam.size())
+
       shift = first + lane
-      pairs = min(beam.size(), chronology.size() - shift) - max(0, -shift)
-      visit(Score { shift, pairs, correlation: correlations[lane], t_value: t_values[lane] })
+      pairs = pairs_at(shift, beam.size(), chronology.size())
+      pass_on(
+        Score { shift, pairs, correlation: correlations[lane], t_value: t_values[lane] },
+        visit,
+      )
     }
   }
 }
+
+// A claim can count this function's calls, but not a parameter's.
+inline fn pass_on(score: Score, visit: fn(Score)) { visit(score) }
 
 // Returns the correlation and the t-value. `Overlaps` explains the arguments.
 pub inline fn measures(count: F64, products: F64, sum_product: F64, spreads: F64) -> (F64, F64) {
