@@ -11,6 +11,7 @@
 //
 // A `Strip` holds the nine sums of a chronology's years, and a `Team` the nine differences of each
 // beam's rings, so neither is worked out while sliding.
+part proofs/rough
 
 // A lane covers a *group* of neighboring shifts, and the lanes of a *row* cover neighboring groups.
 pub const group_size = 4
@@ -23,9 +24,13 @@ pub const team_size = 8
 // One step of a sum takes this many of a beam's items.
 pub const step_size = 16
 
-// A beam of this size keeps every sum under 2^28, so the wrapping additions here never wrap. They
-// stand for vector instructions, which have no check.
+// The wrapping additions here stand for vector instructions, which have no check. It's proved that
+// they never wrap, for a beam of up to this size.
 pub const max_beam_size = 2048
+
+// The most that one step, and all of them, can add to a sum.
+const largest_step = 4 * 255 * 128
+const largest_term_sum = max_beam_size / step_size * largest_step
 
 const terms = 9
 
@@ -121,8 +126,18 @@ pub type Team {
   // What to add to the sum at each shift of a group. It takes away what `bias` put in.
   offsets: [[i32; group_size]; team_size] = [[0; group_size]; team_size],
 }
+  claim @steps_each <= max_beam_size / step_size and @steps.size == terms * @steps_each
+  claim every member in 0..team_size {
+    every shift in 0..group_size { Int(@offsets[member][shift]).abs() <= largest_offset }
+  }
+
+const largest_offset = 1 << 30
+
+type Offset = Int where -largest_offset <= it <= largest_offset
 
 pub fn Team.new(longest: Size) -> Team {
+  require longest <= max_beam_size
+
   steps_each = longest.ceil_div(step_size)
   Team { steps_each, steps: List.filled(terms * steps_each, [[0; 4]; team_size]) }
 }
@@ -156,7 +171,7 @@ pub simd fn Team.set(edit self, member: Size, items: [i32], extra: i32) {
   }
 
   for shift in 0..group_size {
-    @offsets[member][shift] = i32(extra - bias * totals[group_size - 1 - shift].sum())
+    @offsets[member][shift] = i32(Offset(extra - bias * totals[group_size - 1 - shift].sum()))
   }
 }
 
@@ -186,6 +201,7 @@ pub type Scores {
   // copies of the sums.
   parts: List<Part>,
 }
+  claim @parts.size == 3
 
 pub fn Scores.new() -> Scores {
   zeros: Tile<tile_rows> = [[[0; lanes]; tile_rows]; team_size]
@@ -229,29 +245,85 @@ pub simd fn Scores.slide(edit self, team: Team, strip: Strip, stretch: Stretch, 
 // The early and the late sums both carry on from the shared one. They're in separate loops, so that
 // the shared sums wait in memory and not in registers.
 inline fn sum_parts<rows>(edit parts: [Part], team: Team, strip: Strip, first: Size) {
+  claim are_summed(parts, rows, team, strip, first)
+
   for number, edit part in parts {
-    var sums = [[[i32(0); lanes]; rows]; team_size]
-    add_term<rows>(edit sums, team, strip, first, 3 * number)
-    save<rows>(edit part.late, sums)
-    add_term<rows>(edit sums, team, strip, first, 3 * number + 1)
-    save<rows>(edit part.early, sums)
+    invariant every done in 0..number { is_begun(parts[done], done, rows, team, strip, first) }
+
+    begin_part<rows>(edit part, number, team, strip, first)
   }
 
   for number, edit part in parts {
-    var sums = [[[i32(0); lanes]; rows]; team_size]
-    for member in 0..team_size {
-      for row in 0..rows { sums[member][row] = part.late[member][row] }
+    invariant are_summed(parts[..number], rows, team, strip, first)
+    invariant every left in number..parts.size {
+      is_begun(parts[left], left, rows, team, strip, first)
     }
 
-    add_term<rows>(edit sums, team, strip, first, 3 * number + 2)
-    save<rows>(edit part.late, sums)
+    finish_part<rows>(edit part, number, team, strip, first)
   }
 }
 
+inline fn begin_part<rows>(edit part: Part, number: Int, team: Team, strip: Strip, first: Size) {
+  claim is_begun(part, number, rows, team, strip, first)
+
+  var sums = [[[i32(0); lanes]; rows]; team_size]
+  add_term<rows>(edit sums, team, strip, first, 3 * number)
+  save<rows>(edit part.late, sums)
+  add_term<rows>(edit sums, team, strip, first, 3 * number + 1)
+  save<rows>(edit part.early, sums)
+}
+
+inline fn finish_part<rows>(edit part: Part, number: Int, team: Team, strip: Strip, first: Size) {
+  proved require is_begun(part, number, rows, team, strip, first)
+  claim holds_terms(part.early, rows, team, strip, first, 3 * number, 3 * number + 1)
+  claim holds_terms(part.late, rows, team, strip, first, 3 * number, 3 * number + 2)
+
+  var sums = [[[i32(0); lanes]; rows]; team_size]
+  for member in 0..team_size {
+    for row in 0..rows { sums[member][row] = part.late[member][row] }
+  }
+
+  add_term<rows>(edit sums, team, strip, first, 3 * number + 2)
+  save<rows>(edit part.late, sums)
+}
+
 inline fn save<rows>(edit into: Tile<tile_rows>, sums: Tile<rows>) {
+  claim every member in 0..team_size {
+    every row in 0..rows { into[member][row] == sums[member][row] }
+  }
+
   for member in 0..team_size {
     for row in 0..rows { into[member][row] = sums[member][row] }
   }
+}
+
+// The highest of the sums at a group's four shifts.
+inline fn highest_in_group(
+  parts: [Part],
+  offsets: [i32; group_size],
+  member: Int,
+  row: Int,
+  lane: Int,
+) -> i32 {
+  proved require parts.size == 3 and are_small(parts, member, row, lane)
+  proved require every offset in offsets { Int(offset).abs() <= largest_offset }
+  claim result == max(
+    max(
+      offsets[0] + parts[0].early[member][row][lane] + parts[1].early[member][row][lane],
+      offsets[1] - parts[0].early[member][row][lane] + parts[2].early[member][row][lane],
+    ),
+    max(
+      offsets[2] - parts[0].late[member][row][lane] - parts[1].late[member][row][lane],
+      offsets[3] + parts[0].late[member][row][lane] - parts[2].late[member][row][lane],
+    ),
+  )
+
+  (early, late) = (parts[0].early[member][row][lane], parts[0].late[member][row][lane])
+  at_0 = offsets[0] +% early +% parts[1].early[member][row][lane]
+  at_1 = offsets[1] -% early +% parts[2].early[member][row][lane]
+  at_2 = offsets[2] -% late -% parts[1].late[member][row][lane]
+  at_3 = offsets[3] +% late -% parts[2].late[member][row][lane]
+  max(max(at_0, at_1), max(at_2, at_3))
 }
 
 inline fn Scores.combine_parts<rows>(
@@ -262,6 +334,11 @@ inline fn Scores.combine_parts<rows>(
   into: Size,
 ) {
   require weights.size <= team_size
+  proved require every member in 0..team_size {
+    every row in 0..rows {
+      every lane in 0..lanes { are_small(@parts, member, row, lane) }
+    }
+  }
 
   parts = @parts[..3]
   for member, all_weights in weights {
@@ -273,12 +350,8 @@ inline fn Scores.combine_parts<rows>(
       all_weights.prefetch(lanes * (first_row + tile_rows + row))
       var scores = [F32(0); lanes]
       for lane in 0..lanes {
-        (early, late) = (parts[0].early[member][row][lane], parts[0].late[member][row][lane])
-        at_0 = offsets[0] +% early +% parts[1].early[member][row][lane]
-        at_1 = offsets[1] -% early +% parts[2].early[member][row][lane]
-        at_2 = offsets[2] -% late -% parts[1].late[member][row][lane]
-        at_3 = offsets[3] +% late -% parts[2].late[member][row][lane]
-        scores[lane] = F32(max(max(at_0, at_1), max(at_2, at_3))) * factors[lanes * row + lane]
+        scores[lane] =
+          F32(highest_in_group(parts, offsets, member, row, lane)) * factors[lanes * row + lane]
       }
 
       for lane in 0..lanes {
@@ -292,27 +365,83 @@ inline fn Scores.combine_parts<rows>(
   }
 }
 
-// The innermost loop becomes one dot-product instruction.
 inline fn add_term<rows>(edit sums: Tile<rows>, team: Team, strip: Strip, first: Size, term: Int) {
+  proved require is_within<rows>(sums, largest_term_sum)
+  claim has_added<rows>(old sums, sums, team, strip, first, term, team.steps_each)
+
   steps = team.steps[term * team.steps_each..][..team.steps_each]
   bytes =
     strip.bytes[term * strip.stride + first..][..step_size * (steps.size - 1) + rows * row_size]
   for at, step in steps {
-    var years = [[u8(0); row_size]; rows]
-    for row in 0..rows {
-      for k in 0..row_size { years[row][k] = bytes[step_size * at + row_size * row + k] }
-    }
+    invariant has_added<rows>(old sums, sums, team, strip, first, term, at)
 
-    for member in 0..team_size {
-      var rings = [i8(0); row_size]
-      for k in 0..row_size { rings[k] = step[member][k % 4] }
-      for row in 0..rows {
-        for lane in 0..lanes {
-          sums[member][row][lane] =
-            sums[member][row][lane] +% four_products(years[row], rings, 4 * lane)
+    years = load_years<rows>(bytes, step_size * at)
+    prove every member in 0..team_size {
+      every row in 0..rows {
+        every lane in 0..lanes {
+          dot_of_four(years[row], 4 * lane, step[member])
+            == step_sum(team, strip, term, member, first + row_size * row + group_size * lane, at)
         }
       }
     }
+
+    add_step<rows>(edit sums, step, years)
+  }
+}
+
+type Years<rows> = [[u8; row_size]; rows]
+
+inline fn load_years<rows>(bytes: [u8], from: Int) -> Years<rows> {
+  claim every row in 0..rows {
+    every k in 0..row_size { bytes.get(from + row_size * row + k) == result[row][k] }
+  }
+
+  var years = [[u8(0); row_size]; rows]
+  for row in 0..rows {
+    for k in 0..row_size { years[row][k] = bytes[from + row_size * row + k] }
+  }
+
+  years
+}
+
+inline fn add_step<rows>(edit sums: Tile<rows>, step: Step, years: Years<rows>) {
+  proved require is_within<rows>(sums, 2 * largest_term_sum)
+  claim has_stepped<rows>(old sums, sums, step, years, team_size, 0)
+
+  for member in 0..team_size {
+    invariant has_stepped<rows>(old sums, sums, step, years, member, 0)
+
+    var rings = [i8(0); row_size]
+    for k in 0..row_size { rings[k] = step[member][k % 4] }
+    for row in 0..rows {
+      invariant has_stepped<rows>(old sums, sums, step, years, member, row)
+
+      add_products(edit sums[member][row], years[row], rings, proof_only(step[member]))
+    }
+  }
+}
+
+// This becomes one dot-product instruction.
+inline fn add_products(
+  edit sums: Sums,
+  years: [u8; row_size],
+  rings: [i8; row_size],
+  four: ProofOnly<[i8; 4]>,
+) {
+  proved require every k in 0..row_size { rings[k] == four[k % 4] }
+  proved require every sum in sums { Int(sum).abs() <= 2 * largest_term_sum }
+  claim every lane in 0..lanes {
+    sums[lane] == (old sums)[lane] + dot_of_four(years, 4 * lane, four)
+  }
+
+  for lane in 0..lanes {
+    invariant every done in 0..lane {
+      sums[done] == (old sums)[done] + dot_of_four(years, 4 * done, four)
+    }
+
+    invariant every left in lane..lanes { sums[left] == (old sums)[left] }
+
+    sums[lane] = sums[lane] +% four_products(years, rings, 4 * lane)
   }
 }
 
