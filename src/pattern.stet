@@ -20,6 +20,7 @@ pub type Pattern {
   total: F64,
   drift: F64,
 }
+  claim every at in @track.size()..@rounded.items.size { @rounded.items[at] == 0 }
 
 pub fn Pattern.new(track: Track) -> Pattern {
   require 1 <= track.size() <= rough.max_beam_size
@@ -45,6 +46,8 @@ pub fn Pattern.new(track: Track) -> Pattern {
 }
 
 simd fn centered_rows(indexes: [F64], mean: F64) -> List<F32> {
+  claim every at in indexes.size..result.size { result[at] == 0.0 }
+
   var centered = List.filled(indexes.size.round_up(row_size), F32(0))
   for at, index in indexes { centered[at] = F32(index - mean) }
   centered

@@ -44,6 +44,11 @@ const largest_term = 125.0
 pub data Rounded { scale: F32, items: List<i32> }
 
 inline fn rounded(series: [F32], largest: F32) -> Rounded {
+  claim result.items.size == series.size
+  claim every at, each in series {
+    if each == 0.0 { result.items[at] == 0 }
+  }
+
   scale = if largest > 0.0 { largest_term / largest } else { 1.0 }
   var items = List.filled(series.size, i32(0))
   for at, item in series {
@@ -68,6 +73,10 @@ pub simd fn round_chronology(series: [F32]) -> Rounded {
 
 pub simd fn round_beam(series: [F32]) -> Rounded {
   require series.size % row_size == 0
+  claim result.items.size == series.size
+  claim every at, each in series {
+    if each == 0.0 { result.items[at] == 0 }
+  }
 
   var largest = [F32(0); lanes]
   for start in 0..series.size by row_size {
@@ -87,15 +96,26 @@ pub simd fn round_beam(series: [F32]) -> Rounded {
 
 // A chronology's terms, one kind after another. Within a kind, the four bytes at 4g are for the
 // groups from g on, so that 64 bytes from there are one step's operand for a whole row.
-pub type Strip { bytes: List<u8>, stride: Size }
+pub type Strip { bytes: List<u8>, stride: Size, items: ProofOnly<List<i32>> }
+  claim every term in 0..terms {
+    every group in 0..@stride / 4 { has_year_terms(@bytes, @stride, @items, term, group) }
+  }
 
 // `items` come from `round_chronology`. A row can be slid if a beam's steps fit in them at each of
 // its shifts, with `step_size` to spare.
 pub fn Strip.new(items: [i32]) -> Strip {
+  claim result.items == items
+
   groups = max(items.size / group_size - 1, 0)
   stride = group_size * groups
   var bytes = List.filled(terms * stride, u8(0)), recent = [u32(0); terms]
   for group in reverse 0..groups {
+    invariant bytes.size == terms * stride
+    invariant every term in 0..terms { is_word_for(recent[term], stride, items, term, group) }
+    invariant every term in 0..terms {
+      every done in group..groups { has_year_terms(bytes, stride, items, term, done) }
+    }
+
     x = items[group_size * group..][..7]
     sums = [
       x[3],
@@ -108,19 +128,41 @@ pub fn Strip.new(items: [i32]) -> Strip {
       x[1] + x[2] + x[3] + x[4],
       x[3] + x[4] + x[5] + x[6],
     ]
+    prove every term in 0..terms { sums[term] + bias == year_term(items, term, group) } by {
+      cases term
+    }
+
     for term in 0..terms {
-      recent[term] = (recent[term] <<% 8) | u32(u8(sums[term] + bias))
+      invariant bytes.size == terms * stride
+      invariant every each in 0..terms {
+        from = if each < term { group } else { group + 1 }
+        is_word_for(recent[each], stride, items, each, from)
+          and every done in from..groups { has_year_terms(bytes, stride, items, each, done) }
+      }
+
+      recent[term] = shift_in(u8(sums[term] + bias), recent[term])
       bytes.store_le32(term * stride + group_size * group, recent[term])
     }
   }
 
-  Strip { bytes, stride }
+  Strip { bytes, stride, items: proof_only(items) }
+}
+
+inline fn shift_in(byte: u8, word: u32) -> u32 {
+  claim result.le_bytes()[0] == byte
+  claim every k in 1..4 { result.le_bytes()[k] == word.le_bytes()[k - 1] }
+
+  (word <<% 8) | u32(byte)
 }
 
 // One step's four multipliers, for each member.
 type Step = [[i8; 4]; team_size]
 
+// What `Team.set` was given.
+pub spec data Member { items: List<i32>, extra: Int }
+
 pub type Team {
+  pub readonly members: ProofOnly<List<Member>> = proof_only([]),
   steps_each: Size,
   steps: List<Step>,  // All of one term's, and then the next's.
   // What to add to the sum at each shift of a group. It takes away what `bias` put in.
@@ -130,6 +172,27 @@ pub type Team {
   claim every member in 0..team_size {
     every shift in 0..group_size { Int(@offsets[member][shift]).abs() <= largest_offset }
   }
+  claim @members.size <= team_size
+  claim every member in 0..team_size {
+    every term in 0..terms {
+      every step in 0..@steps_each {
+        has_beam_terms(@steps, @steps_each, member, items_of(@members, member), term, step)
+      }
+    }
+  }
+  claim every member, each in @members {
+    every shift in 0..group_size {
+      @offsets[member][shift]
+        == each.extra - bias * column_total(each.items, 3 - shift, 4 * @steps_each)
+    }
+  }
+
+spec fn items_of(members: [Member], member: Int) -> [i32] {
+  if 0 <= member < members.size { members[member].items } else { [] }
+}
+
+// How many of each member's items are multiplied.
+pub spec fn Team.length(self) -> Int { step_size * @steps_each }
 
 const largest_offset = 1 << 30
 
@@ -137,6 +200,7 @@ type Offset = Int where -largest_offset <= it <= largest_offset
 
 pub fn Team.new(longest: Size) -> Team {
   require longest <= max_beam_size
+  claim result.members.is_empty() and longest <= result.length() < longest + step_size
 
   steps_each = longest.ceil_div(step_size)
   Team { steps_each, steps: List.filled(terms * steps_each, [[0; 4]; team_size]) }
@@ -145,33 +209,146 @@ pub fn Team.new(longest: Size) -> Team {
 // `items` come from `round_beam`. `extra` is added to each of this member's sums.
 pub simd fn Team.set(edit self, member: Size, items: [i32], extra: i32) {
   require member < team_size, items.size % row_size == 0
+  proved require member == @members.size
+  proved require every at in @length()..items.size { items[at] == 0 }
+  claim @members == old @members + [Member { items, extra }] and @length() == (old self).length()
 
   var totals = [[i32(0); lanes]; group_size]
-  for start in 0..items.size by row_size {
-    row = items[start..][..row_size]
-    var rings = [[i32(0); lanes]; group_size]
+  for number in 0..items.size / row_size {
+    invariant has_set(old @steps, @steps, @steps_each, member, items, 4 * number, 0)
+    invariant every ring in 0..group_size {
+      totals[ring].sum() == column_total(items, ring, lanes * number)
+    }
+
+    rings = columns(items, number)
     for ring in 0..group_size {
-      for lane in 0..lanes { rings[ring][lane] = row[group_size * lane + ring] }
-      for lane in 0..lanes { totals[ring][lane] += rings[ring][lane] }
+      invariant every each in 0..group_size {
+        totals[each].sum()
+          == column_total(items, each, lanes * if each < ring { number + 1 } else { number })
+      }
+
+      proof column_grows(items, ring, lanes * number, rings[ring])
+      add_lanes(edit totals[ring], rings[ring])
     }
 
-    var narrow = [[i8(0); lanes]; terms]
-    for lane in 0..lanes {
-      all = beam_terms(rings[0][lane], rings[1][lane], rings[2][lane], rings[3][lane])
-      for term in 0..terms { narrow[term][lane] = i8(all[term]) }
-    }
-
-    first = start / step_size
+    narrow = narrow_terms(rings, proof_only(items), proof_only(lanes * number))
+    first = 4 * number
     count = min(row_size / step_size, @steps_each - first)
     for term in 0..terms {
-      for at, edit step in @steps[term * @steps_each + first..][..count] {
-        for k in 0..4 { step[member][k] = narrow[term][4 * at + k] }
-      }
+      invariant has_set(old @steps, @steps, @steps_each, member, items, first, term)
+
+      spec before = @steps
+      put_steps(edit @steps, term * @steps_each + first, count, member, narrow[term])
+      proof one_more_term(
+        old @steps,
+        before,
+        @steps,
+        @steps_each,
+        member,
+        items,
+        first,
+        term,
+        narrow[term],
+      )
     }
   }
 
+  prove every shift in 0..group_size {
+    column_total(items, 3 - shift, items.size / 4)
+      == column_total(items, 3 - shift, 4 * @steps_each)
+  } by {
+    zeros_add_nothing(
+      items,
+      3 - shift,
+      min(items.size / 4, 4 * @steps_each),
+      max(items.size / 4, 4 * @steps_each),
+    )
+  }
+
+  var offsets = [i32(0); group_size]
   for shift in 0..group_size {
-    @offsets[member][shift] = i32(Offset(extra - bias * totals[group_size - 1 - shift].sum()))
+    offsets[shift] = i32(Offset(extra - bias * totals[group_size - 1 - shift].sum()))
+  }
+
+  prove every term in 0..terms {
+    every four in items.size / 4..4 * @steps_each {
+      beam_term(items, term, four) == beam_term([], term, four)
+    }
+  }
+
+  @offsets[member] = offsets
+  @members = proof_only(@members + [Member { items, extra }])
+}
+
+// Splits a row of items into the first of each four, the second, and so on.
+inline fn columns(items: [i32], number: Int) -> [Sums; group_size] {
+  claim every ring in 0..group_size {
+    every lane in 0..lanes {
+      result[ring][lane] == item_at(items, row_size * number + group_size * lane + ring)
+    }
+  }
+
+  row = items[row_size * number..][..row_size]
+  var rings = [[i32(0); lanes]; group_size]
+  for ring in 0..group_size {
+    for lane in 0..lanes { rings[ring][lane] = row[group_size * lane + ring] }
+  }
+
+  rings
+}
+
+inline fn add_lanes(edit totals: Sums, more: Sums) {
+  claim totals.sum() == (old totals).sum() + more.sum()
+
+  for lane in 0..lanes {
+    invariant totals.sum() == (old totals).sum() + more[..lane].sum()
+
+    totals[lane] += more[lane]
+  }
+}
+
+inline fn narrow_terms(
+  rings: [Sums; group_size],
+  items: ProofOnly<List<i32>>,
+  first: ProofOnly<Int>,
+) -> [[i8; lanes]; terms] {
+  proved require every ring in 0..group_size {
+    every lane in 0..lanes {
+      rings[ring][lane] == item_at(items, 4 * (first + lane) + ring)
+    }
+  }
+
+  claim every term in 0..terms {
+    every lane in 0..lanes { result[term][lane] == beam_term(items, term, first + lane) }
+  }
+
+  var narrow = [[i8(0); lanes]; terms]
+  for lane in 0..lanes {
+    invariant every term in 0..terms {
+      every done in 0..lane { narrow[term][done] == beam_term(items, term, first + done) }
+    }
+
+    all = beam_terms(rings[0][lane], rings[1][lane], rings[2][lane], rings[3][lane])
+    prove every term in 0..terms { all[term] == beam_term(items, term, first + lane) } by {
+      cases term
+    }
+
+    for term in 0..terms { narrow[term][lane] = i8(all[term]) }
+  }
+
+  narrow
+}
+
+inline fn put_steps(edit steps: [Step], from: Int, count: Int, member: Size, narrow: [i8; lanes]) {
+  proved require count <= 4, member < team_size
+  claim count >= 0 and has_put(old steps, steps, from, count, member, narrow)
+
+  edit part = steps[from..][..count]
+  spec before = part
+  for at in 0..count {
+    invariant has_put(before, part, 0, at, member, narrow)
+
+    for k in 0..4 { part[at][member][k] = narrow[4 * at + k] }
   }
 }
 
@@ -222,23 +399,113 @@ pub inline fn Scores.of(self, member: Size) -> [Row] { @rows[member * @rows_each
 // `count` rows of shifts from `first` on, whose scores go in the rows from `into` on.
 pub data Stretch { first: Size, count: Size, into: Size }
 
+// A series is taken to have zeros beyond its ends.
+spec fn item_at(series: [i32], at: Int) -> Int {
+  if 0 <= at < series.size { series[at] } else { 0 }
+}
+
+spec fn product(rings: [i32], years: [i32], shift: Int, ring: Int) -> Int {
+  opaque
+
+  item_at(rings, ring) * item_at(years, shift + ring)
+}
+
+// The plain version, which multiplies the first `count` rings by their years one at a time.
+spec fn products(rings: [i32], years: [i32], shift: Int, count: Int) -> Int {
+  if count <= 0 { return 0 }
+  products(rings, years, shift, count - 1) + product(rings, years, shift, count - 1)
+}
+
+spec fn Team.plain_sum(self, member: Int, strip: Strip, shift: Int) -> Int {
+  each = @members.get(member) else return 0
+  each.extra + products(each.items, strip.items, shift, @length())
+}
+
+spec fn Team.highest_sum(self, member: Int, strip: Strip, shift: Int) -> Int {
+  opaque
+
+  max(
+    max(@plain_sum(member, strip, shift), @plain_sum(member, strip, shift + 1)),
+    max(@plain_sum(member, strip, shift + 2), @plain_sum(member, strip, shift + 3)),
+  )
+}
+
+// Whether these are the plain version's scores for this row of the shifts from `first` on.
+pub spec fn Team.gives(
+  self,
+  scores: Row,
+  member: Int,
+  strip: Strip,
+  first: Int,
+  row: Int,
+  weights: [F32],
+) -> Bool {
+  opaque
+
+  every lane in 0..lanes {
+    @scores_group(scores[lane], member, strip, first, lanes * row + lane, weights)
+  }
+}
+
+spec fn Team.scores_group(
+  self,
+  score: F32,
+  member: Int,
+  strip: Strip,
+  first: Int,
+  group: Int,
+  weights: [F32],
+) -> Bool {
+  sum = @highest_sum(member, strip, first + group_size * group)
+  sum.abs() < 1 << 31
+    and weights.get(group) is some(weight)
+    and identical(score, F32(i32(sum)) * weight)
+}
+
+pub spec fn Scores.row(self, member: Int, row: Int) -> Row {
+  row_of(@rows, @rows_each, member, row)
+}
+
 // `weights` has a list for each member, with a factor for each group of the stretch.
 pub simd fn Scores.slide(edit self, team: Team, strip: Strip, stretch: Stretch, weights: [[F32]]) {
   require stretch.first % group_size == 0, weights.size <= team_size
+  require stretch.into + stretch.count <= @rows_each
+  require stretch.first + stretch.count * row_size + step_size * team.steps_each
+    <= strip.stride + group_size
+  proved require weights.size <= team.members.size
+
+  // Each group gets the highest of its four plain sums, times its weight.
+  claim every member in 0..weights.size {
+    every row in 0..stretch.count {
+      team.gives(
+        @row(member, stretch.into + row),
+        member,
+        strip,
+        stretch.first,
+        row,
+        weights[member],
+      )
+    }
+  }
+
+  // The rows of earlier stretches are left alone.
+  claim @rows_each == old @rows_each
+  claim every member in 0..weights.size {
+    every row in 0..stretch.into { identical(@row(member, row), (old self).row(member, row)) }
+  }
 
   var row: Size = 0
   while row + tile_rows <= stretch.count {
-    sum_parts<tile_rows>(edit @parts, team, strip, stretch.first + row * row_size)
-    @combine_parts<tile_rows>(team, weights, row, stretch.into + row)
+    invariant row <= stretch.count and @has_slid(old self, team, strip, stretch, weights, row)
+
+    @slide_tile<tile_rows>(team, strip, stretch, weights, row, proof_only(old self))
     row += tile_rows
   }
 
   if stretch.count - row == 2 {
-    sum_parts<2>(edit @parts, team, strip, stretch.first + row * row_size)
-    @combine_parts<2>(team, weights, row, stretch.into + row)
+    @slide_tile<2>(team, strip, stretch, weights, row, proof_only(old self))
   } else if stretch.count - row == 1 {
-    sum_parts<1>(edit @parts, team, strip, stretch.first + row * row_size)
-    @combine_parts<1>(team, weights, row, stretch.into + row)
+    @slide_tile<1>(team, strip, stretch, weights, row, proof_only(old self))
   }
 }
 
@@ -307,16 +574,7 @@ inline fn highest_in_group(
 ) -> i32 {
   proved require parts.size == 3 and are_small(parts, member, row, lane)
   proved require every offset in offsets { Int(offset).abs() <= largest_offset }
-  claim result == max(
-    max(
-      offsets[0] + parts[0].early[member][row][lane] + parts[1].early[member][row][lane],
-      offsets[1] - parts[0].early[member][row][lane] + parts[2].early[member][row][lane],
-    ),
-    max(
-      offsets[2] - parts[0].late[member][row][lane] - parts[1].late[member][row][lane],
-      offsets[3] + parts[0].late[member][row][lane] - parts[2].late[member][row][lane],
-    ),
-  )
+  claim result == exact_highest(parts, offsets, member, row, lane)
 
   (early, late) = (parts[0].early[member][row][lane], parts[0].late[member][row][lane])
   at_0 = offsets[0] +% early +% parts[1].early[member][row][lane]
@@ -326,30 +584,56 @@ inline fn highest_in_group(
   max(max(at_0, at_1), max(at_2, at_3))
 }
 
-inline fn Scores.combine_parts<rows>(
+// Scores the stretch's rows from `first_row` on.
+inline fn Scores.slide_tile<rows>(
   edit self,
   team: Team,
+  strip: Strip,
+  stretch: Stretch,
   weights: [[F32]],
   first_row: Size,
-  into: Size,
+  start: ProofOnly<Scores>,
 ) {
   require weights.size <= team_size
-  proved require every member in 0..team_size {
-    every row in 0..rows {
-      every lane in 0..lanes { are_small(@parts, member, row, lane) }
-    }
-  }
+  proved require weights.size <= team.members.size, stretch.into + stretch.count <= @rows_each
+  proved require first_row + rows <= stretch.count, fits(team, strip, stretch.first, stretch.count)
+  proved require @has_slid(start, team, strip, stretch, weights, first_row)
+  claim @has_slid(start, team, strip, stretch, weights, first_row + rows)
 
+  sum_parts<rows>(edit @parts, team, strip, stretch.first + first_row * row_size)
   parts = @parts[..3]
+  prove are_summed(parts, rows, team, strip, stretch.first + first_row * row_size)
   for member, all_weights in weights {
+    invariant every each in 0..weights.size {
+      done = if each < member { first_row + rows } else { first_row }
+      is_slid(start.rows, @rows, @rows_each, team, strip, stretch, each, weights[each], done)
+    }
+
     offsets = team.offsets[member]
     factors = all_weights[lanes * first_row..][..lanes * rows]
-    edit saved = @rows[member * @rows_each + into..][..rows]
+    spec before = @rows
+    edit saved = @rows[member * @rows_each + stretch.into + first_row..][..rows]
     var highest = @highest[member]
     for row in 0..rows {
+      invariant every done in 0..row {
+        team.gives(saved[done], member, strip, stretch.first, first_row + done, all_weights)
+      }
+
       all_weights.prefetch(lanes * (first_row + tile_rows + row))
       var scores = [F32(0); lanes]
       for lane in 0..lanes {
+        invariant every done in 0..lane {
+          team.scores_group(
+            scores[done],
+            member,
+            strip,
+            stretch.first,
+            lanes * (first_row + row) + done,
+            all_weights,
+          )
+        }
+
+        proof parts_are_plain(parts, rows, team, strip, stretch.first, first_row, member, row, lane)
         scores[lane] =
           F32(highest_in_group(parts, offsets, member, row, lane)) * factors[lanes * row + lane]
       }
@@ -358,7 +642,20 @@ inline fn Scores.combine_parts<rows>(
         highest[lane] = if scores[lane] > highest[lane] { scores[lane] } else { highest[lane] }
       }
 
+      prove team.gives(scores, member, strip, stretch.first, first_row + row, all_weights)
       saved[row] = scores
+    }
+
+    proof changes_one_member(before, @rows, @rows_each, member, stretch.into + first_row, rows)
+    prove every row in first_row..first_row + rows {
+      team.gives(
+        row_of(@rows, @rows_each, member, stretch.into + row),
+        member,
+        strip,
+        stretch.first,
+        row,
+        all_weights,
+      )
     }
 
     @highest[member] = highest

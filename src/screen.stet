@@ -66,6 +66,8 @@ pub fn Screen.survey(self, beams: [Pattern], edit survey: Survey) {
   longest = beams.map(beam => beam.size()).max() else 0
   var team = Team(longest)
   for member, beam in beams {
+    invariant team.members.size == member and team.length() >= longest
+
     range = @ranges.find_where(each => each.least <= beam.size() <= each.most)
       else panic("the beam's size was given")
     survey.ranges[member] = range
