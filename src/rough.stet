@@ -394,7 +394,11 @@ pub fn Scores.reset(edit self, members: Size, rows_each: Size) {
   @highest = [[0.0; lanes]; team_size]
 }
 
-pub inline fn Scores.of(self, member: Size) -> [Row] { @rows[member * @rows_each..][..@rows_each] }
+pub inline fn Scores.of(self, member: Size) -> [Row] {
+  claim result.size == @rows_each and every at, row in result { identical(row, @row(member, at)) }
+
+  @rows[member * @rows_each..][..@rows_each]
+}
 
 // `count` rows of shifts from `first` on, whose scores go in the rows from `into` on.
 pub data Stretch { first: Size, count: Size, into: Size }

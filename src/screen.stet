@@ -2,6 +2,8 @@
 //
 // Each rough score is raised by all that rounding could have taken from it, so a position that's
 // passed over really does score less.
+part proofs/screen
+
 import masks
 import ./pattern { Means, Overlap, Pattern, margin }
 import ./reference { Reference, SizeRange }
@@ -58,10 +60,25 @@ pub type Survey {
 
 pub fn Survey.new() -> Survey { Survey {} }
 
+// All that a survey says, without its scratch space.
+pub spec fn Survey.contents(self) -> Survey { Survey { ..self, marks: [] } }
+
+pub inline fn Survey.range(self, member: Size) -> Size { @ranges[member] }
+
 pub fn Survey.groups(self) -> Int { lanes * @places.size }
 
 pub fn Screen.survey(self, beams: [Pattern], edit survey: Survey) {
   require 1 <= beams.size <= team_size
+
+  // Every position with enough overlap is in a row, which is an edge if the beam overhangs there.
+  claim survey.scores.rows_each == survey.places.size
+  claim every beam in beams {
+    every at, reference in @references {
+      every shift in @min_pairs - beam.size()..reference.size - @min_pairs + 1 {
+        is_laid_out(survey.places, survey.edges, at, reference.size, shift, beam.size())
+      }
+    }
+  }
 
   longest = beams.map(beam => beam.size()).max() else 0
   var team = Team(longest)
@@ -77,26 +94,7 @@ pub fn Screen.survey(self, beams: [Pattern], edit survey: Survey) {
 
   // A multiple of a step, so that some of the loads are aligned.
   first_shift = -(longest - @min_pairs).round_up(step_size)
-  survey.places.clear()
-  survey.edges.clear()
-  var stretches = List<Stretch>()
-  for at, reference in @references {
-    into = survey.places.size
-    for shift in first_shift..reference.size - @min_pairs + 1 by row_size {
-      if shift < 0 or shift + row_size - 1 + longest > reference.size {
-        survey.edges.push(Edge { row: survey.places.size, years: reference.size })
-      }
-
-      survey.places.push(Place { reference: at, shift })
-    }
-
-    stretches.push(Stretch {
-      first: reference.lead + first_shift,
-      count: survey.places.size - into,
-      into,
-    })
-  }
-
+  stretches = @lay_out(longest, first_shift, edit survey.places, edit survey.edges)
   survey.scores.reset(beams.size, survey.places.size)
   survey.marks.grow_to(
     max(survey.places.size / rows_per_mark + rows_per_mark, survey.edges.size),
@@ -111,6 +109,73 @@ pub fn Screen.survey(self, beams: [Pattern], edit survey: Survey) {
 
     survey.scores.slide(team, reference.strip, stretches[at], weights)
   }
+}
+
+spec fn is_laid_out(
+  places: [Place],
+  edges: [Edge],
+  reference: Int,
+  years: Int,
+  shift: Int,
+  size: Int,
+) -> Bool {
+  any row, place in places {
+    place.reference == reference
+      and place.shift <= shift < place.shift + row_size
+      and ((shift >= 0 and shift + size <= years)
+        or any edge in edges { edge.row == row and edge.years == years })
+  }
+}
+
+// Lists a survey's rows, and returns each reference's stretch of them.
+fn Screen.lay_out(
+  self,
+  longest: Size,
+  first_shift: Int,
+  edit places: List<Place>,
+  edit edges: List<Edge>,
+) -> List<Stretch> {
+  claim @has_laid_out(@references.size, places, edges, first_shift, longest)
+
+  places.clear()
+  edges.clear()
+  var stretches = List<Stretch>()
+  for at, reference in @references {
+    invariant @has_laid_out(at, places, edges, first_shift, longest)
+
+    into = places.size
+    var shift = first_shift
+    while shift <= reference.size - @min_pairs {
+      invariant @has_laid_out(at, places, edges, first_shift, longest)
+      invariant every done in first_shift..shift {
+        is_laid_out(places, edges, at, reference.size, done, longest)
+      }
+
+      spec (had_places, had_edges) = (places, edges)
+      if shift < 0 or shift + row_size - 1 + longest > reference.size {
+        edges.push(Edge { row: places.size, years: reference.size })
+      }
+
+      places.push(Place { reference: at, shift })
+      prove every each, other in @references {
+        every done in first_shift..other.size + row_size {
+          if is_laid_out(had_places, had_edges, each, other.size, done, longest) {
+            is_laid_out(places, edges, each, other.size, done, longest)
+          }
+        }
+      }
+
+      prove every done in shift..shift + row_size {
+        is_laid_out(places, edges, at, reference.size, done, longest)
+      }
+
+      shift += row_size
+    }
+
+    stretches.push(Stretch { first: reference.lead + first_shift, count: places.size - into, into })
+  }
+
+  stretches
 }
 
 // A reach that this many lanes have. It's only a guess at how high the best years are.
@@ -134,6 +199,31 @@ pub inline fn Survey.guess(self, member: Size, beam: Pattern, count: Int) -> F64
 // A group of shifts that's worth a closer look, and a limit on its reaches.
 pub data Lead { reference: Size, shift: Int, reach: F64 }
 
+// A lane of a survey's row, with a member's score there, and the lead that it would make.
+pub data Group { row: Size, lane: masks.Lane16, score: F32, lead: Lead }
+
+pub spec fn Survey.has(self, member: Int, beam: Pattern, group: Group) -> Bool {
+  place = @places.get(group.row) else return false
+  group.row < @scores.rows_each
+    and identical(group.score, @scores.row(member, group.row)[group.lane])
+    and group.lead.reference == place.reference
+    and group.lead.shift == place.shift + group_size * group.lane
+    and identical(
+      group.lead.reach,
+      F64(if group.score > 0.0 { group.score } else { F32(0) }) + beam.rounding,
+    )
+}
+
+pub spec fn Survey.passes_at_ends(self, beam: Pattern, group: Group, least: F32) -> Bool {
+  any edge in @edges {
+    edge.row == group.row and (group.score >= least or beam.size() > edge.years)
+  }
+}
+
+pub spec fn includes<T: Exact>(items: [T], item: T) -> Bool {
+  any each in items { identical(each, item) }
+}
+
 // Returns groups that include every position with at least this t-value at which the beam lies
 // within its chronology. Call it from a `simd fn`.
 pub inline fn Survey.leads_within(
@@ -142,30 +232,60 @@ pub inline fn Survey.leads_within(
   beam: Pattern,
   t_value: F64,
 ) -> List<Lead> {
-  least = least_score(beam, beam.whole().reach_for(t_value))
-  rows = @scores.of(member)
-  edit marks = @marks[..]
+  claim identical(@contents(), (old self).contents())
+  claim every group: Group {
+    if @contents().has(member, beam, group) and group.score >= least_within(beam, t_value) {
+      includes(result, group.lead)
+    }
+  }
 
-  // Few rows have a lead, and nothing predicts which. So each is marked, and only those are
-  // counted.
+  count = mark_rows(@scores.of(member), least_within(beam, t_value), edit @marks)
+  @marked_leads(member, beam, count)
+}
+
+// Few rows have a lead, and nothing predicts which. So each is marked, and only those are counted.
+inline fn mark_rows(rows: [Row], least: F32, edit marks: [Mark]) -> Size {
+  claim result <= marks.size and are_marked(rows, least, marks[..result], rows.size)
+
   var count: Size = 0, row: Size = 0
   while row + rows_per_mark <= rows.size {
+    invariant count <= marks.size
+      and row <= rows.size
+      and are_marked(rows, least, marks[..count], row)
+
+    spec before = marks[..count]
     four = rows[row..][..rows_per_mark]
-    groups = reaching(four[0], least)
-      | (reaching(four[1], least) << 16)
-      | (reaching(four[2], least) << 32)
-      | (reaching(four[3], least) << 48)
+    groups = side_by_side(
+      reaching(four[0], least),
+      reaching(four[1], least),
+      reaching(four[2], least),
+      reaching(four[3], least),
+    )
     marks[count] = Mark { row, groups }
     count += Int(groups != 0)
+    proof one_more_mark(rows, least, before, marks[..count], Mark { row, groups }, rows_per_mark)
     row += rows_per_mark
   }
 
   for last in row..rows.size {
+    invariant count <= marks.size and are_marked(rows, least, marks[..count], last)
+
+    spec before = marks[..count]
     marks[count] = Mark { row: last, groups: reaching(rows[last], least) }
     count += 1
+    proof one_more_mark(rows, least, before, marks[..count], marks[count - 1], 1)
   }
 
-  @marked_leads(member, beam, count)
+  count
+}
+
+inline fn side_by_side(a: u16, b: u16, c: u16, d: u16) -> u64 {
+  claim every k in 0..16 { has_bit(result, k) == has_bit(a, k) }
+  claim every k in 16..32 { has_bit(result, k) == has_bit(b, k - 16) }
+  claim every k in 32..48 { has_bit(result, k) == has_bit(c, k - 32) }
+  claim every k in 48..64 { has_bit(result, k) == has_bit(d, k - 48) }
+
+  u64(a) | (u64(b) << 16) | (u64(c) << 32) | (u64(d) << 48)
 }
 
 // The same for the positions at which it hangs over an end.
@@ -176,18 +296,41 @@ pub inline fn Survey.leads_at_ends(
   t_value: F64,
   min_pairs: PairCount,
 ) -> List<Lead> {
-  least = least_score(beam, beam.overhanging_reach_for(t_value, min_pairs))
+  claim identical(@contents(), (old self).contents())
+  claim every group: Group {
+    if @contents().has(member, beam, group)
+        and @contents().passes_at_ends(beam, group, least_at_ends(beam, t_value, min_pairs)) {
+      includes(result, group.lead)
+    }
+  }
+
+  least = least_at_ends(beam, t_value, min_pairs)
   rows = @scores.of(member)
   edit marks = @marks[..]
   var count: Size = 0
-  for edge in @edges {
+  for at, edge in @edges {
+    invariant count <= marks.size and every done in 0..at {
+      is_edge_marked(rows, least, marks[..count], @edges[done], beam.size())
+    }
+
+    spec before = marks[..count]
+
     // That limit doesn't hold for a beam that hangs over both ends.
-    groups = if beam.size() <= edge.years { reaching(rows[edge.row], least) } else { 0xffff }
+    groups: u64 = if beam.size() <= edge.years { reaching(rows[edge.row], least) } else { 0xffff }
     marks[count] = Mark { row: edge.row, groups }
     count += Int(groups != 0)
+    proof marks_grow(before, marks[..count], Mark { row: edge.row, groups })
   }
 
   @marked_leads(member, beam, count)
+}
+
+pub inline fn least_within(beam: Pattern, t_value: F64) -> F32 {
+  least_score(beam, beam.whole().reach_for(t_value))
+}
+
+pub inline fn least_at_ends(beam: Pattern, t_value: F64, min_pairs: PairCount) -> F32 {
+  least_score(beam, beam.overhanging_reach_for(t_value, min_pairs))
 }
 
 // A score says nothing about a reach that's below the beam's own rounding.
@@ -195,15 +338,38 @@ inline fn least_score(beam: Pattern, reach: F64) -> F32 {
   if reach > beam.rounding { F32((reach - beam.rounding) / margin) } else { -F32.infinity() }
 }
 
-inline fn reaching(row: Row, least: F32) -> u64 { masks.bitmask_x16(lane => row[lane] >= least) }
+inline fn reaching(row: Row, least: F32) -> u16 {
+  claim every lane in 0..lanes { has_bit(result, lane) == (row[lane] >= least) }
+
+  masks.bitmask_x16(lane => row[lane] >= least)
+}
 
 inline fn Survey.marked_leads(self, member: Size, beam: Pattern, count: Size) -> List<Lead> {
+  claim every group: Group {
+    if @has(member, beam, group) and is_marked(@marks.first_items(count), group.row, group.lane) {
+      includes(result, group.lead)
+    }
+  }
+
   rows = @scores.of(member)
   var leads = List<Lead>()
   leads.reserve(2 * count)
-  for mark in @marks[..count] {
+  for at, mark in @marks[..count] {
+    invariant every each: Group {
+      if @has(member, beam, each) and is_marked(@marks[..at], each.row, each.lane) {
+        includes(leads, each.lead)
+      }
+    }
+
     var groups = mark.groups
     while groups != 0 {
+      invariant every each: Group {
+        bit = lanes * (each.row - mark.row) + each.lane
+        is_done = is_marked(@marks[..at], each.row, each.lane)
+          or (has_bit(mark.groups, bit) and not has_bit(groups, bit))
+        if @has(member, beam, each) and is_done { includes(leads, each.lead) }
+      }
+
       group = masks.first_set_bit(groups)
       groups = masks.clear_first_set_bit(groups)
       (row, lane) = (mark.row + group / lanes, group % lanes)
@@ -234,15 +400,16 @@ inline fn higher(a: F64, b: F64) -> F64 {
 // Call it from a `simd fn`.
 pub inline fn Screen.look_closer(
   self,
-  survey: Survey,
-  member: Size,
+  range: Size,
   beam: Pattern,
   lead: Lead,
   overlap: Overlap,
 ) -> Contender {
+  claim result.reference == lead.reference and result.shift == lead.shift
+
   reference = @references[lead.reference]
   products = reference.close_products(beam, lead.shift)
-  inverse_norm = F64(reference.inverse_norms_from(survey.ranges[member], lead.shift)[0])
+  inverse_norm = F64(reference.inverse_norms_from(range, lead.shift)[0])
   scale = F64(beam.rounded.scale) * F64(reference.scale)
 
   // An F32 sum is off by far less than this share of its terms' sizes, which scaling puts in bytes.

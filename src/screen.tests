@@ -28,7 +28,7 @@ fn expect_none_is_missed(indexes: [F64], chronology: [F64], min_pairs: PairCount
 
     lead = leads.first_where(each => 0 <= score.shift - each.shift < group_size)
       else panic("shift {score.shift} was missed")
-    closer = screen.look_closer(survey, 0, beam, lead, beam.whole())
+    closer = screen.look_closer(survey.range(0), beam, lead, beam.whole())
     expect reach_of(beam, score) <= lead.reach
     expect reach_of(beam, score) <= closer.reaches[score.shift - lead.shift]
   }

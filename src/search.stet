@@ -255,7 +255,7 @@ simd fn Shelf.follow_leads(
       // Looking at them all before deciding on any lets the processor overlap their loads.
       contenders = leads[start..end].map(lead => {
         overlap = if stage is :at_ends { @overlap(beam, lead) } else { whole }
-        @screen.look_closer(survey, member, beam, lead, overlap)
+        @screen.look_closer(survey.range(member), beam, lead, overlap)
       })
 
       @offer_best(beam, contenders, needed, edit shortlist)
