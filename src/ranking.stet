@@ -28,11 +28,21 @@ pub fn Shortlist.new() -> Shortlist { Shortlist { candidates: [] } }
 
 // A candidate that scores less than this can't get a place.
 pub inline fn Shortlist.bar(self) -> F64 {
+  claim not result.is_nan()
+  claim every other: Candidate {
+    if other.t_value <= result { @covers(other) }
+  }
+
   if @candidates.size == max_years { @candidates[max_years - 1].t_value } else { -F64.infinity() }
 }
 
 // The same for a candidate with this year, which may be listed already.
 pub inline fn Shortlist.bar_for(self, last_ring: Int) -> F64 {
+  claim not result.is_nan()
+  claim every other: Candidate {
+    if other.last_ring == last_ring and other.t_value <= result { @covers(other) }
+  }
+
   @candidates.first_where(listed => listed.last_ring == last_ring)?.t_value else @bar()
 }
 
@@ -46,7 +56,7 @@ fn Candidate.is_ahead_of(self, other: Candidate) -> Bool {
 
 // Whether a candidate needs no place, since its year is listed with at least its score, or since it
 // isn't good enough.
-spec fn Shortlist.covers(self, candidate: Candidate) -> Bool {
+pub spec fn Shortlist.covers(self, candidate: Candidate) -> Bool {
   (@candidates.size == max_years and @candidates[max_years - 1].t_value >= candidate.t_value)
     or any listed in @candidates {
       listed.last_ring == candidate.last_ring and listed.t_value >= candidate.t_value

@@ -214,10 +214,22 @@ pub spec fn Survey.has(self, member: Int, beam: Pattern, group: Group) -> Bool {
     )
 }
 
-pub spec fn Survey.passes_at_ends(self, beam: Pattern, group: Group, least: F32) -> Bool {
-  any edge in @edges {
+// Finds the group that a position is in, so that tests can try what the search's claim supposes.
+pub fn Survey.group_of(self, member: Size, beam: Pattern, reference: Size, shift: Int) -> Group? {
+  claim if result is some(group) { @has(member, beam, group) }
+
+  row = try @places.find_where(
+    place => place.reference == reference and 0 <= shift - place.shift < row_size
+  )
+  lane = masks.Lane16((shift - @places[row].shift) / group_size)
+  score = @scores.of(member)[row][lane]
+  Group { row, lane, score, lead: @places[row].lead(lane, score, beam) }
+}
+
+pub fn Survey.passes_at_ends(self, beam: Pattern, group: Group, least: F32) -> Bool {
+  @edges.any(edge => {
     edge.row == group.row and (group.score >= least or beam.size() > edge.years)
-  }
+  })
 }
 
 pub spec fn includes<T: Exact>(items: [T], item: T) -> Bool {
@@ -373,16 +385,19 @@ inline fn Survey.marked_leads(self, member: Size, beam: Pattern, count: Size) ->
       group = masks.first_set_bit(groups)
       groups = masks.clear_first_set_bit(groups)
       (row, lane) = (mark.row + group / lanes, group % lanes)
-      score = rows[row][lane]
-      leads.push(Lead {
-        reference: @places[row].reference,
-        shift: @places[row].shift + group_size * lane,
-        reach: F64(if score > 0.0 { score } else { F32(0) }) + beam.rounding,
-      })
+      leads.push(@places[row].lead(lane, rows[row][lane], beam))
     }
   }
 
   leads
+}
+
+inline fn Place.lead(self, lane: Int, score: F32, beam: Pattern) -> Lead {
+  Lead {
+    reference: @reference,
+    shift: @shift + group_size * lane,
+    reach: F64(if score > 0.0 { score } else { F32(0) }) + beam.rounding,
+  }
 }
 
 // A lead with a closer limit on the reach at each of its shifts.
@@ -406,6 +421,7 @@ pub inline fn Screen.look_closer(
   overlap: Overlap,
 ) -> Contender {
   claim result.reference == lead.reference and result.shift == lead.shift
+  claim identical(result.overlap, overlap)
 
   reference = @references[lead.reference]
   products = reference.close_products(beam, lead.shift)

@@ -1,4 +1,6 @@
 // Finds each beam's best years. They're exactly those that scoring every position in full gives.
+part proofs/search
+
 import masks
 import parallel
 import ./calendar { Span }
@@ -6,7 +8,7 @@ import ./pattern { Overlap, Pattern }
 import ./ranking { Candidate, Shortlist, TValue }
 import ./reference { Reference, SizeRange }
 import ./rough { group_size, team_size }
-import ./screen { Contender, Lead, Screen, Survey }
+import ./screen { Contender, Group, Lead, Screen, Survey, includes }
 import ./series { edge_rings }
 import ./sliding { PairCount, Score, Track }
 
@@ -127,18 +129,6 @@ pub fn Search.tries(self, size: Size) -> Int {
   @years + @usable * (size - 2 * @min_pairs + 1)
 }
 
-proof fn count_all_positions(spans: [Span], size: Int, min_pairs: Int) {
-  require 0 <= min_pairs <= size, every span in spans { index_count(span) >= 0 }
-  claim calendar.all_positions(spans, size + 2 * edge_rings, min_pairs + 2 * edge_rings)
-    == spans.sum(span => usable_years(span, min_pairs))
-      + spans.count(span => index_count(span) >= min_pairs) * (size - 2 * min_pairs + 1)
-
-  if spans.last() is some(last) {
-    calendar.count_positions(last, size + 2 * edge_rings, min_pairs + 2 * edge_rings)
-    count_all_positions(spans[..spans.size - 1], size, min_pairs)
-  }
-}
-
 // The indexes of a beam and of a chronology that a candidate of this search lays side by side.
 pub fn Search.compared(self, beam: [F64], candidate: Candidate) -> ([F64], [F32]) {
   for shelf in @shelves {
@@ -155,22 +145,6 @@ pub fn Search.compared(self, beam: [F64], candidate: Candidate) -> ([F64], [F32]
 pub spec fn Search.lists_positions(self, size: Int, shortlist: Shortlist) -> Bool {
   every listed in shortlist.candidates {
     calendar.is_position(@spans, size + 2 * edge_rings, @min_overlap(), listed)
-  }
-}
-
-// Whether all that's new in the list is at a position on this shelf.
-spec fn Shelf.has_added_positions(self, size: Int, before: Shortlist, now: Shortlist) -> Bool {
-  every listed in now.candidates {
-    @has_position(size, listed) or any had in before.candidates { identical(listed, had) }
-  }
-}
-
-spec fn Shelf.has_position(self, size: Int, candidate: Candidate) -> Bool {
-  candidate.shared_rings >= @screen.min_pairs + 2 * edge_rings and any at, source in @sources {
-    at < @screen.references.size
-      and source.chronology == candidate.chronology
-      and candidate.shared_rings == span_of(source.first_year, @screen.references[at].size)
-        .shared(size + 2 * edge_rings, candidate.last_ring)
   }
 }
 
@@ -208,6 +182,73 @@ pub fn Search.best_years(self, beams: [Track], edit survey: Survey) -> List<Shor
   shortlists
 }
 
+// One position of a survey, with all that the search would work out about it.
+data Position {
+  group: Group,
+  at: Offset,       // Which of the group's shifts it is.
+  is_within: Bool,  // Whether the whole beam lies on the chronology.
+  contender: Contender,
+  candidate: Candidate,
+}
+
+type Offset = Int where 0 <= it < group_size
+
+// Whether the position gets past every limit for this t-value. That it does for any up to its own
+// is a matter of floats and norms, and is only tested.
+fn Shelf.passes_limits(self, survey: Survey, beam: Pattern, position: Position, bar: F64) -> Bool {
+  Position { group, at, is_within, contender, .. } = position
+  is_lead = if is_within {
+    group.score >= screen.least_within(beam, bar)
+  } else {
+    survey.passes_at_ends(beam, group, screen.least_at_ends(beam, bar, @screen.min_pairs))
+  }
+
+  is_lead
+    and contender.overlap.allows(group.lead.reach, bar)
+    and passes_closer_look(contender, at, bar)
+}
+
+fn passes_closer_look(contender: Contender, at: Offset, bar: F64) -> Bool {
+  contender.overlap.allows(contender.reach(), bar)
+    and contender.overlap.allows(contender.reaches[at], bar)
+}
+
+// Whether this really is one of the member's positions, and no limit is below its full score.
+spec fn Shelf.limits_hold(
+  self,
+  survey: Survey,
+  member: Size,
+  beam: Pattern,
+  position: Position,
+) -> Bool {
+  opaque
+
+  survey.has(member, beam, position.group)
+    and @position(survey, member, beam, position.group, position.at) is some(real)
+    and identical(position, real)
+    and every bar: F64 {
+      if least_screened <= bar <= position.candidate.t_value {
+        @passes_limits(survey, beam, position, bar)
+      }
+    }
+}
+
+// It's none if there's too little overlap. Only claims and tests call this and `passes_limits`.
+fn Shelf.position(
+  self,
+  survey: Survey,
+  member: Size,
+  beam: Pattern,
+  group: Group,
+  at: Offset,
+) -> Position? {
+  lead = group.lead
+  candidate = try @candidate_at(beam, lead.reference, lead.shift + at)
+  is_within = candidate.shared_rings == beam.size() + 2 * edge_rings
+  contender = @contender(survey.range(member), beam, lead, is_within, beam.whole())
+  Position { group, at, is_within, contender, candidate }
+}
+
 // The likeliest leads go first, so that their scores rule out most of the others. Those that hang
 // over an end have the loosest limits, so they go last.
 type Stage = likeliest | others | at_ends
@@ -220,7 +261,14 @@ simd fn Shelf.follow_leads(
   beam: Pattern,
   edit shortlist: Shortlist,
 ) -> Bool {
-  claim @has_added_positions(beam.size(), old shortlist, shortlist)
+  claim @has_improved(beam.size(), old shortlist, shortlist)
+
+  // A position is only passed over if one of its limits is wrong.
+  claim every position: Position {
+    if result and @limits_hold((old survey).contents(), member, beam, position) {
+      shortlist.covers(position.candidate)
+    }
+  }
 
   // The guesses only affect the speed. Rough scores run high, so the bar starts a little lower.
   whole = beam.whole()
@@ -229,14 +277,47 @@ simd fn Shelf.follow_leads(
 
   // Following more leads than this would take longer than scoring every position in full.
   var budget = 32 + survey.groups() / 4
+  spec surveyed = survey.contents()
   while bar >= least_screened {
-    invariant @has_added_positions(beam.size(), old shortlist, shortlist)
+    invariant @has_improved(beam.size(), old shortlist, shortlist)
+    invariant identical(survey.contents(), surveyed)
+
+    prove every position: Position {
+      if @is_owed(surveyed, member, beam, position, bar, shortlist) {
+        surveyed.has(member, beam, position.group) and @passes_limits(surveyed, beam, position, bar)
+      }
+    } by {
+      what_limits_give(self, surveyed, member, beam, position, bar)
+    }
 
     var leads = survey.leads_within(member, beam, bar), end: Size = 0
-    for stage in Stage.all {
-      invariant @has_added_positions(beam.size(), old shortlist, shortlist)
+    for done, stage in Stage.all {
+      invariant @has_improved(beam.size(), old shortlist, shortlist)
+      invariant identical(survey.contents(), surveyed)
+        and end <= leads.size
+        and (done > 0 or end == 0)
+      invariant every position: Position {
+        if @is_owed(surveyed, member, beam, position, bar, shortlist) {
+          if position.is_within {
+            done < 2 and includes(leads[end..], position.group.lead)
+          } else {
+            done < 3
+          }
+        }
+      }
 
       needed = max(bar, shortlist.bar())
+      prove every position: Position {
+        if @is_owed(surveyed, member, beam, position, bar, shortlist) {
+          needed <= position.candidate.t_value
+            and @passes_limits(surveyed, beam, position, needed)
+            and @contends(beam, position, needed)
+            and @is_looked_at(surveyed, member, beam, position)
+        }
+      } by {
+        what_limits_give(self, surveyed, member, beam, position, needed)
+      }
+
       start = if stage is :others { end } else { 0 }
       if stage is :at_ends {
         leads = survey.leads_at_ends(member, beam, needed, @screen.min_pairs)
@@ -249,14 +330,29 @@ simd fn Shelf.follow_leads(
           move_to_front(edit leads, lead => @overlap(beam, lead).allows(lead.reach, needed))
       }
 
+      prove every position: Position {
+        if @is_owed(surveyed, member, beam, position, bar, shortlist)
+            and position.is_within == (stage is not :at_ends) {
+          includes(leads[start..end], position.group.lead)
+            or (stage is :likeliest and includes(leads[end..], position.group.lead))
+        }
+      }
+
       budget -= end - start
       if budget < 0 { return false }
 
       // Looking at them all before deciding on any lets the processor overlap their loads.
-      contenders = leads[start..end].map(lead => {
-        overlap = if stage is :at_ends { @overlap(beam, lead) } else { whole }
-        @screen.look_closer(survey.range(member), beam, lead, overlap)
-      })
+      contenders = leads[start..end].map(
+        lead => @contender(survey.range(member), beam, lead, stage is not :at_ends, whole)
+      )
+
+      prove every position: Position {
+        if @is_owed(surveyed, member, beam, position, bar, shortlist)
+            and position.is_within == (stage is not :at_ends)
+            and includes(leads[start..end], position.group.lead) {
+          includes(contenders, position.contender)
+        }
+      }
 
       @offer_best(beam, contenders, needed, edit shortlist)
     }
@@ -268,14 +364,41 @@ simd fn Shelf.follow_leads(
   false
 }
 
+inline fn Shelf.contender(
+  self,
+  range: Size,
+  beam: Pattern,
+  lead: Lead,
+  is_within: Bool,
+  whole: Overlap,
+) -> Contender {
+  @screen.look_closer(range, beam, lead, if is_within { whole } else { @overlap(beam, lead) })
+}
+
 inline fn Shelf.overlap(self, beam: Pattern, lead: Lead) -> Overlap {
   beam.overlap(lead.shift, @screen.references[lead.reference].size, @screen.min_pairs)
 }
 
 // Puts the items that pass first, and returns their number. It has no branch to mispredict.
 inline fn move_to_front<T: Plain>(edit items: [T], passes: fn(T) -> Bool) -> Size {
+  claim result <= items.size
+  claim every item in old items {
+    if passes(item) { includes(items[..result], item) } else { includes(items[result..], item) }
+  }
+
   var front: Size = 0
   for at in 0..items.size {
+    invariant front <= at
+      and every left in at..items.size { identical(items[left], (old items)[left]) }
+    invariant every done in 0..at {
+      item = (old items)[done]
+      if passes(item) {
+        any k in 0..front { identical(items[k], item) }
+      } else {
+        any k in front..at { identical(items[k], item) }
+      }
+    }
+
     has_passed = passes(items[at])
     items.swap(front, at)
     front += Int(has_passed)
@@ -292,7 +415,12 @@ inline fn Shelf.offer_best(
   bar: F64,
   edit shortlist: Shortlist,
 ) {
-  claim @has_added_positions(beam.size(), old shortlist, shortlist)
+  claim @has_improved(beam.size(), old shortlist, shortlist)
+  claim every position: Position {
+    if includes(old contenders, position.contender) and @contends(beam, position, bar) {
+      shortlist.covers(position.candidate)
+    }
+  }
 
   contenders.truncate(
     move_to_front(edit contenders, each => each.overlap.allows(each.reach(), bar))
@@ -301,62 +429,100 @@ inline fn Shelf.offer_best(
   // The best one's year is often found in many chronologies, and then the rest needn't be scored.
   best = contenders.find_max_by(each => each.reach()) else return
   contenders.swap(0, best)
-  for contender in contenders {
-    invariant @has_added_positions(beam.size(), old shortlist, shortlist)
+  prove every position: Position {
+    if includes(old contenders, position.contender) and @contends(beam, position, bar) {
+      includes(contenders, position.contender)
+    }
+  }
 
-    var shifts = u64(0)
-    needed = max(bar, shortlist.bar())
-    for at in 0..group_size {
-      shifts |= u64(contender.overlap.allows(contender.reaches[at], needed)) << at
+  for done, contender in contenders {
+    invariant @has_improved(beam.size(), old shortlist, shortlist)
+    invariant every position: Position {
+      if includes(contenders[..done], position.contender) and @contends(beam, position, bar) {
+        shortlist.covers(position.candidate)
+      }
     }
 
-    while shifts != 0 {
-      invariant @has_added_positions(beam.size(), old shortlist, shortlist)
+    @offer_shifts(beam, contender, bar, edit shortlist)
+  }
+}
 
-      at = masks.first_set_bit(shifts)
-      shifts = masks.clear_first_set_bit(shifts)
-      for_year = shortlist.bar_for(
-        @sources[contender.reference].last_ring(contender.shift + at, beam.size())
-      )
-      if for_year <= needed or contender.overlap.allows(contender.reaches[at], for_year) {
-        @offer(beam, contender.reference, contender.shift + at, edit shortlist)
+// The same for one contender.
+inline fn Shelf.offer_shifts(
+  self,
+  beam: Pattern,
+  contender: Contender,
+  bar: F64,
+  edit shortlist: Shortlist,
+) {
+  claim @has_improved(beam.size(), old shortlist, shortlist)
+  claim every position: Position {
+    if identical(contender, position.contender) and @contends(beam, position, bar) {
+      shortlist.covers(position.candidate)
+    }
+  }
+
+  needed = max(bar, shortlist.bar())
+  var shifts = allowed_shifts(contender, needed)
+  while shifts != 0 {
+    invariant @has_improved(beam.size(), old shortlist, shortlist)
+    invariant every position: Position {
+      if identical(contender, position.contender) and @contends(beam, position, bar) {
+        shortlist.covers(position.candidate) or has_bit(shifts, position.at)
+      }
+    }
+
+    at = masks.first_set_bit(shifts)
+    shifts = masks.clear_first_set_bit(shifts)
+    shift = contender.shift + at
+    for_year = shortlist.bar_for(@sources[contender.reference].last_ring(shift, beam.size()))
+    if for_year <= needed or contender.overlap.allows(contender.reaches[at], for_year) {
+      if @candidate_at(beam, contender.reference, shift) is some(candidate) {
+        shortlist.offer(candidate)
       }
     }
   }
 }
 
+inline fn allowed_shifts(contender: Contender, bar: F64) -> u64 {
+  claim every at in 0..group_size {
+    has_bit(result, at) == contender.overlap.allows(contender.reaches[at], bar)
+  }
+
+  var shifts = u64(0)
+  for at in 0..group_size {
+    shifts |= u64(contender.overlap.allows(contender.reaches[at], bar)) << at
+  }
+
+  shifts
+}
+
 // Scores a position in full, if it has enough overlap.
-inline fn Shelf.offer(self, beam: Pattern, at: Size, shift: Int, edit shortlist: Shortlist) {
-  claim @has_added_positions(beam.size(), old shortlist, shortlist)
+inline fn Shelf.candidate_at(self, beam: Pattern, at: Size, shift: Int) -> Candidate? {
+  claim if result is some(candidate) {
+    @has_position(beam.size(), candidate)
+      and candidate.last_ring == @sources[at].last_ring(shift, beam.size())
+  }
 
   reference = @screen.references[at]
-  if sliding.pairs_at(shift, beam.size(), reference.size) >= @screen.min_pairs {
-    @offer_score(at, beam.size(), reference.score(beam, shift), edit shortlist)
-  }
+  if sliding.pairs_at(shift, beam.size(), reference.size) < @screen.min_pairs { return none }
+  @sources[at].candidate(reference.score(beam, shift), beam.size())
 }
 
 fn Shelf.score_all(self, beam: Track, edit shortlist: Shortlist) {
-  claim @has_added_positions(beam.size(), old shortlist, shortlist)
+  claim @has_improved(beam.size(), old shortlist, shortlist)
 
   for at, reference in @screen.references {
-    invariant @has_added_positions(beam.size(), old shortlist, shortlist)
+    invariant @has_improved(beam.size(), old shortlist, shortlist)
 
     sliding.slide(beam, Track(reference.indexes()), @screen.min_pairs, score => {
-      invariant @has_added_positions(beam.size(), old shortlist, shortlist)
+      invariant @has_improved(beam.size(), old shortlist, shortlist)
 
-      if score.t_value >= shortlist.bar() { @offer_score(at, beam.size(), score, edit shortlist) }
+      if score.t_value >= shortlist.bar() {
+        shortlist.offer(@sources[at].candidate(score, beam.size()))
+      }
     })
   }
-}
-
-inline fn Shelf.offer_score(self, at: Size, size: Size, score: Score, edit shortlist: Shortlist) {
-  claim if @screen.references.get(at) is some(reference)
-      and score.pairs == min(size, reference.size - score.shift) - max(0, -score.shift)
-      and score.pairs >= @screen.min_pairs {
-    @has_added_positions(size, old shortlist, shortlist)
-  }
-
-  shortlist.offer(@sources[at].candidate(score, size))
 }
 
 // Both series lost the same number of rings at the start, so a shift counts rings too.

@@ -93,3 +93,69 @@ test "beams on either side of the longest that's screened" {
   beams = [indexes[5..][..2048].list(), indexes[3..][..2049].list()]
   expect_agreement(beams, [Master { first_year: 1, indexes }], 2000)
 }
+
+// Tries what the claim on `follow_leads` supposes, at every position of a team in every chronology.
+// A position's own t-value is the closest that a limit can come to hiding it.
+fn expect_limits_hold(beams: [List<F64>], chronologies: [List<F64>], min_pairs: PairCount) {
+  masters = chronologies.map(indexes => Master { first_year: 1, indexes })
+  search = Search(masters, beams.map(beam => Size(beam.size)), min_pairs)
+  tracks = beams.filter(beam => beam.size <= search.longest_screened).map(beam => Track(beam))
+  var patterns = List<Pattern>(), survey = Survey()
+  for track in tracks { patterns.push(Pattern(track)) }
+  shelf = search.shelves[0]
+  shelf.screen.survey(patterns, edit survey)
+
+  for member, beam in patterns {
+    for reference, indexes in chronologies {
+      for shift in min_pairs - beam.size()..=indexes.size - min_pairs {
+        group = survey.group_of(member, beam, reference, shift) else panic("it has no row")
+        position = shelf.position(survey, member, beam, group, Offset(shift - group.lead.shift))
+          else panic("it wasn't scored")
+        t_value = position.candidate.t_value
+        if t_value < least_screened { continue }
+        for bar in [least_screened, (least_screened + t_value) / 2.0, t_value] {
+          expect shelf.passes_limits(survey, beam, position, bar)
+        }
+      }
+    }
+  }
+}
+
+test "no limit hides a position, for a team of any shapes and sizes" (
+  seed: u32,
+  beams: Few,
+  chronologies: ((Shape, u8), (Shape, u8)),
+  min_pairs: SmallCount,
+) {
+  all = [chronologies.0, chronologies.1].map(
+    ((shape, size)) => shapes.indexes(shape, Int(seed) + size, min_pairs + size)
+  )
+  strangers =
+    beams.map(((shape, size)) => shapes.indexes(shape, Int(seed) - 1 - size, min_pairs + size / 2))
+  expect_limits_hold(strangers + [all[0].last_items(min_pairs + 20).list()], all, min_pairs)
+}
+
+test "no limit hides a position of the longest beam" {
+  indexes = shapes.indexes(each(Shape.all), 1, 2060)
+  expect_limits_hold([indexes[5..][..2048].list()], [indexes], 2000)
+}
+
+// Each beam and each chronology has its own allowances, so mixing them up would show here.
+test "no limit hides a match that rounding wipes out, wherever it is in a team" {
+  faint = shapes.indexes(:quiet, 1, 300).map(index => 60.0 * index)
+  pair = [faint.map(index => 200.0 * index), faint + [16_384.0, -16_384.0]]
+  others = [shapes.indexes(:noise, 2, 50), shapes.indexes(:repeating, 3, 400)]
+  all = each(pair.list() + others.list(), others.list() + pair.list())
+  expect_limits_hold(all, all, 46)
+}
+
+test "a runner-up that's too faint for 8 bits is still listed" {
+  loud = shapes.indexes(:noise, 1, 200)
+  faint = loud.map(index => (index / 1000.0).round()) + [32_768.0, -32_768.0]
+  masters = [Master { first_year: 1, indexes: loud }, Master { first_year: 500, indexes: faint }]
+  beam = loud[40..140].list()
+  var survey = Survey()
+  listed = Search(masters, [100], 46).best_years([Track(beam)], edit survey)[0].candidates
+  expect listed[..2].map(each => each.last_ring) == [144, 643]
+  expect_agreement([beam], masters, 46)
+}
