@@ -10,6 +10,16 @@ pub fn Cutter.new() -> Cutter { Cutter {} }
 
 // Takes the next bytes of the file, and returns a piece if they have a heading.
 pub fn Cutter.add(edit self, chunk: [u8]) -> Piece? {
+  // No byte is lost or repeated, and no line is cut in two.
+  claim if result is some(piece) {
+    piece.bytes + @pending == old @pending + chunk
+      and piece.bytes.last() == '\n'
+      and piece.is_first == old @is_first
+      and not @is_first
+  } else {
+    @pending == old @pending + chunk and @is_first == old @is_first
+  }
+
   cut = last_heading(chunk) else {
     @pending.extend(chunk)
     return none
@@ -24,12 +34,21 @@ pub fn Cutter.add(edit self, chunk: [u8]) -> Piece? {
 
 // Returns what's left at the end of the file.
 pub fn Cutter.finish(edit self) -> Piece? {
+  claim @pending.is_empty()
+  claim if result is some(piece) {
+    piece.bytes == old @pending and piece.is_first == old @is_first
+  } else {
+    (old @pending).is_empty()
+  }
+
   if @pending.is_empty() { return none }
   Piece { bytes: @pending.take(), is_first: @is_first }
 }
 
 // It only tries lines that both begin and end in the chunk.
 fn last_heading(chunk: [u8]) -> Int? {
+  claim if result is some(cut) { 0 < cut <= chunk.size and chunk[cut - 1] == '\n' }
+
   var end = try chunk.find_last('\n')
   loop {
     feed = try chunk[..end].find_last('\n')
@@ -53,6 +72,18 @@ pub fn Piece.read(self) -> Reading {
 
 // The first mistake is kept, except that text which isn't UTF-8 comes before any other kind.
 pub fn Reading.append(edit self, take later: Reading) {
+  claim @line_feeds == old @line_feeds + old later.line_feeds
+
+  // A mistake in either stops the report, and its line is counted from the top of the file.
+  claim (@mistake is none) == (old @mistake is none and old later.mistake is none)
+  claim if old @mistake is none and old later.mistake is some(found) {
+    @mistake is some(kept)
+      and kept.problem == found.problem
+      and kept.line_number == old @line_feeds + found.line_number
+  }
+
+  claim if @mistake is none { @timbers.is_join_of(old @timbers, old later.timbers) }
+
   if later.mistake is some(mistake) {
     is_kept = @mistake is some(earlier)
       and (earlier.problem is :not_utf8 or mistake.problem is not :not_utf8)
@@ -66,6 +97,9 @@ pub fn Reading.append(edit self, take later: Reading) {
 }
 
 pub fn Reading.finish(take self) -> Timbers {
+  claim succeeds == (old @mistake is none)
+  claim if succeeds { identical(result, old @timbers) }
+
   if @mistake is some(mistake) { fail mistake }
   take @timbers
 }

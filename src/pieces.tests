@@ -84,3 +84,24 @@ test "of mistakes in several pieces, the plain version's is reported" {
   second = each("y\n".bytes.list(), [0xfe, '\n'])
   expect_plain_reading(concat([sill, sill, first, sill, sill, sill, second, sill]), each(20, 40))
 }
+
+// Its lines are long enough to be read in blocks, and each series changes from whole widths midway.
+fn barn() -> Text {
+  widths = "212 87 1240 0 9 ".repeat(6) + "\n"
+  "beam sill\nouter bark\n{widths}# beam tie\n{widths}70000 1.5\n{widths}"
+    + "chronology beam\nfirst-year 1201\n{widths}0.5\nbeam post\nouter missing 9\n{widths}7"
+}
+
+test "a file reads the same in chunks of every size" {
+  file = barn()
+  for size in 1..=file.size { expect_plain_reading(file, size) }
+}
+
+test "a slip at any byte reads as it does in the plain version" {
+  slip = each(u8('x'), u8(':'), u8('/'), u8('5'), u8('\n'))
+  for at in 0..barn().size {
+    var file = barn().into_bytes()
+    file[at] = slip
+    expect_plain_reading(file, 200)
+  }
+}

@@ -11,7 +11,14 @@ pub data Beam { name: Text, outer: Outer, widths: List<Width> }
 pub data Chronology { name: Text, first_year: i32, widths: List<Width> }
 pub data Timbers { beams: PackedBeams = PackedBeams(), chronologies: List<Chronology> = [] }
 
+pub spec fn Timbers.is_join_of(self, earlier: Timbers, later: Timbers) -> Bool {
+  identical(@beams.originals, earlier.beams.originals + later.beams.originals)
+    and identical(@chronologies, earlier.chronologies + later.chronologies)
+}
+
 pub fn Timbers.append(edit self, take later: Timbers) {
+  claim @is_join_of(old self, old later)
+
   Timbers { beams, chronologies } = take later
   @beams.append(beams)
   @chronologies.append(chronologies)
@@ -67,9 +74,15 @@ fn Cursor.next_line(edit self) -> Line? {
 }
 
 pub simd fn count_line_feeds(text: [u8]) -> Int {
+  claim result == text.count(byte => byte == '\n')
+
   var count = 0, at = 0
   while at + 64 <= text.size {
-    count += masks.bitmask_x64(k => text[at + k] == '\n').count_ones()
+    invariant 0 <= at <= text.size and count == text[..at].count(byte => byte == '\n')
+
+    feeds = masks.bitmask_x64(k => text[at + k] == '\n')
+    prove feeds.count_ones() == text[at..at + 64].count(byte => byte == '\n')
+    count += feeds.count_ones()
     at += 64
   }
 
@@ -133,9 +146,19 @@ fn parse_first_year(line: Line) -> i32? {
 // A series' widths are in `whole` until one doesn't fit there, and then they're all in `others`.
 type Widths { whole: WholeNumbers = WholeNumbers(), others: List<Width> = [] }
 
+spec fn Widths.all(self) -> [F64] {
+  if @others.is_empty() {
+    @whole.values.map(width => F64(width))
+  } else {
+    @others.map(width => F64(width))
+  }
+}
+
 fn Widths.widen(edit self) { @others = @whole.values.map(width => Width(F64(width))) }
 
 fn Widths.push(edit self, width: Width) {
+  claim identical(@all(), (old self).all() + [F64(width)])
+
   if @others.is_empty() {
     if width.to_int(0, 65_535) is some(whole) and F64(whole).bits() == width.bits() {
       return @whole.values.push(u16(whole))
