@@ -11,7 +11,7 @@ import ./rough { team_size }
 import ./sample { BeamCount, ChronologyCount, YearCount }
 import ./screen { Survey }
 import ./timbers { Timbers }
-import ./turns { Turns }
+import ./turns { Job, Turns }
 
 // Dates old timbers by matching their ring widths against regional chronologies.
 type Command =
@@ -96,17 +96,45 @@ fn work(all: PackedBeams, archive: Archive, reporter: Reporter) {
   var survey = Survey()
   loop {
     var job = Jobs.deal() else return
-    beams = all.range(job.from, job.to)
-    job.part.bytes.reserve(usual_report_bytes * beams.size)
-    for at, finding in archive.date(beams, edit survey) {
-      reporter.add_beam(edit job.part, beams[at].name, beams[at].rings, beams[at].outer, finding)
-    }
-
+    write_reports(all, archive, reporter, edit survey, edit job)
     var due = Jobs.hand_in(job)
     while due.take() is some(next) {
       print(next.part.bytes)
       due = Jobs.printed(next)
     }
+  }
+}
+
+fn write_reports(
+  all: PackedBeams,
+  archive: Archive,
+  reporter: Reporter,
+  edit survey: Survey,
+  edit job: Job,
+) {
+  // Each of the job's beams is reported once, in order, with its own name, outer rings and finding.
+  claim Reporter.add_beam.calls.size == job.to - job.from
+    and job.from == old job.from
+    and job.to == old job.to
+  claim before Reporter.add_beam(_, _, name, rings, outer, finding) {
+    at = Reporter.add_beam.calls.size
+    all.originals.get(old job.from + at) is some(beam)
+      and name == beam.name
+      and rings == beam.widths.size
+      and outer == beam.outer
+      and any Archive.date(_, dated, _) returned findings {
+        at < dated.size == findings.size
+          and identical(dated[at].original, beam)
+          and identical(findings[at], finding)
+      }
+  }
+
+  beams = all.range(job.from, job.to)
+  job.part.bytes.reserve(usual_report_bytes * beams.size)
+  for at, finding in archive.date(beams, edit survey) {
+    invariant Reporter.add_beam.calls.size == at
+
+    reporter.add_beam(edit job.part, beams[at].name, beams[at].rings, beams[at].outer, finding)
   }
 }
 

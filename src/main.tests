@@ -75,3 +75,28 @@ test "a reader that goes away ends the tool with 141" with scenarios {
     expect process.wait_for_exit(1m) == 141
   })
 }
+
+// The beams are out of order by size, many share a size, and some can't be scored.
+fn mixed_beams(region: [Str]) -> List<Text> {
+  List.filled_by(21, at => {
+    widths = match at % 7 {
+      2 => "7 ".repeat(60)
+      5 => region[at..][..20].join(" ")
+      else => region[7 * at..][..[70, 60, 55][at % 3]].join(" ")
+    }
+
+    "beam number {at}\nouter missing {at + 1}\n{widths}\n"
+  })
+}
+
+test "beams that are dated together get the reports that they get alone, in order" with scenarios {
+  with_tool(() => {
+    region = run_command("sample --beams 0 --chronologies 1 --years 250").stdout
+    beams = mixed_beams(region.words().list().last_items(250))
+    alone = beams.map(
+      beam => "{run_command("date -", input: region + beam).stdout.cut_text("Clearly dated").0}"
+    )
+    expect run_command("date -", input: region + beams.join("")).stdout
+      == alone.join("") + "Clearly dated: 15 of 21 beams.\n"
+  })
+}
