@@ -63,8 +63,12 @@ spec fn Archive.fits(self, rings: Int, finding: Finding) -> Bool {
 
 spec fn Archive.is_for(self, beam: PackedBeam, finding: Finding) -> Bool {
   if beam.rings < @min_overlap { return finding is :too_few_rings }
-  finding is :no_pattern or @fits(beam.rings, finding)
+  if has_pattern(beam) { @fits(beam.rings, finding) } else { finding is :no_pattern }
 }
+
+spec fn has_pattern(beam: PackedBeam) -> Bool { series.varies(indexes_of(beam)) }
+
+fn indexes_of(beam: PackedBeam) -> List<F64> { series.detrend(beam.widths()) }
 
 // `ring_counts` has to include that of every beam that will be dated.
 pub fn Archive.new(
@@ -165,12 +169,15 @@ fn Archive.date_team(
     invariant places.size == tracks.size
     invariant every member, place in places {
       0 <= place < beams.size
+        and has_pattern(beams[place])
         and tracks[member].size() + 2 * edge_rings == beams[place].rings >= @min_overlap
     }
 
-    invariant every k in 0..done { places.has(team[k]) or findings[team[k]] is :no_pattern }
+    invariant every k in 0..done {
+      places.has(team[k]) or @is_for(beams[team[k]], findings[team[k]])
+    }
 
-    indexes = series.detrend(beams[at].widths())
+    indexes = indexes_of(beams[at])
     if series.varies(indexes) {
       places.push(at)
       tracks.push(Track(indexes))
@@ -181,7 +188,7 @@ fn Archive.date_team(
 
   for member, shortlist in @search.best_years(tracks, edit survey) {
     invariant @only_improves(beams, old findings, findings)
-    invariant every at in team { places.has(at) or findings[at] is :no_pattern }
+    invariant every at in team { places.has(at) or @is_for(beams[at], findings[at]) }
     invariant every k in 0..member { @is_for(beams[places[k]], findings[places[k]]) }
 
     findings[places[member]] = @judge(tracks[member].indexes(), shortlist)

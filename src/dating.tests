@@ -126,3 +126,93 @@ test "any widths at all give a finding" (widths: List<Width>, reference: List<Wi
     expect 0.0 <= dating.luck <= 1.0
   }
 }
+
+fn plain_indexes(widths: [Width]) -> List<F64> { plain.indexes(widths.map(width => F64(width))) }
+
+// Goes from widths to a chance of luck as README.md says, trying one year at a time.
+fn expect_plain_dating(
+  dating: Dating,
+  widths: [Width],
+  chronologies: [Chronology],
+  min_overlap: Int,
+) {
+  beam = plain_indexes(widths)
+  var all = List<(Int, Int, plain.Score)>()
+  for number, each in chronologies {
+    for score in plain.scores(beam, plain_indexes(each.widths), min_overlap - 4) {
+      all.push((each.first_year + score.shift + widths.size - 1, number, score))
+    }
+  }
+
+  expect dating.tries == all.size
+  all.sort_by(each => -each.2.t_value)
+  (_, home, best) = all[0]
+  years = plain_indexes(chronologies[home].widths)
+  by_rank = ranks.agreement(
+    beam[max(-best.shift, 0)..][..best.pairs],
+    years[max(best.shift, 0)..][..best.pairs].map(index => F32(index)),
+  )
+  worth = confidence.independent_pairs(best.pairs, Rhythm(beam), Rhythm(years))
+  luck = max(
+    confidence.luck(best.correlation, worth, all.size),
+    confidence.luck(by_rank, worth, all.size),
+  )
+  expect (dating.luck - luck).abs() <= 1e-9 * luck
+
+  expect dating.runners_up.size == 3
+  for listed in [dating.best] + dating.runners_up {
+    (year, number, score) = all[0]
+    expect (listed.last_ring, Int(listed.chronology), listed.shared_rings)
+      == (year, number, score.pairs + 4)
+    expect (listed.correlation - score.correlation).abs() <= 1e-12
+    expect (listed.t_value - score.t_value).abs() <= 1e-9
+    all.retain(each => each.0 != year)
+  }
+}
+
+type UsualOverlap = Int where 7 <= it <= 60
+
+test "each beam of a batch gets the plain version's years, scores, tries and luck" (
+  seed: u16,
+  min_overlap: UsualOverlap,
+) {
+  made = sample.make(seed, 10, 2, 250)
+  (first, second) = (made.chronologies[0], made.chronologies[1])
+  chronologies = [
+    Chronology { ..first, widths: first.widths[..6] },
+    Chronology { ..first, first_year: -50, widths: first.widths[60..160] },
+    second,
+  ]
+  var beams = PackedBeams(), survey = Survey()
+  for known in made.beams {
+    beams.add(known.beam.name, known.beam.outer, known.beam.widths)
+  }
+
+  archive = Archive(chronologies, beams.ring_counts.keys(), min_overlap)
+  for at, finding in archive.date(beams.range(0, 10), edit survey) {
+    :scored(dating) = finding else panic("the beam wasn't scored")
+    expect_plain_dating(dating, made.beams[at].beam.widths, chronologies, min_overlap)
+  }
+}
+
+test "a clean copy of just 50 rings is clearly dated from every place, despite droughts and absent rings" {
+  usual = regions(1)
+  widths = List.filled_by(
+    200,
+    at => Width(
+      if at % 67 == 5 {
+        0.0
+      } else {
+        (usual[0].widths[at] + 200.0) * if at % 29 == 3 { 0.3 } else { 1.0 }
+      }
+    ),
+  )
+  var beams = PackedBeams(), survey = Survey()
+  for start in 0..=150 { beams.add("copy", :bark, widths[start..start + 50]) }
+  archive = Archive([usual[1], Chronology { name: "harsh", first_year: -99, widths }], [50], 50)
+  for start, finding in archive.date(beams.range(0, 151), edit survey) {
+    expect finding is :scored(dating)
+      and dating.verdict is :clear
+      and dating.best.last_ring == start - 50
+  }
+}

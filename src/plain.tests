@@ -41,3 +41,13 @@ fn mean(xs: [F64]) -> F64 {
   for x in xs { total += x }
   total / F64(xs.size)
 }
+
+// Compares each ring with the mean of the two on either side. For whole widths, the ratio is
+// rounded just once.
+pub fn indexes(widths: [F64]) -> List<F64> {
+  List.filled_by(max(widths.size - 4, 0), at => {
+    own = 4.0 * widths[at + 2]
+    around = widths[at..at + 5].sum() - widths[at + 2]
+    if own == around { 0.0 } else { (32_768.0 * (own - around) / (own + around)).round() }
+  })
+}

@@ -18,8 +18,19 @@ const full_scale = 32768.0
 // its neighbors.
 pub fn detrend(widths: [Width]) -> List<F64> {
   claim result.size == max(widths.size - 2 * edge_rings, 0)
+  claim every at, index in result { identical(index, middle_index(widths[at..at + 5])) }
 
   List.filled_by(max(widths.size - 2 * edge_rings, 0), at => middle_index(widths[at..at + 5]))
+}
+
+// So a clean copy meets exactly its own indexes, at the shift that it was cut from.
+pub proof fn a_piece_keeps_its_indexes(whole: [Width], start: Size, end: Size) {
+  require start <= end <= whole.size
+  claim every at, index in detrend(whole[start..end]) {
+    identical(index, detrend(whole)[start + at])
+  } by {
+    prove identical(whole[start..end][at..at + 5], whole[start + at..start + at + 5])
+  }
 }
 
 // This is close to the usual logarithm of a ratio, but it's bounded, and allows a width of 0.

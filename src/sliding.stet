@@ -109,6 +109,26 @@ pub inline fn measures(count: F64, products: F64, sum_product: F64, spreads: F64
   (r, r * ((count - 2.0) / max(1.0 - r * r, least_unexplained)).sqrt())
 }
 
+// If both series have the same sums, as a copy and its source do, the correlation is 1.
+pub proof fn a_copy_correlates_fully(count: F64, sum: F64, squares: F64) {
+  spec spread = spread_of(count, sum, squares)
+
+  require 1.0 <= spread <= 1e25
+
+  claim (measures(count, squares, sum * sum, spread * spread).0 - 1.0).abs() <= 1e-14
+
+  root_of_square(spread)
+}
+
+proof fn root_of_square(number: F64) {
+  require 1.0 <= number <= 1e25
+  claim number * number > 0.0 and (number / (number * number).sqrt() - 1.0).abs() <= 1e-14
+
+  spec root = (number * number).sqrt()
+  prove 0.5 <= root <= 2e25
+  prove (root - number).abs() <= 1e-15 * number
+}
+
 // Returns the sum of the overlapping items' products, for `lanes` shifts from `first` on.
 inline fn product_sums(beam: Track, chronology: Track, first: Int) -> [F64; lanes] {
   // These are the beam's items that overlap in any lane.
