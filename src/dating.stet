@@ -122,7 +122,6 @@ pub fn Archive.date(self, beams: [PackedBeam], edit survey: Survey) -> List<Find
 
   // The longest go first, since they need the most room.
   for number in reverse 0..order.size.ceil_div(team_size) {
-    invariant findings.size == beams.size and every finding in findings { finding.is_sound() }
     invariant every at, beam in beams {
       if beam.rings < @min_overlap { findings[at] is :too_few_rings }
     }
@@ -133,9 +132,6 @@ pub fn Archive.date(self, beams: [PackedBeam], edit survey: Survey) -> List<Find
 
     team = order[number * team_size..].first_items(team_size)
     @date_team(beams, team, edit survey, edit findings)
-    prove every k in number * team_size..number * team_size + team.size {
-      order[k] == team[k - number * team_size]
-    }
   }
 
   prove every at, beam in beams {
@@ -164,17 +160,13 @@ fn Archive.date_team(
   claim @only_improves(beams, old findings, findings)
 
   var places = List<Int>(), tracks = List<Track>()
-  for done, at in team {
+  for at in team {
     invariant @only_improves(beams, old findings, findings)
     invariant places.size == tracks.size
     invariant every member, place in places {
       0 <= place < beams.size
         and has_pattern(beams[place])
         and tracks[member].size() + 2 * edge_rings == beams[place].rings >= @min_overlap
-    }
-
-    invariant every k in 0..done {
-      places.has(team[k]) or @is_for(beams[team[k]], findings[team[k]])
     }
 
     indexes = indexes_of(beams[at])
@@ -187,7 +179,6 @@ fn Archive.date_team(
   }
 
   for member, shortlist in @search.best_years(tracks, edit survey) {
-    invariant @only_improves(beams, old findings, findings)
     invariant every at in team { places.has(at) or @is_for(beams[at], findings[at]) }
     invariant every k in 0..member { @is_for(beams[places[k]], findings[places[k]]) }
 

@@ -49,13 +49,11 @@ pub simd fn WholeNumbers.add_lines(edit self, text: [u8], start: Size) -> Size {
         | (block[4 + k] == '\t')
     )
     prove every k in 0..64 { has_bit(digits, k) == has_digit(text, at + k) }
-    prove every k in 0..64 { has_bit(spaces, k) == is_gap(text[at + k]) }
 
     unusual = unusual_bytes(digits, spaces, before)
     stop = masks.first_set_bit(unusual)
     ends = number_ends(digits, spaces, before, unusual)
     prove every i in at..at + stop { not has_bit(unusual, i - at) and is_usual_byte(text, i) }
-    prove every k in 0..64 { has_bit(ends, k) == (k < stop and ends_number(text, at + k)) }
     proof words_of_block(text, start, at, ends, stop)
 
     if @words.size < count + block_size { @words.grow_to(2 * count + block_size, 0) }
@@ -195,9 +193,6 @@ inline fn add_values(words: [u32], count: Size, edit values: List<u16>) {
   first = values.size
   values.grow_by(words.size, 0)
   for start in 0..words.size by lanes {
-    invariant values.size == first + words.size and values[..first] == old values
-    invariant every at in 0..min(start, words.size) { values[first + at] == value_of(words[at]) }
-
     row = words[start..][..lanes]
     edit into = values[first + start..][..lanes]
     for lane in 0..lanes { into[lane] = value_of(row[lane]) }

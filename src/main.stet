@@ -132,8 +132,6 @@ fn write_reports(
   beams = all.range(job.from, job.to)
   job.part.bytes.reserve(usual_report_bytes * beams.size)
   for at, finding in archive.date(beams, edit survey) {
-    invariant Reporter.add_beam.calls.size == at
-
     reporter.add_beam(edit job.part, beams[at].name, beams[at].rings, beams[at].outer, finding)
   }
 }

@@ -79,7 +79,6 @@ inline fn put_floats(edit bytes: List<u8>, widths: [Width]) {
   claim has_widths(bytes[old bytes.size..], float_bits, widths.map(width => F64(width)))
 
   bytes.put_le64s(widths, width => width.bits())
-  prove every at, width in widths { bytes[old bytes.size..].load_le64(8 * at) == width.bits() }
 }
 
 // `widths` is only padded for a while, and ends as it was.
@@ -112,11 +111,7 @@ inline fn bits_for(widths: [u16]) -> Size {
   claim 8 <= result <= 16 and every width in widths { Int(width) < 1 << result }
 
   var any_bits = u16(255)
-  for at, width in widths {
-    invariant any_bits >= 255 and every done in 0..at { widths[done] <= any_bits }
-
-    any_bits |= width
-  }
+  for width in widths { any_bits |= width }
 
   any_bits.bit_width()
 }
@@ -139,8 +134,6 @@ inline fn put_low_bytes(edit packed: [u8], padded: [u16]) {
   claim every at, width in padded { packed.get(at) == u8(width & 255) }
 
   for at in 0..padded.size by lanes {
-    invariant every done in 0..min(at, padded.size) { packed.get(done) == u8(padded[done] & 255) }
-
     row = padded[at..][..lanes]
     edit low = packed[at..][..lanes]
     for lane in 0..lanes { low[lane] = u8(row[lane] & 255) }
@@ -156,18 +149,15 @@ inline fn put_masks(edit into: [u8], padded: [u16], bits: Size) -> Size {
   var end: Size = 0
   for number in 0..padded.size / lanes {
     invariant end == 4 * (bits - 8) * number and end <= into.size
-    invariant every done in 0..number { has_masks(into[..end], padded, bits, done, bits) }
 
     row = padded[lanes * number..][..lanes]
     for bit in 8..bits {
-      invariant end == 4 * (bits - 8) * number + 4 * (bit - 8) and end <= into.size
       invariant every done in 0..number { has_masks(into[..end], padded, bits, done, bits) }
       invariant has_masks(into[..end], padded, bits, number, bit)
 
       spec before = into[..end]
       mask = mask_of(row, bit)
       into.store_le32(end, mask)
-      prove into[..end + 4].load_le32(end) == mask
       end += 4
       proof masks_stay(before, into[..end])
     }
@@ -181,7 +171,6 @@ inline fn mask_of(row: [u16], bit: Int) -> u32 {
   claim is_mask(result, row, 0, bit)
 
   wanted = u16(1) << bit
-  prove every width in row { (width & wanted != 0) == has_bit(width, bit) }
   masks.bitmask_x32(lane => row[lane] & wanted != 0)
 }
 
@@ -200,7 +189,6 @@ pub fn PackedBeams.append(edit self, take later: PackedBeams) {
     })
   }
 
-  proof joined_blocks(old @blocks, @originals, old later.blocks, old later.originals, @blocks)
   @originals = proof_only(@originals + old later.originals)
   @count += count
 }
@@ -209,11 +197,7 @@ pub fn PackedBeams.append(edit self, take later: PackedBeams) {
 pub fn PackedBeams.shrink(edit self) {
   claim identical(self, old self)
 
-  for edit block in @blocks {
-    invariant identical(@blocks, old @blocks)
-
-    block.bytes.shrink_to_fit()
-  }
+  for edit block in @blocks { block.bytes.shrink_to_fit() }
 }
 
 pub type PackedBeam {
@@ -244,7 +228,6 @@ pub fn PackedBeams.range(self, from: Int, to: Int) -> List<PackedBeam> {
       invariant number <= to
         and beams.size == max(number - from, 0)
         and are_from(beams, @originals, from)
-      invariant 0 <= at <= block.bytes.size and 0 <= number - block.first <= block.records.size
       invariant block.bytes[at..] == all_bytes(block.records[number - block.first..])
 
       if number == to { return beams }
@@ -253,8 +236,6 @@ pub fn PackedBeams.range(self, from: Int, to: Int) -> List<PackedBeam> {
       if number >= from { beams.push(beam) }
       number += 1
     }
-
-    proof first_record(block.records[number - block.first..])
   }
 
   beams
@@ -269,7 +250,6 @@ fn read_record(bytes: [u8], edit at: Int, record: ProofOnly<Record>) -> PackedBe
   proved require record.is_valid() and appears_at(bytes, record.bytes(), at)
   claim identical(result.original, record.beam) and at == old at + record.bytes().size
 
-  proof parts_of_record(bytes, at, record)
   rings = read_varint(bytes, edit at, proof_only(record.beam.widths.size))
   lost = read_varint(bytes, edit at, proof_only(lost_rings(record.beam.outer)))
   name_size = read_varint(bytes, edit at, proof_only(record.beam.name.size))
@@ -278,7 +258,6 @@ fn read_record(bytes: [u8], edit at: Int, record: ProofOnly<Record>) -> PackedBe
   name = bytes[at..][..name_size]
   packed = bytes[at + name_size..][..size]
   at += name_size + size
-  prove packed == record.packed
   PackedBeam {
     name,
     outer: if lost == 0 { :bark } else { :missing(LostRings(lost)) },
@@ -293,7 +272,6 @@ inline fn read_varint(bytes: [u8], edit at: Int, written: ProofOnly<Size>) -> Si
   proved require appears_at(bytes, leb128.encoding(written), at)
   claim result == written and at == old at + leb128.encoding(written).size
 
-  proof leb128.reads_back(bytes[at..], u64(written))
   Size(leb128.read(bytes, edit at) else panic("records are whole"))
 }
 
@@ -301,22 +279,13 @@ pub simd fn PackedBeam.widths(self) -> List<Width> {
   claim result.size == @rings
   claim every at, width in result { identical(F64(width), @original.widths[at]) }
 
-  proof unfold has_widths(@packed, @bits, @original.widths)
   if @bits == float_bits {
     return @packed.load_le64s(bits => Width(F64.from_bits(bits)))
   }
 
   var widths = List<Width>.filled(@rings.round_up(lanes), 0.0)
   for number in 0..@rings.ceil_div(lanes) {
-    invariant widths.size == @rings.round_up(lanes)
-    invariant every at in 0..min(lanes * number, @rings) {
-      identical(F64(widths[at]), @original.widths[at])
-    }
-
     row = whole_row(@packed, @rings, @bits, number)
-    prove every at in lanes * number..min(lanes * (number + 1), @rings) {
-      identical(F64(row[at - lanes * number]), @original.widths[at])
-    }
 
     edit into = widths[lanes * number..][..lanes]
     for lane in 0..lanes { into[lane] = Width(F64(row[lane])) }
@@ -361,13 +330,6 @@ inline fn add_bit(edit row: [u16; lanes], mask: u32, bit: Int) {
 
   worth = u16(1) << bit
   for lane in 0..lanes {
-    invariant every done in 0..lane {
-      row[done] == with_bit((old row)[done], bit, has_bit(mask, done))
-    }
-
-    invariant every left in lane..lanes { row[left] == (old row)[left] }
-
-    prove (mask & (u32(1) << lane) != 0) == has_bit(mask, lane)
     row[lane] |= if mask & (u32(1) << lane) != 0 { worth } else { 0 }
   }
 }

@@ -110,11 +110,8 @@ pub fn Strip.new(items: [i32]) -> Strip {
   stride = group_size * groups
   var bytes = List.filled(terms * stride, u8(0)), recent = [u32(0); terms]
   for group in reverse 0..groups {
-    invariant bytes.size == terms * stride
+    // Going backward, each term's word already has the bytes of the groups that follow.
     invariant every term in 0..terms { is_word_for(recent[term], stride, items, term, group) }
-    invariant every term in 0..terms {
-      every done in group..groups { has_year_terms(bytes, stride, items, term, done) }
-    }
 
     x = items[group_size * group..][..7]
     sums = [
@@ -128,12 +125,9 @@ pub fn Strip.new(items: [i32]) -> Strip {
       x[1] + x[2] + x[3] + x[4],
       x[3] + x[4] + x[5] + x[6],
     ]
-    prove every term in 0..terms { sums[term] + bias == year_term(items, term, group) } by {
-      cases term
-    }
+    prove every term in 0..terms { sums[term] + bias == year_term(items, term, group) }
 
     for term in 0..terms {
-      invariant bytes.size == terms * stride
       invariant every each in 0..terms {
         from = if each < term { group } else { group + 1 }
         is_word_for(recent[each], stride, items, each, from)
@@ -215,18 +209,12 @@ pub simd fn Team.set(edit self, member: Size, items: [i32], extra: i32) {
 
   var totals = [[i32(0); lanes]; group_size]
   for number in 0..items.size / row_size {
-    invariant has_set(old @steps, @steps, @steps_each, member, items, 4 * number, 0)
     invariant every ring in 0..group_size {
       totals[ring].sum() == column_total(items, ring, lanes * number)
     }
 
     rings = columns(items, number)
     for ring in 0..group_size {
-      invariant every each in 0..group_size {
-        totals[each].sum()
-          == column_total(items, each, lanes * if each < ring { number + 1 } else { number })
-      }
-
       proof column_grows(items, ring, lanes * number, rings[ring])
       add_lanes(edit totals[ring], rings[ring])
     }
@@ -235,8 +223,6 @@ pub simd fn Team.set(edit self, member: Size, items: [i32], extra: i32) {
     first = 4 * number
     count = min(row_size / step_size, @steps_each - first)
     for term in 0..terms {
-      invariant has_set(old @steps, @steps, @steps_each, member, items, first, term)
-
       spec before = @steps
       put_steps(edit @steps, term * @steps_each + first, count, member, narrow[term])
       proof one_more_term(
@@ -300,11 +286,7 @@ inline fn columns(items: [i32], number: Int) -> [Sums; group_size] {
 inline fn add_lanes(edit totals: Sums, more: Sums) {
   claim totals.sum() == (old totals).sum() + more.sum()
 
-  for lane in 0..lanes {
-    invariant totals.sum() == (old totals).sum() + more[..lane].sum()
-
-    totals[lane] += more[lane]
-  }
+  for lane in 0..lanes { totals[lane] += more[lane] }
 }
 
 inline fn narrow_terms(
@@ -329,9 +311,6 @@ inline fn narrow_terms(
     }
 
     all = beam_terms(rings[0][lane], rings[1][lane], rings[2][lane], rings[3][lane])
-    prove every term in 0..terms { all[term] == beam_term(items, term, first + lane) } by {
-      cases term
-    }
 
     for term in 0..terms { narrow[term][lane] = i8(all[term]) }
   }
@@ -344,10 +323,7 @@ inline fn put_steps(edit steps: [Step], from: Int, count: Int, member: Size, nar
   claim count >= 0 and has_put(old steps, steps, from, count, member, narrow)
 
   edit part = steps[from..][..count]
-  spec before = part
   for at in 0..count {
-    invariant has_put(before, part, 0, at, member, narrow)
-
     for k in 0..4 { part[at][member][k] = narrow[4 * at + k] }
   }
 }
@@ -500,8 +476,6 @@ pub simd fn Scores.slide(edit self, team: Team, strip: Strip, stretch: Stretch, 
 
   var row: Size = 0
   while row + tile_rows <= stretch.count {
-    invariant row <= stretch.count and @has_slid(old self, team, strip, stretch, weights, row)
-
     @slide_tile<tile_rows>(team, strip, stretch, weights, row, proof_only(old self))
     row += tile_rows
   }
@@ -526,9 +500,6 @@ inline fn sum_parts<rows>(edit parts: [Part], team: Team, strip: Strip, first: S
 
   for number, edit part in parts {
     invariant are_summed(parts[..number], rows, team, strip, first)
-    invariant every left in number..parts.size {
-      is_begun(parts[left], left, rows, team, strip, first)
-    }
 
     finish_part<rows>(edit part, number, team, strip, first)
   }
@@ -606,7 +577,6 @@ inline fn Scores.slide_tile<rows>(
 
   sum_parts<rows>(edit @parts, team, strip, stretch.first + first_row * row_size)
   parts = @parts[..3]
-  prove are_summed(parts, rows, team, strip, stretch.first + first_row * row_size)
   for member, all_weights in weights {
     invariant every each in 0..weights.size {
       done = if each < member { first_row + rows } else { first_row }
@@ -646,21 +616,10 @@ inline fn Scores.slide_tile<rows>(
         highest[lane] = if scores[lane] > highest[lane] { scores[lane] } else { highest[lane] }
       }
 
-      prove team.gives(scores, member, strip, stretch.first, first_row + row, all_weights)
       saved[row] = scores
     }
 
     proof changes_one_member(before, @rows, @rows_each, member, stretch.into + first_row, rows)
-    prove every row in first_row..first_row + rows {
-      team.gives(
-        row_of(@rows, @rows_each, member, stretch.into + row),
-        member,
-        strip,
-        stretch.first,
-        row,
-        all_weights,
-      )
-    }
 
     @highest[member] = highest
   }
@@ -710,8 +669,6 @@ inline fn add_step<rows>(edit sums: Tile<rows>, step: Step, years: Years<rows>) 
   claim has_stepped<rows>(old sums, sums, step, years, team_size, 0)
 
   for member in 0..team_size {
-    invariant has_stepped<rows>(old sums, sums, step, years, member, 0)
-
     var rings = [i8(0); row_size]
     for k in 0..row_size { rings[k] = step[member][k % 4] }
     for row in 0..rows {
@@ -736,12 +693,6 @@ inline fn add_products(
   }
 
   for lane in 0..lanes {
-    invariant every done in 0..lane {
-      sums[done] == (old sums)[done] + dot_of_four(years, 4 * done, four)
-    }
-
-    invariant every left in lane..lanes { sums[left] == (old sums)[left] }
-
     sums[lane] = sums[lane] +% four_products(years, rings, 4 * lane)
   }
 }

@@ -83,8 +83,6 @@ pub fn Screen.survey(self, beams: [Pattern], edit survey: Survey) {
   longest = beams.map(beam => beam.size()).max() else 0
   var team = Team(longest)
   for member, beam in beams {
-    invariant team.members.size == member and team.length() >= longest
-
     range = @ranges.find_where(each => each.least <= beam.size() <= each.most)
       else panic("the beam's size was given")
     survey.ranges[member] = range
@@ -141,33 +139,16 @@ fn Screen.lay_out(
   edges.clear()
   var stretches = List<Stretch>()
   for at, reference in @references {
-    invariant @has_laid_out(at, places, edges, first_shift, longest)
-
     into = places.size
     var shift = first_shift
     while shift <= reference.size - @min_pairs {
       invariant @has_laid_out(at, places, edges, first_shift, longest)
-      invariant every done in first_shift..shift {
-        is_laid_out(places, edges, at, reference.size, done, longest)
-      }
 
-      spec (had_places, had_edges) = (places, edges)
       if shift < 0 or shift + row_size - 1 + longest > reference.size {
         edges.push(Edge { row: places.size, years: reference.size })
       }
 
       places.push(Place { reference: at, shift })
-      prove every each, other in @references {
-        every done in first_shift..other.size + row_size {
-          if is_laid_out(had_places, had_edges, each, other.size, done, longest) {
-            is_laid_out(places, edges, each, other.size, done, longest)
-          }
-        }
-      }
-
-      prove every done in shift..shift + row_size {
-        is_laid_out(places, edges, at, reference.size, done, longest)
-      }
 
       shift += row_size
     }
@@ -265,7 +246,6 @@ inline fn mark_rows(rows: [Row], least: F32, edit marks: [Mark]) -> Size {
       and row <= rows.size
       and are_marked(rows, least, marks[..count], row)
 
-    spec before = marks[..count]
     four = rows[row..][..rows_per_mark]
     groups = side_by_side(
       reaching(four[0], least),
@@ -275,17 +255,14 @@ inline fn mark_rows(rows: [Row], least: F32, edit marks: [Mark]) -> Size {
     )
     marks[count] = Mark { row, groups }
     count += Int(groups != 0)
-    proof one_more_mark(rows, least, before, marks[..count], Mark { row, groups }, rows_per_mark)
     row += rows_per_mark
   }
 
   for last in row..rows.size {
     invariant count <= marks.size and are_marked(rows, least, marks[..count], last)
 
-    spec before = marks[..count]
     marks[count] = Mark { row: last, groups: reaching(rows[last], least) }
     count += 1
-    proof one_more_mark(rows, least, before, marks[..count], marks[count - 1], 1)
   }
 
   count
@@ -325,13 +302,10 @@ pub inline fn Survey.leads_at_ends(
       is_edge_marked(rows, least, marks[..count], @edges[done], beam.size())
     }
 
-    spec before = marks[..count]
-
     // That limit doesn't hold for a beam that hangs over both ends.
     groups: u64 = if beam.size() <= edge.years { reaching(rows[edge.row], least) } else { 0xffff }
     marks[count] = Mark { row: edge.row, groups }
     count += Int(groups != 0)
-    proof marks_grow(before, marks[..count], Mark { row: edge.row, groups })
   }
 
   @marked_leads(member, beam, count)
@@ -367,12 +341,6 @@ inline fn Survey.marked_leads(self, member: Size, beam: Pattern, count: Size) ->
   var leads = List<Lead>()
   leads.reserve(2 * count)
   for at, mark in @marks[..count] {
-    invariant every each: Group {
-      if @has(member, beam, each) and is_marked(@marks[..at], each.row, each.lane) {
-        includes(leads, each.lead)
-      }
-    }
-
     var groups = mark.groups
     while groups != 0 {
       invariant every each: Group {

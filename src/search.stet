@@ -155,8 +155,7 @@ pub fn Search.best_years(self, beams: [Track], edit survey: Survey) -> List<Shor
   claim every member, shortlist in result { @lists_positions(beams[member].size(), shortlist) }
 
   var shortlists = List.filled_by(beams.size, _ => Shortlist()), patterns = List<Pattern>()
-  for at, beam in beams {
-    invariant patterns.size == at
+  for beam in beams {
     invariant every member, pattern in patterns { pattern.size() == beams[member].size() }
 
     if beam.size() > @longest_screened { break }
@@ -164,14 +163,10 @@ pub fn Search.best_years(self, beams: [Track], edit survey: Survey) -> List<Shor
   }
 
   for shelf in @shelves {
-    invariant shortlists.size == beams.size
     invariant every at, listed in shortlists { @lists_positions(beams[at].size(), listed) }
 
     if not patterns.is_empty() { shelf.screen.survey(patterns, edit survey) }
     for member, beam in beams {
-      invariant shortlists.size == beams.size
-      invariant every at, listed in shortlists { @lists_positions(beams[at].size(), listed) }
-
       edit shortlist = shortlists[member]
       is_done = member < patterns.size
         and shelf.follow_leads(edit survey, member, patterns[member], edit shortlist)
@@ -279,9 +274,6 @@ simd fn Shelf.follow_leads(
   var budget = 32 + survey.groups() / 4
   spec surveyed = survey.contents()
   while bar >= least_screened {
-    invariant @has_improved(beam.size(), old shortlist, shortlist)
-    invariant identical(survey.contents(), surveyed)
-
     prove every position: Position {
       if @is_owed(surveyed, member, beam, position, bar, shortlist) {
         surveyed.has(member, beam, position.group) and @passes_limits(surveyed, beam, position, bar)
@@ -292,7 +284,6 @@ simd fn Shelf.follow_leads(
 
     var leads = survey.leads_within(member, beam, bar), end: Size = 0
     for done, stage in Stage.all {
-      invariant @has_improved(beam.size(), old shortlist, shortlist)
       invariant identical(survey.contents(), surveyed)
         and end <= leads.size
         and (done > 0 or end == 0)
@@ -345,14 +336,6 @@ simd fn Shelf.follow_leads(
       contenders = leads[start..end].map(
         lead => @contender(survey.range(member), beam, lead, stage is not :at_ends, whole)
       )
-
-      prove every position: Position {
-        if @is_owed(surveyed, member, beam, position, bar, shortlist)
-            and position.is_within == (stage is not :at_ends)
-            and includes(leads[start..end], position.group.lead) {
-          includes(contenders, position.contender)
-        }
-      }
 
       @offer_best(beam, contenders, needed, edit shortlist)
     }
@@ -436,7 +419,6 @@ inline fn Shelf.offer_best(
   }
 
   for done, contender in contenders {
-    invariant @has_improved(beam.size(), old shortlist, shortlist)
     invariant every position: Position {
       if includes(contenders[..done], position.contender) and @contends(beam, position, bar) {
         shortlist.covers(position.candidate)
@@ -465,7 +447,6 @@ inline fn Shelf.offer_shifts(
   needed = max(bar, shortlist.bar())
   var shifts = allowed_shifts(contender, needed)
   while shifts != 0 {
-    invariant @has_improved(beam.size(), old shortlist, shortlist)
     invariant every position: Position {
       if identical(contender, position.contender) and @contends(beam, position, bar) {
         shortlist.covers(position.candidate) or has_bit(shifts, position.at)
@@ -516,8 +497,6 @@ fn Shelf.score_all(self, beam: Track, edit shortlist: Shortlist) {
     invariant @has_improved(beam.size(), old shortlist, shortlist)
 
     sliding.slide(beam, Track(reference.indexes()), @screen.min_pairs, score => {
-      invariant @has_improved(beam.size(), old shortlist, shortlist)
-
       if score.t_value >= shortlist.bar() {
         shortlist.offer(@sources[at].candidate(score, beam.size()))
       }

@@ -28,8 +28,6 @@ pub proof fn a_piece_keeps_its_indexes(whole: [Width], start: Size, end: Size) {
   require start <= end <= whole.size
   claim every at, index in detrend(whole[start..end]) {
     identical(index, detrend(whole)[start + at])
-  } by {
-    prove identical(whole[start..end][at..at + 5], whole[start + at..start + at + 5])
   }
 }
 

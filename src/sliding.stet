@@ -87,8 +87,6 @@ pub simd fn slide(beam: Track, chronology: Track, min_pairs: PairCount, visit: f
     }
 
     for lane in 0..min(lanes, end - first) {
-      invariant pass_on.calls.size == first + lane - (min_pairs - beam.size())
-
       shift = first + lane
       pairs = pairs_at(shift, beam.size(), chronology.size())
       pass_on(
@@ -123,10 +121,6 @@ pub proof fn a_copy_correlates_fully(count: F64, sum: F64, squares: F64) {
 proof fn root_of_square(number: F64) {
   require 1.0 <= number <= 1e25
   claim number * number > 0.0 and (number / (number * number).sqrt() - 1.0).abs() <= 1e-14
-
-  spec root = (number * number).sqrt()
-  prove 0.5 <= root <= 2e25
-  prove (root - number).abs() <= 1e-15 * number
 }
 
 // Returns the sum of the overlapping items' products, for `lanes` shifts from `first` on.

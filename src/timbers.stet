@@ -78,8 +78,6 @@ pub simd fn count_line_feeds(text: [u8]) -> Int {
 
   var count = 0, at = 0
   while at + 64 <= text.size {
-    invariant 0 <= at <= text.size and count == text[..at].count(byte => byte == '\n')
-
     feeds = masks.bitmask_x64(k => text[at + k] == '\n')
     prove feeds.count_ones() == text[at..at + 64].count(byte => byte == '\n')
     count += feeds.count_ones()

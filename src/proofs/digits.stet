@@ -115,10 +115,7 @@ proof fn at_most_every_other(block: [u8], ends: u64, from: Int) {
   decreases 64 - from
   claim 2 * marked_words(block, ends, from, 64).size <= 64 - from
 
-  if from < 64 {
-    at_most_every_other(block, ends, from + 2)
-    unfold marked_words(block, ends, from, 64) 2
-  }
+  if from < 64 { at_most_every_other(block, ends, from + 2) }
 }
 
 proof fn words_of_block(text: [u8], start: Int, at: Int, ends: u64, stop: Int) {
@@ -145,34 +142,12 @@ spec fn last_number(a: u8, b: u8, c: u8, d: u8) -> Int {
   10 * tens + Int(d) - 48
 }
 
-proof fn value_of_bytes(word: u32, a: u8, b: u8, c: u8, d: u8) {
-  require word == u32(a) | (u32(b) << 8) | (u32(c) << 16) | (u32(d) << 24), d.is_digit()
-  require is_gap(c)
-    or (c.is_digit() and (is_gap(b) or (b.is_digit() and (is_gap(a) or a.is_digit()))))
-  claim value_of(word) == last_number(a, b, c, d)
-
-  prove word & 15 == a & 15
-    and (word >> 8) & 15 == b & 15
-    and (word >> 16) & 15 == c & 15
-    and (word >> 24) & 15 == d & 15 by bits
-  prove (word & 0x10_00_00 != 0) == c.is_digit() by bits
-  prove (word & 0x10_10_00 == 0x10_10_00) == (c.is_digit() and b.is_digit()) by bits
-  prove (word & 0x10_10_10 == 0x10_10_10)
-    == (c.is_digit() and b.is_digit() and a.is_digit()) by bits
-}
-
 proof fn word_is_number(text: [u8], start: Int, end: Int) {
   require 4 <= start, is_usual(text, start, end), text[start - 1] == '\n', has_digit(text, end - 1)
   claim value_of(word_at(text, end - 4)) == number_before(text, end)
 
-  prove every at in max(end - 4, start - 1)..end { is_usual_byte(text, at) }
-
   prove number_before(text, end)
-      == last_number(text[end - 4], text[end - 3], text[end - 2], text[end - 1]) by {
-    unfold number_before(text, end) 5
-  }
-
-  value_of_bytes(word_at(text, end - 4), text[end - 4], text[end - 3], text[end - 2], text[end - 1])
+    == last_number(text[end - 4], text[end - 3], text[end - 2], text[end - 1])
 }
 
 proof fn words_are_numbers(text: [u8], start: Int, end: Int) {

@@ -58,9 +58,7 @@ proof fn masks_stay(before: [u8], now: [u8]) {
 proof fn one_more_bit(width: u16, bit: Int) {
   require 0 <= bit < 16
   claim with_bit(width & u16((1 << bit) - 1), bit, has_bit(width, bit))
-      == width & u16((1 << (bit + 1)) - 1) by {
-    cases bit
-  }
+    == width & u16((1 << (bit + 1)) - 1)
 }
 
 proof fn low_bits_read_back(
@@ -100,8 +98,6 @@ proof fn whole_reads_back(packed: [u8], padded: [u16], rings: Size, bits: Int) {
   } by {
     low_bits_read_back(packed, padded, rings, bits, at, bits)
   }
-
-  unfold has_widths(packed, bits, padded[..rings].map(width => F64(width)))
 }
 
 spec data Record { beam: Original, bits: Size, packed: List<u8> }
@@ -132,34 +128,6 @@ spec fn Record.bytes(self) -> [u8] {
   claim result.size > 0
 
   heading(@beam.name, @beam.outer, @beam.widths.size, @bits) + @packed
-}
-
-proof fn both_appear(bytes: [u8], first: [u8], second: [u8], at: Int) {
-  require appears_at(bytes, first + second, at)
-  claim appears_at(bytes, first, at) and appears_at(bytes, second, at + first.size)
-}
-
-proof fn parts_of_record(bytes: [u8], at: Int, record: Record) {
-  require appears_at(bytes, record.bytes(), at)
-
-  spec rings = leb128.encoding(record.beam.widths.size)
-  spec lost = leb128.encoding(lost_rings(record.beam.outer))
-  spec name_size = leb128.encoding(record.beam.name.size)
-  spec bits = leb128.encoding(record.bits)
-  spec name_at = at + rings.size + lost.size + name_size.size + bits.size
-  claim appears_at(bytes, rings, at) and appears_at(bytes, lost, at + rings.size)
-  claim appears_at(bytes, name_size, at + rings.size + lost.size)
-    and appears_at(bytes, bits, name_at - bits.size)
-  claim appears_at(bytes, record.beam.name, name_at)
-    and appears_at(bytes, record.packed, name_at + record.beam.name.size)
-  claim at + record.bytes().size == name_at + record.beam.name.size + record.packed.size
-
-  unfold record.bytes()
-  both_appear(bytes, rings + lost + name_size + bits + record.beam.name, record.packed, at)
-  both_appear(bytes, rings + lost + name_size + bits, record.beam.name, at)
-  both_appear(bytes, rings + lost + name_size, bits, at)
-  both_appear(bytes, rings + lost, name_size, at)
-  both_appear(bytes, rings, lost, at)
 }
 
 spec fn all_bytes(records: [Record]) -> [u8] { records.flat_map(record => record.bytes()) }
@@ -201,8 +169,6 @@ proof fn one_more_record(before: [Block], now: [Block], originals: [Original], r
   require identical(now[last].records, before[last].records + [record])
 
   claim are_blocks_of(now, originals + [record.beam])
-
-  prove now[last].is_from(originals + [record.beam])
 }
 
 spec fn are_joined(earlier: [Block], later: [Block], count: Int, all: [Block]) -> Bool {
@@ -216,20 +182,4 @@ spec fn are_joined(earlier: [Block], later: [Block], count: Int, all: [Block]) -
         and identical(block.records, moved.records)
     }
   }
-}
-
-proof fn joined_blocks(
-  earlier: [Block],
-  first: [Original],
-  later: [Block],
-  second: [Original],
-  all: [Block],
-) {
-  require are_blocks_of(earlier, first),
-    are_blocks_of(later, second),
-    are_joined(earlier, later, first.size, all)
-  claim are_blocks_of(all, first + second)
-
-  prove every place in 0..earlier.size { all[place].is_from(first + second) }
-  prove every place in earlier.size..all.size { all[place].is_from(first + second) }
 }

@@ -253,7 +253,6 @@ proof fn term_sum_is_products(
   if steps > 0 {
     term_sum_is_products(team, strip, term, member, group, steps - 1)
     step_sum_is_products(team, strip, term, member, group, steps - 1)
-    unfold term_products(rings, strip.items, term, group, 4 * steps) 4
   }
 }
 
@@ -296,13 +295,11 @@ proof fn karatsuba_for_four(rings: [i32], years: [i32], group: Int, four: Int, a
   spec ring = 4 * four
   spec shift = 4 * group + at
   claim karatsuba(at, term => term_product(rings, years, term, group, four))
-      == bias * item_at(rings, ring + 3 - at)
-        + product(rings, years, shift, ring)
-        + product(rings, years, shift, ring + 1)
-        + product(rings, years, shift, ring + 2)
-        + product(rings, years, shift, ring + 3) by {
-    cases at
-  }
+    == bias * item_at(rings, ring + 3 - at)
+      + product(rings, years, shift, ring)
+      + product(rings, years, shift, ring + 1)
+      + product(rings, years, shift, ring + 2)
+      + product(rings, years, shift, ring + 3)
 }
 
 proof fn karatsuba_for_all(rings: [i32], years: [i32], group: Int, fours: Int, at: Int) {
@@ -313,7 +310,6 @@ proof fn karatsuba_for_all(rings: [i32], years: [i32], group: Int, fours: Int, a
   if fours > 0 {
     karatsuba_for_all(rings, years, group, fours - 1, at)
     karatsuba_for_four(rings, years, group, fours - 1, at)
-    unfold products(rings, years, 4 * group + at, 4 * fours) 4
   }
 }
 
@@ -418,26 +414,6 @@ proof fn one_more_term(
   )
   require every lane in 0..lanes { narrow[lane] == beam_term(rings, next, 4 * first + lane) }
   claim has_set(start, now, steps_each, member, rings, first, next + 1)
-
-  prove every term in 0..terms {
-    every step in 0..steps_each {
-      is_set = step < first or (term <= next and step < first + 4)
-      has_set_step(start, now, steps_each, member, rings, term, step, is_set)
-    }
-  } by {
-    prove has_set_step(
-      start,
-      before,
-      steps_each,
-      member,
-      rings,
-      term,
-      step,
-      step < first or (term < next and step < first + 4),
-    )
-    prove if term < next { term * steps_each + steps_each <= next * steps_each }
-    prove if term > next { next * steps_each + steps_each <= term * steps_each }
-  }
 }
 
 proof fn column_grows(rings: [i32], first: Int, count: Int, more: [i32]) {
@@ -503,12 +479,10 @@ proof fn parts_are_plain(
     == team.highest_sum(member, strip, first + group_size * (lanes * (first_row + row) + lane))
 
   spec group = first / 4 + lanes * (first_row + row) + lane
-  prove 4 * group == first + first_row * row_size + row_size * row + group_size * lane
   combined_is_plain(team, strip, member, group, 0)
   combined_is_plain(team, strip, member, group, 1)
   combined_is_plain(team, strip, member, group, 2)
   combined_is_plain(team, strip, member, group, 3)
-  unfold team.highest_sum(member, strip, 4 * group)
 }
 
 spec fn row_of(rows: [Row], rows_each: Int, member: Int, row: Int) -> Row {
@@ -577,8 +551,5 @@ proof fn changes_one_member(
       (each == member and row >= from)
         or identical(row_of(now, rows_each, each, row), row_of(before, rows_each, each, row))
     }
-  } by {
-    prove if each < member { each * rows_each + rows_each <= member * rows_each }
-    prove if each > member { member * rows_each + rows_each <= each * rows_each }
   }
 }

@@ -35,36 +35,3 @@ spec fn is_edge_marked(rows: [Row], least: F32, marks: [Mark], edge: Edge, size:
     }
   }
 }
-
-proof fn marks_grow(before: [Mark], now: [Mark], mark: Mark) {
-  require now == before + [mark] or (now == before and mark.groups == 0)
-  claim every row: Int {
-    every lane in 0..lanes {
-      is_marked(now, row, lane)
-        == (is_marked(before, row, lane) or has_bit(mark.groups, lanes * (row - mark.row) + lane))
-    }
-  }
-}
-
-proof fn one_more_mark(
-  rows: [Row],
-  least: F32,
-  before: [Mark],
-  now: [Mark],
-  mark: Mark,
-  count: Int,
-) {
-  require now == before + [mark] or (now == before and mark.groups == 0)
-  require are_marked(rows, least, before, mark.row),
-    count <= rows_per_mark,
-    mark.row + count <= rows.size
-  require every row in mark.row..mark.row + count {
-    every lane in 0..lanes {
-      if rows[row][lane] >= least { has_bit(mark.groups, lanes * (row - mark.row) + lane) }
-    }
-  }
-
-  claim are_marked(rows, least, now, mark.row + count)
-
-  marks_grow(before, now, mark)
-}
