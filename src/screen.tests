@@ -116,7 +116,7 @@ test "each member's scores are raised by all that they could have lost, in each 
   tracks = beams.map(
     ((shape, size)) => Track(shapes.indexes(shape, Int(seed) - size, min_pairs + size / 4))
   )
-  ranges = tracks.map(track => SizeRange.around(track.size()))
+  ranges = tracks.map(track => SizeRange.around(track.size())).reversed()
   references = chronologies.map(
     ((shape, size)) => Reference(
       shapes.indexes(shape, Int(seed) + 1 + size, min_pairs + size / 2),
