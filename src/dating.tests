@@ -195,7 +195,7 @@ test "each beam of a batch gets the plain version's years, scores, tries and luc
   }
 }
 
-test "a clean copy of just 50 rings is clearly dated from every place, despite droughts and absent rings" {
+test "a clean copy of 50 rings is clearly dated, despite droughts and absent rings" {
   usual = regions(1)
   widths = List.filled_by(
     200,

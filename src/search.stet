@@ -54,9 +54,19 @@ pub type Search {
   claim every shelf in @shelves {
     shelf.is_from(@spans) and shelf.screen.min_pairs == @min_pairs
   }
+  // Each chronology whose positions are counted as tries is on a shelf, to be searched.
+  claim every at, span in @spans {
+    if index_count(span) >= @min_pairs { is_shelved(@shelves, at) }
+  }
   claim every span in @spans { index_count(span) >= 0 }
   claim @usable == @spans.count(span => index_count(span) >= @min_pairs)
   claim @years == @spans.sum(span => usable_years(span, @min_pairs))
+
+spec fn is_shelved(shelves: [Shelf], chronology: Int) -> Bool {
+  any shelf in shelves {
+    any source in shelf.sources { source.chronology == chronology }
+  }
+}
 
 spec fn usable_years(span: Span, min_pairs: Int) -> Int {
   if index_count(span) >= min_pairs { index_count(span) } else { 0 }
@@ -92,6 +102,12 @@ pub fn Search.new(
     invariant are_from(shelved, sources, spans)
     invariant every shelf in shelves {
       shelf.is_from(spans) and shelf.screen.min_pairs == min_pairs
+    }
+
+    invariant at < usable.size or sources.is_empty()
+    invariant every done in 0..at {
+      is_shelved(shelves, usable[done])
+        or any source in sources { source.chronology == usable[done] }
     }
 
     prove reference.size == made[at].size == masters[usable[at]].indexes.size
