@@ -1,6 +1,11 @@
 # Notes
 
 ## Open questions
+- **Should a few extreme years be enough for a clear date?** I took it that they shouldn't, since
+  unrelated wood lines up with them too (rule 4). The price is that about 1 in 60 of `sample`'s sound
+  beams that would be clear isn't, and nor is a beam whose widths are nearly all equal, even a copy.
+- **Should extreme years count for less in the scores too?** They don't. So in calm wood, an absent
+  ring that the chronology doesn't show often keeps a beam from being dated.
 - **Should the earliest felling year allow for sapwood?** How much sapwood a tree had depends on its
   species and region, and a guess could put the "earliest" year after the true one. So the program
   adds only the rings that the beam's record says are lost, and one if it gives no number.
@@ -27,6 +32,8 @@
 - A position at which either series is flat has a correlation of 0.
 - A t-value is worked out as if at least 2% of the variance were unexplained, so an exact copy has a
   finite score, and a near copy elsewhere is too close to call against it.
+- In the correlation of ranks, tied years are no evidence. Years can tie if their differences from
+  their neighbors are within an eighth of each other.
 - Among equal scores, the chronology that was given first is listed first, and then the earlier year.
 - If only one year has enough overlap, there's no lead, and the chance of luck alone decides.
 - A beam may overhang a chronology's end, so a candidate year can be in the future.

@@ -70,31 +70,63 @@ lines up with a drought can give unrelated wood a high correlation. So the best 
 correlation of ranks, in which an extreme year counts for little more than any other, and the chance
 of luck goes by the lower of the two. That's why a high t-value can still be NO CONVINCING MATCH.
 
-In twelve made-up climates, with droughts, absent rings or coarse measurements, at most about 1
-unrelated beam in 200 was called clear. It was about 1 in 80 in the worst that was found, where one
-year in twelve is a drought and the rest hardly differ. The program hasn't been tried on real wood. It
+In twelve made-up climates, most with droughts, absent rings or coarse measurements, at most about 1
+unrelated beam in 200 was called clear. It was about 1 in 100 in the worst that was found, where one
+year in ten is a drought and the rest hardly differ. The program hasn't been tried on real wood. It
 also trusts your count: a beam with an overlooked ring usually fails to match, but it can get a clear
 date that's a year early. Treat a runner-up that's one year from the best as a reason to recount.
 
 ## What's proved, and what's tested
 
-Proved:
-- Given the two best t-values and the chance of luck, the verdict follows the table above. No beam is
-  judged clear while a listed runner-up scores as well as its best year.
-- The list of best years is in order, has each year once, and never drops a better year that it was
-  offered for a worse one.
-- Given the last ring's true year, and a true minimum for the lost rings, the earliest felling year is
-  after the last ring and never after the real felling.
+Each proof covers one stage, for the calls that return. No proof runs from a file to its report.
 
-Only tested:
-- The full scores agree with a plain version that tries one year at a time, at every position, to
-  1e-12 in the correlation. The built program's best years are also compared with a version in Python.
-- A rough score never hides a position, so the list of best years is offered every year that deserves
-  a place. The listed years and scores are exactly those of scoring every position in full.
-- The order of equal scores, and that the report is the same on any number of cores.
-- A clean copy of 50 rings or more gets its true date back, with or without a growth trend.
-- Detrending, turning a position into a year, the chance of luck, reading files, the report's
-  wording, and the speed. Reading and wording are compared with plain versions too.
+**Verdicts**
+- Proved: each scored beam's verdict follows the table above, given its listed t-values and its chance
+  of luck. So a clear date leads every listed runner-up by 1 and by a fifth.
+- Proved: given the last ring's true year, and a true minimum for the lost rings, the earliest felling
+  year is after the last ring and never after the real felling.
+- Only tested: the chance of luck, how seldom unrelated wood is called clear, and the report's wording.
 
-Indexes and arithmetic that aren't proved safe are checked at run time, except for the rough scores'
-sums. Those are too small to overflow, which is tested on the longest beam and the largest values.
+**Years**
+- Proved: a beam that ended in a listed year would share just the listed number of rings with that
+  chronology, and that's enough of them. The number of tries is the number of such years in all the
+  chronologies.
+- Proved: a piece that's cut from a series is detrended just as it was in the whole, and the formula
+  gives a correlation of 1, within rounding, from a copy's sums, unless it's flat.
+- Only tested: a listed score is the right one for its beam and year. Full scores agree with a plain
+  version that tries one year at a time, to 1e-12 in the correlation, and the built program is also
+  compared with a version in Python.
+- Only tested: a beam that can be scored is scored, and a clean copy of 50 rings or more gets its true
+  date back, with or without a growth trend, droughts or absent rings.
+
+**That no position is hidden**
+- Proved: the 8-bit sums never overflow, and are exactly the sums of products of the rounded series.
+- Proved: the rough scores have a place for every position with enough overlap, and the slower way
+  visits each one once.
+- Proved: if the limits that are worked out from a position's rough scores aren't below its full
+  score, the search doesn't pass it over for a worse one, though it may hand the beam to the slower way.
+- Proved: the list of best years is in order, has each year once, and never drops a better year that
+  it was offered for a worse one.
+- Only tested: those limits really are high enough. They're tried at every position of awkward series,
+  and each allowance for rounding is compared with its definition.
+- Only tested: that these stages together list exactly what scoring every position in full does, and
+  the order of equal scores.
+
+**Reading**
+- Proved: cutting a file into pieces loses no byte and splits no line. Joining what they held keeps
+  every beam and chronology in order, and fails if any piece had a mistake. A piece's line numbers are
+  moved on by the lines before it.
+- Proved: reading 64 bytes at a time takes only whole lines of digits and spaces, and gives each
+  number in them once, in order, with its value.
+- Proved: packed beams come back in order, with their names, outer rings and exact widths.
+- Only tested: headings, decimals, finding the mistakes, and the code that connects these stages.
+  Reading is compared with a plain version.
+
+**Printing**
+- Proved: beams are dealt out in batches with no gap or overlap. Each beam of a batch is reported once,
+  in order, with its own name, outer rings and finding. A batch is released for printing only in its turn.
+- Checked at run time: each printed batch was the next, and none is missing before the last line.
+- Only tested: the loop that prints the batches, that the report is the same on any number of cores,
+  and the speed.
+
+Indexes and arithmetic that aren't proved safe are checked at run time.
