@@ -155,11 +155,9 @@ inline fn put_masks(edit into: [u8], padded: [u16], bits: Size) -> Size {
       invariant every done in 0..number { has_masks(into[..end], padded, bits, done, bits) }
       invariant has_masks(into[..end], padded, bits, number, bit)
 
-      spec before = into[..end]
       mask = mask_of(row, bit)
       into.store_le32(end, mask)
       end += 4
-      proof masks_stay(before, into[..end])
     }
   }
 

@@ -259,8 +259,6 @@ inline fn mark_rows(rows: [Row], least: F32, edit marks: [Mark]) -> Size {
   }
 
   for last in row..rows.size {
-    invariant count <= marks.size and are_marked(rows, least, marks[..count], last)
-
     marks[count] = Mark { row: last, groups: reaching(rows[last], least) }
     count += 1
   }

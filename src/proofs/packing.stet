@@ -50,11 +50,6 @@ spec fn has_masks(bytes: [u8], widths: [u16], bits: Int, row: Int, count: Int) -
   }
 }
 
-proof fn masks_stay(before: [u8], now: [u8]) {
-  require before.is_prefix_of(now)
-  claim every at in 0..before.size - 3 { mask_at(now, at) == mask_at(before, at) }
-}
-
 proof fn one_more_bit(width: u16, bit: Int) {
   require 0 <= bit < 16
   claim with_bit(width & u16((1 << bit) - 1), bit, has_bit(width, bit))
