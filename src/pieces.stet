@@ -82,6 +82,12 @@ pub fn Reading.append(edit self, take later: Reading) {
       and kept.line_number == old @line_feeds + found.line_number
   }
 
+  claim if old @mistake is some(first) and @mistake is some(kept) and kept != first {
+    old later.mistake is some(found)
+      and kept.problem is :not_utf8
+      and kept.line_number == old @line_feeds + found.line_number
+  }
+
   claim if @mistake is none { @timbers.is_join_of(old @timbers, old later.timbers) }
 
   if later.mistake is some(mistake) {
