@@ -1,3 +1,4 @@
+import random
 import ./packing { PackedBeams }
 import ./plain
 import ./sample
@@ -84,6 +85,24 @@ test "an absent ring that lines up with a drought doesn't date an unrelated beam
   dating = dating_for(stranger, [Chronology { name: "calm", first_year: 1000, widths: drought }])
   expect dating.best.last_ring == 1239 and dating.best.correlation > 0.9
   expect dating.verdict is :weak
+}
+
+// Larch grows like this: a moth strips it every eight to ten years, and it takes three to recover.
+fn larch(seed: Int, rings: Size) -> List<Width> {
+  var rng = random.new(seed), widths = List<Width>()
+  while widths.size < rings {
+    for year in 0..8 + rng.below(3) {
+      share = if year < 3 { [0.5, 0.35, 0.7][year] } else { 1.0 }
+      widths.push(Width((100.0 * share * (0.12 * rng.normal()).exp()).round()))
+    }
+  }
+
+  widths[..rings]
+}
+
+test "outbreaks that come in the same cycle don't date an unrelated beam" {
+  alps = Chronology { name: "Alps", first_year: 1000, widths: larch(0, 600) }
+  expect dating_for(larch(each(9, 15, 16, 20), 100), [alps]).verdict is :weak | :weak_and_close
 }
 
 test "chronologies that agree aren't rivals" {
