@@ -16,12 +16,20 @@ class Climate:
     spell: int = 1
     absent: int = 0  # How many of a beam's rings are 0.
     is_coarse: bool = False  # Whether widths are measured so roughly that most are equal.
+    cycle: tuple = ()  # The fewest and most years between spells, if they don't come at random.
+
+    def spell_starts(self, years):
+        starts = [-random.randrange(self.cycle[1])]
+        while starts[-1] < years:
+            starts.append(starts[-1] + random.randint(*self.cycle))
+        return set(starts)
 
     def weather(self, years):
         factors, vigor, left = [], 0.0, 0
-        for _ in range(years):
+        starts = self.spell_starts(years) if self.cycle else ()
+        for year in range(years):
             vigor = 0.4 * vigor + random.gauss(0, self.swing)
-            left = self.spell if random.random() < self.extremes else left - 1
+            left = self.spell if year in starts or random.random() < self.extremes else left - 1
             factors.append(math.exp(vigor) * (self.factor if left > 0 else 1))
         return factors
 
@@ -52,6 +60,21 @@ CLIMATES = [
     Climate(0.0, 0.02, is_coarse=True),
 ]
 
+# Insects, seed years and pollarding set trees back at nearly regular intervals.
+CYCLES = [
+    Climate(0.15, factor=0.6, cycle=(3, 4)),
+    Climate(0.15, factor=0.5, spell=2, cycle=(5, 7)),
+    Climate(0.12, factor=0.5, spell=3, cycle=(8, 10)),
+    Climate(0.12, factor=0.5, spell=3, cycle=(8, 10), absent=2),
+    Climate(0.25, factor=0.4, spell=2, cycle=(8, 9)),
+    Climate(0.15, factor=0.7, spell=5, cycle=(10, 12)),
+    Climate(0.12, factor=0.4, spell=3, cycle=(18, 20)),
+    Climate(0.12, factor=0.4, spell=4, cycle=(24, 26)),
+]
+
+# This is the hardest kind that was found: sharp spells, in a cycle that's too loose to show well.
+LOOSE_CYCLE = Climate(0.15, factor=2, spell=2, cycle=(12, 14))
+
 
 def clear_years(climate, regions, beams):
     """Returns the last ring of each beam that's clearly dated, and None for the others."""
@@ -62,31 +85,41 @@ def clear_years(climate, regions, beams):
     return [int(re.search(r"Last ring (\d+)", each)[1]) if "CLEAR MATCH" in each else None for each in reports]
 
 
-def check_under_one_stranger_in_a_hundred_is_dated(climate, regions):
+def check_few_strangers_are_dated(climate, regions, percent):
     sizes = [random.randint(50, 180) for _ in range(3000)]
     beams = [climate.beam(climate.weather(size), random.sample(range(size), climate.absent)) for size in sizes]
     dated = sum(year is not None for year in clear_years(climate, regions, beams))
-    assert dated < len(beams) / 100, (climate, len(regions), dated)
+    assert dated < percent * len(beams) / 100, (climate, len(regions), dated)
 
 
-def check_natives_still_get_their_dates(climate, regions):
+def check_natives_get_their_dates(climate, regions, percent, noise=0.6, least_rings=70):
     """A program that dated nothing would pass the other check."""
     beams, truths = [], []
     for _ in range(200):
-        home, size = random.choice(regions), random.randint(70, 180)
+        home, size = random.choice(regions), random.randint(least_rings, 180)
         end = random.randint(size, len(home))
-        growth = [factor * math.exp(random.gauss(0, 0.6 * climate.swing)) for factor in home[end - size : end]]
+        growth = [factor * math.exp(random.gauss(0, noise * climate.swing)) for factor in home[end - size : end]]
         beams.append(climate.beam(growth, []))
         truths.append(end)
     years = clear_years(climate, regions, beams)
     assert all(year in (None, truth) for year, truth in zip(years, truths)), climate
-    assert years.count(None) <= 0.03 * len(beams), (climate, len(regions), years.count(None))
+    assert years.count(None) <= (100 - percent) * len(beams) / 100, (climate, len(regions), years.count(None))
+
+
+def sets_of_regions(climate):
+    for count, span in [(3, 600), (20, 2000)]:
+        yield [climate.weather(span) for _ in range(count)]
 
 
 random.seed(1)
 for climate in CLIMATES:
-    for count, span in [(3, 600), (20, 2000)]:
-        regions = [climate.weather(span) for _ in range(count)]
-        check_under_one_stranger_in_a_hundred_is_dated(climate, regions)
+    for regions in sets_of_regions(climate):
+        check_few_strangers_are_dated(climate, regions, percent=1)
         if not climate.is_coarse:
-            check_natives_still_get_their_dates(climate, regions)
+            check_natives_get_their_dates(climate, regions, percent=97)
+
+for climate in [*CYCLES, LOOSE_CYCLE]:
+    for regions in sets_of_regions(climate):
+        check_few_strangers_are_dated(climate, regions, percent=3 if climate is LOOSE_CYCLE else 1)
+        check_natives_get_their_dates(climate, regions, percent=65)
+        check_natives_get_their_dates(climate, regions, percent=100, noise=0, least_rings=100)
