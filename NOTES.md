@@ -4,6 +4,9 @@
 - **Should a few extreme years be enough for a clear date?** I took it that they shouldn't, since
   unrelated wood lines up with them too (rule 4). The price is that about 1 in 60 of `sample`'s sound
   beams that would be clear isn't, and nor is a beam whose widths are nearly all equal, even a copy.
+- **How cautious should it be about wood with a cycle?** I put rule 4 first. In made-up climates with
+  strong cycles, that leaves up to a quarter of sound beams without a clear date, and more if the wood
+  is otherwise calm. Even so, a loose cycle can get 3 unrelated beams in 100 called clear.
 - **Should extreme years count for less in the scores too?** They don't. So in calm wood, an absent
   ring that the chronology doesn't show often keeps a beam from being dated.
 - **Should the earliest felling year allow for sapwood?** How much sapwood a tree had depends on its

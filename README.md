@@ -70,9 +70,12 @@ lines up with a drought can give unrelated wood a high correlation. So the best 
 correlation of ranks, in which an extreme year counts for little more than any other, and the chance
 of luck goes by the lower of the two. That's why a high t-value can still be NO CONVINCING MATCH.
 
-In twelve made-up climates, most with droughts, absent rings or coarse measurements, at most about 1
-unrelated beam in 200 was called clear. It was about 1 in 100 in the worst that was found, where one
-year in ten is a drought and the rest hardly differ. The program hasn't been tried on real wood. It
+Unrelated wood also keeps step with a cycle, such as larch's moth outbreaks every nine years or so.
+If a beam and a chronology share a cycle of up to 32 years, their rings count for as little as a sixth.
+
+In twenty made-up climates, most with droughts, cycles, absent rings or coarse measurements, under 1
+unrelated beam in 100 was called clear. The worst that was found is about 3 in 100, where sharp
+outbreaks come in a loose cycle, such as every 7 to 11 years. The program hasn't been tried on real wood. It
 also trusts your count: a beam with an overlooked ring usually fails to match, but it can get a clear
 date that's a year early. Treat a runner-up that's one year from the best as a reason to recount.
 

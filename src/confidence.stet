@@ -10,7 +10,16 @@ const min_lead_share = 0.2
 const max_luck = 0.01
 
 // Rings that are further apart than this share no neighbors, so detrending doesn't link them.
-const max_lag = 4
+const near_lags = 4
+
+// Only a cycle, such as an insect's outbreaks, links those that are further apart.
+const max_lag = 32
+
+// Unrelated wood can keep step with a whole run of outbreaks, which is far likelier than Bartlett's
+// formula says. So what the far lags add beyond their usual noise counts many times over. It has a
+// ceiling, so that a copy still beats luck. Both were found by trial: see test/climates.py.
+const cycle_weight = 8.0
+const most_cycle_inflation = 6.0
 
 pub type Verdict =
   | clear
@@ -54,30 +63,46 @@ pub fn luck(correlation: F64, worth: F64, tries: Int) -> F64 {
   min(F64(tries) * at_one_position, 1.0)
 }
 
-// Neighboring indexes aren't independent, so chance correlations run higher than the count of pairs
-// suggests. This is Bartlett's formula for the count that allows for that.
+// Indexes aren't independent of their neighbors, or of those a cycle away, so chance correlations
+// run higher than the count of pairs suggests. This count allows for that, by Bartlett's formula.
 pub fn independent_pairs(pairs: Int, beam: Rhythm, chronology: Rhythm) -> F64 {
-  var inflation = 1.0
-  for at in 0..max_lag { inflation += 2.0 * beam.by_lag[at] * chronology.by_lag[at] }
-
   // A noisy estimate mustn't make the pairs worth more than there are.
-  F64(pairs) / max(inflation, 1.0)
+  by_neighbors = max(1.0 + beam.shared_with(chronology, 0, near_lags), 1.0)
+  cycle = beam.shared_with(chronology, near_lags, max_lag) - cycle_noise(beam, chronology)
+  with_cycle = min(by_neighbors + cycle_weight * cycle, most_cycle_inflation)
+  F64(pairs) / max(by_neighbors, with_cycle)
+}
+
+// What the far lags can add with no cycle. It's more for short series, since a true match then
+// shares most of its accidents with its chronology.
+fn cycle_noise(beam: Rhythm, chronology: Rhythm) -> F64 {
+  max(0.1, 40.0 / F64(max(beam.size, chronology.size)))
 }
 
 // A series' correlations with itself, at lags from 1 on.
-pub type Rhythm { by_lag: [F64; max_lag] = [0.0; max_lag] }
+pub type Rhythm { size: Size, by_lag: [F64; max_lag] = [0.0; max_lag] }
 
-pub fn Rhythm.new(indexes: [F64]) -> Rhythm {
-  var rhythm = Rhythm {}
+pub simd fn Rhythm.new(indexes: [F64]) -> Rhythm {
+  var rhythm = Rhythm { size: indexes.size }
   if indexes.is_empty() { return rhythm }
 
   mean = math.sum(indexes) / F64(indexes.size)
-  centered = indexes.map(index => index - mean)
+  var centered = List.filled(indexes.size + max_lag, 0.0)
+  for at, index in indexes { centered[at] = index - mean }
   spread = math.dot(centered, centered)
   if spread == 0.0 { return rhythm }
-  for lag in 1..=min(max_lag, centered.size - 1) {
-    rhythm.by_lag[lag - 1] = math.dot(centered[lag..], centered[..centered.size - lag]) / spread
+
+  var sums = [0.0; max_lag]
+  for at, own in centered[..indexes.size] {
+    later = centered[at + 1..][..max_lag]
+    for lane in 0..max_lag { sums[lane] = own.mul_add(later[lane], sums[lane]) }
   }
 
+  for lane in 0..max_lag { rhythm.by_lag[lane] = sums[lane] / spread }
   rhythm
+}
+
+// The terms of Bartlett's formula for the lags above `from`, up to `to`.
+fn Rhythm.shared_with(self, other: Rhythm, from: Int, to: Int) -> F64 {
+  2.0 * math.dot(@by_lag[from..to], other.by_lag[from..to])
 }

@@ -37,3 +37,24 @@ test "pairs are worth less when both series have the same rhythm" {
   expect independent_pairs(90, zigzag, slow).round() == 90.0
   expect independent_pairs(90, zigzag, Rhythm(List.filled(9, 1.0))) == 90.0
 }
+
+test "a rhythm is a series' plain correlation with itself at each lag" (numbers: List<i16>) {
+  mean = numbers.sum(number => F64(number)) / F64(numbers.size)
+  centered = numbers.map(number => F64(number) - mean)
+  spread = centered.sum(each => each * each)
+  for at, found in Rhythm(numbers.map(number => F64(number))).by_lag {
+    var products = 0.0
+    for later in at + 1..centered.size { products += centered[later] * centered[later - at - 1] }
+    expect (found - if spread > 0.0 { products / spread } else { 0.0 }).abs() <= 1e-9
+  }
+}
+
+fn outbreaks_every(years: Int) -> Rhythm {
+  Rhythm(List.filled_by(1000, at => F64(Int(at % years == 0))))
+}
+
+test "pairs are worth as little as a sixth when both series have the same cycle" {
+  years = each(5..=32)
+  expect independent_pairs(90, outbreaks_every(years), outbreaks_every(years)) == 15.0
+  expect independent_pairs(90, outbreaks_every(years), outbreaks_every(41)) > 80.0
+}
