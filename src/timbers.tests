@@ -36,6 +36,14 @@ test "Windows line endings read the same" {
   expect contents(every_part.replace("\n", "\r\n")) == contents(every_part)
 }
 
+test "a comment that ends in a lone carriage return doesn't swallow what follows" {
+  expect parse(every_part.replace("\n", "\r")) fails Mistake { line_number: 1, .. }
+  expect parse("beam a\nouter bark\n1 2\n# Cracked here.\r3 4\n5") fails Mistake {
+    line_number: 4,
+    ..,
+  }
+}
+
 expect contents("") == plain_timbers.Timbers {}
 
 test "each mistake is reported with its line" {
