@@ -44,6 +44,31 @@ test "a comment that ends in a lone carriage return doesn't swallow what follows
   }
 }
 
+// These are all that Unicode says must end a line, so an editor may show any of them as doing so.
+const line_endings: List<Text> = [
+  "\n",
+  "\r\n",
+  "\r",
+  "\u{b}",
+  "\u{c}",
+  "\u{85}",
+  "\u{2028}",
+  "\u{2029}",
+]
+
+test "however a line ends, the file reads as it looks, or that line is pointed out" {
+  lines = (every_part + "\nbeam brace\nouter missing\n7\n8\n").lines()
+  next = each(1..lines.size)
+  file =
+    lines[..next].join("\n") + line_endings[each(0..line_endings.size)] + lines[next..].join("\n")
+  found = contents(file) catch mistake {
+    expect mistake.line_number == next
+    return
+  }
+
+  expect found == contents(lines.join("\n"))
+}
+
 expect contents("") == plain_timbers.Timbers {}
 
 test "each mistake is reported with its line" {
