@@ -42,4 +42,6 @@
 - A beam may overhang a chronology's end, so a candidate year can be in the future.
 - There's no year 0: 1 BC is followed by 1. A first year, or a count of lost rings, has to fit in 32 bits.
 - The first mistake in any file stops the run with no report. So does having no beam or no chronology.
+- A lone CR, or any other odd line ending, is a mistake inside a comment, a heading, or an `outer` or
+  `first-year` line. Between widths, a lone CR or a form feed counts as a space.
 - Names needn't be unique. Beams are reported in the order that they were given.

@@ -45,6 +45,7 @@ A file can hold any mix of beams and chronologies. Real series have to be much l
   some are lost, and `outer missing 9` that at least nine are. If you know how much sapwood the
   species has, count the sapwood that must be gone there.
 - `first-year` is the year of a chronology's first width, such as `1201` or `44 BC`.
+- Files are UTF-8, and their lines end with LF or CR LF.
 
 ## How a year is judged
 

@@ -50,6 +50,9 @@ fn any_file() -> List<u8> {
       " 65535 ",
       " 65536 ",
       "\n",
+      "\r",
+      "\u{2028}",
+      "\n# a\rb\n",
       "\u{c}",
       "\u{b}",
       "#",

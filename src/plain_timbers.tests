@@ -6,24 +6,30 @@ import ./years
 
 pub data Timbers { beams: List<Beam> = [], chronologies: List<Chronology> = [] }
 
-// A line that isn't blank or a comment, split after its first word.
+// A line that isn't blank or a sound comment, split after its first word.
 type Line { number: Int, text: Str, keyword: Str, rest: Str }
 
 fn Line.is_heading(self) -> Bool { @keyword == "beam" or @keyword == "chronology" }
 
 fn Line.mistake(self, problem: Problem) -> Mistake { Mistake { line_number: @number, problem } }
 
+fn Line.has_odd_ending(self) -> Bool {
+  ["\r", "\u{b}", "\u{c}", "\u{85}", "\u{2028}", "\u{2029}"].any(ending => @text.contains(ending))
+}
+
 pub fn parse(file: [u8]) -> Timbers {
   lines = meaningful_lines(file)
   var timbers = Timbers {}, at = 0
   while at < lines.size {
     heading = lines[at]
+    if heading.has_odd_ending() { fail heading.mistake(:odd_line_ending) }
     if not heading.is_heading() { fail heading.mistake(:expected_heading) }
     if heading.rest.is_empty() { fail heading.mistake(:no_name) }
 
     below = lines[at + 1..]
     body = below[..below.find_where(line => line.is_heading()) else below.size]
     if body.is_empty() { fail heading.mistake(:no_widths) }
+    if body[0].has_odd_ending() { fail body[0].mistake(:odd_line_ending) }
     if heading.keyword == "beam" {
       outer = parse_outer(body[0]) else fail body[0].mistake(:expected_outer)
       timbers.beams.push(Beam {
@@ -50,8 +56,8 @@ fn meaningful_lines(file: [u8]) -> List<Line> {
     number += 1
     text = bytes.trim().utf8() else fail Mistake { line_number: number, problem: :not_utf8 }
     keyword = text.words().first() else continue
-    if keyword.starts_with("#") { continue }
-    lines.push(Line { number, text, keyword, rest: text[keyword.size..].trim() })
+    line = Line { number, text, keyword, rest: text[keyword.size..].trim() }
+    if not keyword.starts_with("#") or line.has_odd_ending() { lines.push(line) }
   }
 
   lines
@@ -75,6 +81,7 @@ fn parse_widths(heading: Line, lines: [Line]) -> List<Width> {
 
   var widths = List<Width>()
   for line in lines {
+    if line.text.starts_with("#") { fail line.mistake(:odd_line_ending) }
     for word in line.text.words() {
       widths.push(parse_width(word) else fail line.mistake(:bad_width(word)))
     }

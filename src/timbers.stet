@@ -26,6 +26,7 @@ pub fn Timbers.append(edit self, take later: Timbers) {
 
 pub type Problem =
   | not_utf8
+  | odd_line_ending
   | expected_heading
   | no_name
   | expected_outer
@@ -38,6 +39,8 @@ pub data Mistake { line_number: Int, problem: Problem }
 pub fn Problem.message(self) -> Text {
   match self {
     :not_utf8 => "the text isn't UTF-8"
+    :odd_line_ending =>
+      "a line here doesn't end with LF or CR LF, so save the file with one of those"
     :expected_heading => "expected 'beam NAME' or 'chronology NAME'"
     :no_name => "a beam or a chronology needs a name"
     :expected_outer => "expected 'outer bark', 'outer missing' or 'outer missing N', with N from 1"
@@ -48,7 +51,7 @@ pub fn Problem.message(self) -> Text {
 }
 
 // A line that isn't blank or a comment, split after its first word.
-type Line { start: Size, keyword: Str, rest: Str }
+type Line { start: Size, text: Str, keyword: Str, rest: Str }
 
 pub fn begins_series(keyword: [u8]) -> Bool {
   keyword == "beam".bytes or keyword == "chronology".bytes
@@ -65,12 +68,25 @@ fn Cursor.next_line(edit self) -> Line? {
     end = start + @text.bytes[start..].find_or_end('\n')
     @at = min(end + 1, @text.size)
     line = @text[start..end].trim()
-    if line.is_empty() or line[0] == '#' { continue }
+    if line.is_empty() { continue }
+    if line[0] == '#' {
+      @check_is_one_line(start, line)
+      continue
+    }
+
     keyword = line.words().first() else panic("the line isn't blank")
-    return Line { start, keyword, rest: line[keyword.size..].trim() }
+    return Line { start, text: line, keyword, rest: line[keyword.size..].trim() }
   }
 
   none
+}
+
+// An editor may show any of these as a new line, which would be lost inside a comment or a name, or
+// misread as part of a detail. Between widths, they hide nothing.
+fn Cursor.check_is_one_line(self, start: Size, line: Str) {
+  if line.chars.any(char => char is '\u{b}'..='\r' | '\u{85}' | '\u{2028}' | '\u{2029}') {
+    fail mistake_at(@text, start, :odd_line_ending)
+  }
 }
 
 pub simd fn count_line_feeds(text: [u8]) -> Int {
@@ -102,10 +118,12 @@ pub fn parse(bytes: [u8]) -> Timbers {
   var timbers = Timbers {}, cursor = Cursor { text }, widths = Widths {}
   var next = cursor.next_line()
   while next is some(heading) {
+    cursor.check_is_one_line(heading.start, heading.text)
     if not heading.is_heading() { fail cursor.mistake(heading, :expected_heading) }
     if heading.rest.is_empty() { fail cursor.mistake(heading, :no_name) }
     detail = cursor.next_line() else fail cursor.mistake(heading, :no_widths)
     if detail.is_heading() { fail cursor.mistake(heading, :no_widths) }
+    cursor.check_is_one_line(detail.start, detail.text)
 
     name = heading.rest
     if heading.keyword == "beam" {
