@@ -1,19 +1,23 @@
 # Notes
 
 ## Open questions
+- **Should the program look for miscounted rings?** The spec doesn't ask it to, and it doesn't. So with
+  one ring overlooked or counted twice, about 3 beams in 10 get a clear date that's a year out, with no
+  warning, and rule 5 holds only for a right count. It could instead try the best year again with one
+  ring added or dropped, and ask for a recount if that fits better.
 - **Should a few extreme years be enough for a clear date?** I took it that they shouldn't, since
   unrelated wood lines up with them too (rule 4). The price is that about 1 in 60 of `sample`'s sound
   beams that would be clear isn't, and nor is a beam whose widths are nearly all equal, even a copy.
 - **How cautious should it be about wood with a cycle?** I put rule 4 first. In made-up climates with
   strong cycles, that leaves up to a quarter of sound beams without a clear date, and more if the wood
   is otherwise calm. Even so, a loose cycle can get 3 unrelated beams in 100 called clear.
-- **Should extreme years count for less in the scores too?** They don't. So in calm wood, an absent
-  ring that the chronology doesn't show often keeps a beam from being dated.
+- **Should extreme years count for less in the scores too?** They don't. So an absent ring that the
+  chronology doesn't show keeps 7% of sound beams from a clear date in wood like `sample`'s, and 70% in
+  calm wood. A sudden fivefold change in growth does that to a third of the copies in calm wood, so
+  rule 2 holds only for a smooth trend. Capping the indexes might help, but would change the scores.
 - **Should the earliest felling year allow for sapwood?** How much sapwood a tree had depends on its
   species and region, and a guess could put the "earliest" year after the true one. So the program
   adds only the rings that the beam's record says are lost, and one if it gives no number.
-- **Should the program look for miscounted rings?** The spec doesn't ask it to, and it doesn't. A beam
-  with an overlooked ring can get a clear date that's a year early, as README.md warns.
 - **Does "the normalized correlation at every position" have to be in full precision?** I took it that
   it doesn't, as long as the report can't tell. Every position gets a rough one, and those that could
   be listed get a full one.
@@ -39,7 +43,7 @@
   their neighbors are within an eighth of each other.
 - Among equal scores, the chronology that was given first is listed first, and then the earlier year.
 - If only one year has enough overlap, there's no lead, and the chance of luck alone decides.
-- A beam may overhang a chronology's end, so a candidate year can be in the future.
+- A beam may overhang a chronology's end, so a year can be in the future, even in a clear match.
 - There's no year 0: 1 BC is followed by 1. A first year, or a count of lost rings, has to fit in 32 bits.
 - The first mistake in any file stops the run with no report. So does having no beam or no chronology.
 - A lone CR, or any other odd line ending, is a mistake inside a comment, a heading, or an `outer` or

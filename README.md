@@ -76,9 +76,12 @@ If a beam and a chronology share a cycle of up to 32 years, their rings count fo
 
 In twenty made-up climates, most with droughts, cycles, absent rings or coarse measurements, under 1
 unrelated beam in 100 was called clear. The worst that was found is about 3 in 100, where sharp
-outbreaks come in a loose cycle, such as every 7 to 11 years. The program hasn't been tried on real wood. It
-also trusts your count: a beam with an overlooked ring usually fails to match, but it can get a clear
-date that's a year early. Treat a runner-up that's one year from the best as a reason to recount.
+outbreaks come in a loose cycle, such as every 7 to 11 years. The program hasn't been tried on real
+wood.
+
+**A clear match doesn't show that you counted right.** If a ring was overlooked, about 3 made-up beams
+in 10 get a clear date that's a year early. If one was counted as two, nearly as many get one that's a
+year late, and so is their earliest felling year. The runners-up hardly ever give that away.
 
 ## What's proved, and what's tested
 
@@ -101,7 +104,7 @@ Each proof covers one stage, for the calls that return. No proof runs from a fil
   version that tries one year at a time, to 1e-12 in the correlation, and the built program is also
   compared with a version in Python.
 - Only tested: a beam that can be scored is scored, and a clean copy of 50 rings or more gets its true
-  date back, with or without a growth trend, droughts or absent rings.
+  date back, with or without a smooth growth trend, droughts or absent rings.
 
 **That no position is hidden**
 - Proved: the 8-bit sums never overflow, and are exactly the sums of products of the rounded series.
