@@ -5,27 +5,12 @@
   one ring overlooked or counted twice, about 3 beams in 10 get a clear date that's a year out, with no
   warning, and rule 5 holds only for a right count. It could instead try the best year again with one
   ring added or dropped, and ask for a recount if that fits better.
-- **Should a few extreme years be enough for a clear date?** I took it that they shouldn't, since
-  unrelated wood lines up with them too (rule 4). The price is that about 1 in 60 of `sample`'s sound
-  beams that would be clear isn't, and nor is a beam whose widths are nearly all equal, even a copy.
-- **How cautious should it be about wood with a cycle?** I put rule 4 first. In made-up climates with
-  strong cycles, that leaves up to a quarter of sound beams without a clear date, and more if the wood
-  is otherwise calm. Even so, a loose cycle can get 3 unrelated beams in 100 called clear.
-- **Should extreme years count for less in the scores too?** They don't. So an absent ring that the
-  chronology doesn't show keeps 7% of sound beams from a clear date in wood like `sample`'s, and 70% in
-  calm wood. A sudden fivefold change in growth does that to a third of the copies in calm wood, so
-  rule 2 holds only for a smooth trend. Capping the indexes might help, but would change the scores.
-- **Should the earliest felling year allow for sapwood?** How much sapwood a tree had depends on its
-  species and region, and a guess could put the "earliest" year after the true one. So the program
-  adds only the rings that the beam's record says are lost, and one if it gives no number.
-- **Does "the normalized correlation at every position" have to be in full precision?** I took it that
-  it doesn't, as long as the report can't tell. Every position gets a rough one, and those that could
-  be listed get a full one.
 
 ## Rules that must always hold
 1. Every listed score is, within rounding, the one that I'd get by trying one year at a time. Every
    position with enough overlap is tried, and none that deserves a place in the list is passed over.
 2. A long, clean sample copied from a chronology gets its true date back, whatever its growth trend.
+   A copy with a sudden jump in growth isn't a clean one.
 3. When the top years are too close to call, the report says so, and gives no felling year as settled.
 4. A beam that belongs to none of my chronologies is hardly ever given a clear date.
 5. A beam that has lost its outer rings gets only an earliest felling year, and that is never later
@@ -34,6 +19,14 @@
    shift the date.
 
 ## Other rules
+- A wrong date costs more than a missing one. So a few extreme years aren't enough for a clear date,
+  even for a copy whose other widths are nearly all equal, and a shared cycle counts against a match,
+  even though that costs sound beams their dates.
+- Extreme years keep their full weight in the scores. So an absent ring that the chronology doesn't
+  show can cost a sound beam its clear date, above all in calm wood.
+- Nothing is added for sapwood, which the user's own count of lost rings covers. The earliest felling
+  year adds only the rings that the beam's record says are lost, and one if it gives no number.
+- A position may be scored roughly, so long as the report is the one that full scores would give.
 - The two rings at each end of an overlap count toward it, but aren't compared themselves. So the
   least overlap that can be asked for is 7 rings.
 - A position at which either series is flat has a correlation of 0.

@@ -73,6 +73,9 @@ of luck goes by the lower of the two. That's why a high t-value can still be NO 
 
 Unrelated wood also keeps step with a cycle, such as larch's moth outbreaks every nine years or so.
 If a beam and a chronology share a cycle of up to 32 years, their rings count for as little as a sixth.
+A strong cycle leaves up to a quarter of sound beams without a clear date, or more in calm wood. This
+caution also costs wood with no cycle: the owner measured 5 to 8 clear dates in 100 against a
+chronology of 100 to 300 years.
 
 In twenty made-up climates, most with droughts, cycles, absent rings or coarse measurements, under 1
 unrelated beam in 100 was called clear. The worst that was found is about 3 in 100, where sharp
