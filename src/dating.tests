@@ -235,3 +235,41 @@ test "a clean copy of 50 rings is clearly dated, despite droughts and absent rin
       and dating.best.last_ring == start - 50
   }
 }
+
+type Counting = right | ring_skipped | ring_split
+
+// Where a chronology ends, in years past the end of a beam.
+type Margin = Int where -6 <= it <= 6
+
+// A sound beam as it was counted, and a chronology whose ends are close to the beam's.
+data Trial { seed: u16, counting: Counting, place: u8, before: Margin, after: Margin }
+
+fn Trial.timbers(self) -> (List<Width>, Chronology) {
+  var rng = random.new(@seed)
+  weather = regions(@seed)[0].widths
+  var widths = weather[100..180].map(width => Width(width * (0.12 * rng.normal()).exp()))
+  at = widths.size - 1 - @place % 80
+  match @counting {
+    :right => {}
+    :ring_skipped => _ = widths.remove(at)
+    :ring_split => {
+      widths[at] = Width(widths[at] / 2.0)
+      widths.insert(at, widths[at])
+    }
+  }
+
+  covered = weather[100 - @before..180 + @after]
+  (
+    widths.map(width => Width(width.round())),
+    Chronology { name: "home", first_year: 1, widths: covered },
+  )
+}
+
+test "no beam is a clear match if moving a stretch by a year gains 1" (trial: Trial) {
+  (widths, home) = trial.timbers()
+  dating = dating_for(widths, [home])
+  shift = dating.best.last_ring - widths.size
+  for move in plain.moves(plain_indexes(widths), plain_indexes(home.widths), shift) {
+    expect dating.verdict is not :clear or move.t_value - dating.best.t_value < 1.0
+  }
+}

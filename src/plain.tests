@@ -15,12 +15,40 @@ pub fn scores(beam: [F64], chronology: [F64], min_pairs: Int) -> List<Score> {
     }
 
     if xs.size < min_pairs { continue }
-    r = pearson(xs, ys)
-    t_value = r * F64(xs.size - 2).sqrt() / max(1.0 - r * r, 0.02).sqrt()
-    found.push(Score { shift, pairs: xs.size, correlation: r, t_value })
+    found.push(Score { shift, pairs: xs.size, correlation: pearson(xs, ys), t_value: t_value(xs, ys) })
   }
 
   found
+}
+
+// The beam's items from `oldest` on, compared this many years later.
+pub data Move { oldest: Int, years: Int, t_value: F64 }
+
+// Scores each stretch of five or more of the youngest items that are compared at this shift, short
+// of them all. The shorter stretches come first, and each moves later before it moves earlier.
+pub fn moves(beam: [F64], chronology: [F64], shift: Int) -> List<Move> {
+  compared = List.filled_by(beam.size, at => at).filter(at => 0 <= at + shift < chronology.size)
+  var found = List<Move>()
+  for length in 5..compared.size {
+    oldest = compared[compared.size - length]
+    for years in [1, -1] {
+      var xs = List<F64>(), ys = List<F64>()
+      for at in compared {
+        y = chronology.get(at + shift + if at >= oldest { years } else { 0 }) else continue
+        xs.push(beam[at])
+        ys.push(y)
+      }
+
+      found.push(Move { oldest, years, t_value: t_value(xs, ys) })
+    }
+  }
+
+  found
+}
+
+fn t_value(xs: [F64], ys: [F64]) -> F64 {
+  r = pearson(xs, ys)
+  r * F64(xs.size - 2).sqrt() / max(1.0 - r * r, 0.02).sqrt()
 }
 
 pub fn pearson(xs: [F64], ys: [F64]) -> F64 {
