@@ -1,22 +1,24 @@
 # Notes
 
 ## Open questions
-- **Should the program look for miscounted rings?** The spec doesn't ask it to, and it doesn't. So with
-  one ring overlooked or counted twice, about 3 beams in 10 get a clear date that's a year out, with no
-  warning, and rule 5 holds only for a right count. It could instead try the best year again with one
-  ring added or dropped, and ask for a recount if that fits better.
+- **Which gives way when rules 2 and 7 clash?** They can in very calm wood, whose years differ by about
+  2%. If a copy's trend there falls smoothly to a tenth over its last 30 rings or so, about 1 in 100
+  gains 1 from a move. I kept rule 7, since a wrong date costs more than a missing one. So that copy is
+  sent for a recount, and its true date is the "If not" year.
 
 ## Rules that must always hold
 1. Every listed score is, within rounding, the one that I'd get by trying one year at a time. Every
    position with enough overlap is tried, and none that deserves a place in the list is passed over.
-2. A long, clean sample copied from a chronology gets its true date back, whatever its growth trend.
-   A copy with a sudden jump in growth isn't a clean one.
+2. A long, clean sample copied from a chronology is a clear match, with its true date, whatever its
+   growth trend. A copy with a sudden jump in growth isn't a clean one.
 3. When the top years are too close to call, the report says so, and gives no felling year as settled.
 4. A beam that belongs to none of my chronologies is hardly ever given a clear date.
 5. A beam that has lost its outer rings gets only an earliest felling year, and that is never later
-   than the tree could have been cut.
+   than the tree could have been cut, unless a miscount has gone unnoticed.
 6. A mistake in my file is pointed out by its line. It's never skipped, since one lost ring would
    shift the date.
+7. A beam is never called a clear match when moving a stretch by a year raises its t-value by 1 or more.
+8. A beam that's sent for a recount has no felling year given as settled.
 
 ## Other rules
 - A wrong date costs more than a missing one. So a few extreme years aren't enough for a clear date,
@@ -34,6 +36,9 @@
   finite score, and a near copy elsewhere is too close to call against it.
 - In the correlation of ranks, tied years are no evidence. Years can tie if their differences from
   their neighbors are within an eighth of each other.
+- In the check of the count, a ring that moves past the chronology's last comparable year is left out
+  of that correlation and of its t-value's count. Rings that weren't compared stay out, even if a move
+  would bring them in. Among equal t-values the shorter stretch wins, and then the move later.
 - Among equal scores, the chronology that was given first is listed first, and then the earlier year.
 - If only one year has enough overlap, there's no lead, and the chance of luck alone decides.
 - A beam may overhang a chronology's end, so a year can be in the future, even in a clear match.

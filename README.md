@@ -61,8 +61,9 @@ the average chronology, and where the rough scores rule out too few.
 
 | The report says | When |
 |-|-|
-| CLEAR MATCH | The best t-value leads the next year's by at least 1 and by a fifth of itself, and the chance of luck is at most 1%. |
-| TOO CLOSE TO CALL | The chance of luck is that low, but the lead is smaller. |
+| CLEAR MATCH | The best t-value leads the next year's by at least 1 and by a fifth of itself, the chance of luck is at most 1%, and no miscount shows. |
+| CHECK THE COUNT | It would be a clear match, but moving its youngest rings by a year raises its t-value by 1 or more. |
+| TOO CLOSE TO CALL | The chance of luck is at most 1%, but the lead is smaller. |
 | NO CONVINCING MATCH | The chance of luck is higher. If the lead is small too, the report says so. |
 | NOT DATED | The beam or all the chronologies are too short, or the beam has no pattern. |
 
@@ -82,9 +83,22 @@ unrelated beam in 100 was called clear. The worst that was found is about 3 in 1
 outbreaks come in a loose cycle, such as every 7 to 11 years. The program hasn't been tried on real
 wood.
 
-**A clear match doesn't show that you counted right.** If a ring was overlooked, about 3 made-up beams
-in 10 get a clear date that's a year early. If one was counted as two, nearly as many get one that's a
-year late, and so is their earliest felling year. The runners-up hardly ever give that away.
+## Miscounted rings
+
+If a ring was overlooked or counted twice, the rings on either side of it fit different years. So a beam
+that would be a clear match is scored again, at the best row's year and chronology, with a *stretch* of
+its rings moved a year later, and a year earlier. A stretch is the youngest 5 or more of the rings that
+were compared, but not all of them. If any such move raises the t-value by 1 or more, the report begins
+like this, and the beam isn't counted as clearly dated:
+
+    sill (89 rings): CHECK THE COUNT. A ring may have been overlooked near ring 69.
+      If so, the last ring is 1753: felled in 1753 or the winter after.
+      If not, the last ring is 1752: felled in 1752 or the winter after.
+
+Neither year is settled. Go back to the wood, and look on both sides of that ring, counting the oldest
+as 1. Look for a very narrow ring that you passed over, or a false one that you counted. If you find
+one, correct the widths and date the beam again. If the count holds, the "If not" year is the one that
+goes with it, but the report will go on asking.
 
 ## What's proved, and what's tested
 

@@ -1,5 +1,6 @@
 // How convincing the best year is. It has to be both ahead of the next year, and better than luck.
 import math
+import ./miscount { Miscount }
 import ./ranking { TValue }
 
 // The best year's t-value has to be ahead by at least this much, and by this share of itself.
@@ -23,15 +24,17 @@ const most_cycle_inflation = 6.0
 
 pub type Verdict =
   | clear
-  | too_close  // The match is better than luck, but another year is nearly as good.
-  | weak       // The year is ahead, but luck could explain it.
+  | recount(Miscount)  // It would be clear, but its younger rings fit better a year away.
+  | too_close          // The match is better than luck, but another year is nearly as good.
+  | weak               // The year is ahead, but luck could explain it.
   | weak_and_close
 
-// `runner_up` is none if only one year could be tried.
+// `runner_up` is none if only one year could be tried. The count of rings is checked afterwards.
 pub fn verdict(best: TValue, runner_up: TValue?, luck: F64) -> Verdict {
   claim (result is :too_close | :weak_and_close)
     == (runner_up is some(next) and (best - next < 1.0 or best - next < 0.2 * best))
   claim (result is :clear | :too_close) == (luck <= 0.01)
+  claim result is not :recount(_)
 
   // A year is never called clear while another scores as well.
   claim if result is :clear and runner_up is some(next) { best > next }

@@ -1,6 +1,7 @@
 // Dates beams against chronologies.
 import ./calendar { Span }
 import ./confidence { Rhythm, Verdict }
+import ./miscount { Alignment }
 import ./packing { PackedBeam }
 import ./ranking { Candidate, Shortlist, TValue }
 import ./ranks
@@ -33,7 +34,7 @@ spec fn is_close_behind(other: Candidate, best: Candidate) -> Bool {
 spec fn Dating.follows_the_table(self) -> Bool {
   is_close = @runners_up.first() is some(next) and is_close_behind(next, @best)
   (@verdict is :too_close | :weak_and_close) == is_close
-    and (@verdict is :clear | :too_close) == (@luck <= 0.01)
+    and (@verdict is :clear | :recount(_) | :too_close) == (@luck <= 0.01)
 }
 
 spec fn Dating.stands_out(self) -> Bool {
@@ -208,14 +209,19 @@ fn Archive.judge(self, indexes: [F64], shortlist: Shortlist) -> Finding {
   runners_up = shortlist.candidates[1..]
 
   tries = @search.tries(indexes.size)
-  luck = @luck(indexes, best, tries)
+  alignment = @search.compared(indexes, best)
+  luck = @luck(indexes, alignment, best, tries)
   prove every other in runners_up {
     if is_close_behind(other, best) { is_close_behind(runners_up[0], best) }
   } by {
     lower_is_further_behind(best.t_value, runners_up[0].t_value, other.t_value)
   }
 
-  verdict = confidence.verdict(best.t_value, runners_up.first()?.t_value, luck)
+  var verdict = confidence.verdict(best.t_value, runners_up.first()?.t_value, luck)
+  if verdict is :clear and miscount.find(alignment, best.t_value) is some(found) {
+    verdict = :recount(found)
+  }
+
   :scored(Dating { best, runners_up, tries, luck, verdict })
 }
 
@@ -226,9 +232,9 @@ proof fn lower_is_further_behind(best: TValue, next: TValue, lower: TValue) {
 }
 
 // A correlation can rest on a few extreme years, so the match has to beat luck by its ranks too.
-fn Archive.luck(self, indexes: [F64], best: Candidate, tries: Int) -> F64 {
-  (rings, years) = @search.compared(indexes, best)
-  by_rank = ranks.agreement(rings, years)
+fn Archive.luck(self, indexes: [F64], alignment: Alignment, best: Candidate, tries: Int) -> F64 {
+  Alignment { rings, years, .. } = alignment
+  by_rank = ranks.agreement(rings, years[..rings.size])
   worth = confidence.independent_pairs(rings.size, Rhythm(indexes), @rhythms[best.chronology])
   confidence.luck(min(best.correlation, by_rank), worth, tries)
 }

@@ -273,3 +273,20 @@ test "no beam is a clear match if moving a stretch by a year gains 1" (trial: Tr
     expect dating.verdict is not :clear or move.t_value - dating.best.t_value < 1.0
   }
 }
+
+test "a beam that would be clear is sent for just the recount that the plain version finds" (
+  trial: Trial,
+) {
+  (widths, home) = trial.timbers()
+  dating = dating_for(widths, [home])
+  shift = dating.best.last_ring - widths.size
+  move = plain.best_move(plain_indexes(widths), plain_indexes(home.widths), shift)
+    else panic("the overlap is long enough for a stretch")
+  unchecked = confidence.verdict(dating.best.t_value, dating.runners_up[0].t_value, dating.luck)
+  if unchecked is :clear and move.t_value - dating.best.t_value >= 1.0 {
+    expect dating.verdict is :recount(found)
+      and (Int(found.ring), found.slip.years) == (move.oldest + 3, move.years)
+  } else {
+    expect dating.verdict == unchecked
+  }
+}

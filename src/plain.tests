@@ -15,7 +15,12 @@ pub fn scores(beam: [F64], chronology: [F64], min_pairs: Int) -> List<Score> {
     }
 
     if xs.size < min_pairs { continue }
-    found.push(Score { shift, pairs: xs.size, correlation: pearson(xs, ys), t_value: t_value(xs, ys) })
+    found.push(Score {
+      shift,
+      pairs: xs.size,
+      correlation: pearson(xs, ys),
+      t_value: t_value(xs, ys),
+    })
   }
 
   found
@@ -44,6 +49,13 @@ pub fn moves(beam: [F64], chronology: [F64], shift: Int) -> List<Move> {
   }
 
   found
+}
+
+// The first of the moves with the highest t-value. Equal ones can round differently here.
+pub fn best_move(beam: [F64], chronology: [F64], shift: Int) -> Move? {
+  all = moves(beam, chronology, shift)
+  highest = (try all.max_by(move => move.t_value)).t_value
+  try all.first_where(move => move.t_value >= highest - 1e-11)
 }
 
 fn t_value(xs: [F64], ys: [F64]) -> F64 {

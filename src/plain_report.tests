@@ -5,6 +5,7 @@ import unicode
 import ./confidence { Verdict }
 import ./dating { Dating }
 import ./felling { Outer, felling }
+import ./miscount { Miscount }
 import ./timbers { Chronology }
 import ./years
 
@@ -19,31 +20,48 @@ pub fn text(
   heading + dating_text(dating, outer, chronologies) + "\n"
 }
 
-table headline(verdict: Verdict) -> Str {
+table headline(verdict: Verdict) -> Text {
   :clear          => "CLEAR MATCH."
+  :recount(found) => "CHECK THE COUNT. {suspicion(found)}"
   :too_close      => "TOO CLOSE TO CALL. Another year fits nearly as well."
   :weak           => "NO CONVINCING MATCH. The best year could be luck."
   :weak_and_close => "NO CONVINCING MATCH. The top years are too close to call, and could be luck."
 }
 
+fn suspicion(found: Miscount) -> Text {
+  slip = if found.slip is :overlooked { "overlooked" } else { "counted twice" }
+  "A ring may have been {slip} near ring {found.ring.with_commas()}."
+}
+
 fn dating_text(dating: Dating, outer: Outer, chronologies: [Chronology]) -> Text {
-  details = [felling_line(dating, outer), lead_line(dating), luck_line(dating)]
+  details = felling_lines(dating, outer)
+    + [lead_line(dating), luck_line(dating)]
     + candidate_table(dating, chronologies).lines().map(line => "{line}")
   "{headline(dating.verdict)}\n" + details.map(line => "  {line}\n").join("")
 }
 
-fn felling_line(dating: Dating, outer: Outer) -> Text {
-  last_ring = years.text(dating.best.last_ring)
-  felled = match felling(dating.best.last_ring, outer) {
+fn felling_lines(dating: Dating, outer: Outer) -> List<Text> {
+  year = dating.best.last_ring
+  match dating.verdict {
+    :clear => ["Last ring {felling_text(year, outer)}"]
+    :recount(found) => {
+      moved = if found.slip is :overlooked { year + 1 } else { year - 1 }
+      [
+        "If so, the last ring is {felling_text(moved, outer)}",
+        "If not, the last ring is {felling_text(year, outer)}",
+      ]
+    }
+    else => ["Only if the last ring is {felling_text(year, outer)}"]
+  }
+}
+
+fn felling_text(last_ring: Int, outer: Outer) -> Text {
+  felled = match felling(last_ring, outer) {
     :after_growing(year) => "felled in {years.text(year)} or the winter after"
     :no_earlier_than(year) => "outer rings missing, so felled in {years.text(year)} at the earliest"
   }
 
-  if dating.verdict is :clear {
-    "Last ring {last_ring}: {felled}."
-  } else {
-    "Only if the last ring is {last_ring}: {felled}."
-  }
+  "{years.text(last_ring)}: {felled}."
 }
 
 fn lead_line(dating: Dating) -> Text {

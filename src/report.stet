@@ -4,6 +4,7 @@ import unicode
 import ./confidence { Verdict }
 import ./dating { Dating, Finding }
 import ./felling { Outer, felling }
+import ./miscount { Miscount, Slip }
 import ./ranking { Candidate }
 import ./timbers { Chronology }
 import ./years
@@ -59,6 +60,7 @@ pub fn last_line(clear: Int, beams: Int) -> Text {
 
 table headline(verdict: Verdict) -> Str {
   :clear          => "CLEAR MATCH."
+  :recount(_)     => "CHECK THE COUNT."
   :too_close      => "TOO CLOSE TO CALL. Another year fits nearly as well."
   :weak           => "NO CONVINCING MATCH. The best year could be luck."
   :weak_and_close => "NO CONVINCING MATCH. The top years are too close to call, and could be luck."
@@ -66,8 +68,19 @@ table headline(verdict: Verdict) -> Str {
 
 fn Reporter.add_dating(self, edit out: List<u8>, dating: Dating, outer: Outer) {
   out.extend(headline(dating.verdict))
+  if dating.verdict is :recount(found) { add_miscount(edit out, found) }
   out.push('\n')
-  add_felling_line(edit out, dating, outer)
+  last_ring = dating.best.last_ring
+  match dating.verdict {
+    :clear => add_felling_line(edit out, "  Last ring ", last_ring, outer)
+    :recount(found) => {
+      add_felling_line(edit out, "  If so, the last ring is ", last_ring + found.slip.years, outer)
+      add_felling_line(edit out, "  If not, the last ring is ", last_ring, outer)
+    }
+    :too_close | :weak | :weak_and_close =>
+      add_felling_line(edit out, "  Only if the last ring is ", last_ring, outer)
+  }
+
   add_lead_line(edit out, dating)
   add_luck_line(edit out, dating)
   if not dating.runners_up.is_empty()
@@ -79,15 +92,21 @@ fn Reporter.add_dating(self, edit out: List<u8>, dating: Dating, outer: Outer) {
   }
 }
 
-fn add_felling_line(edit out: List<u8>, dating: Dating, outer: Outer) {
-  if dating.verdict is :clear {
-    out.extend("  Last ring ")
-  } else {
-    out.extend("  Only if the last ring is ")
-  }
+table slip_words(slip: Slip) -> Str {
+  :overlooked    => " A ring may have been overlooked near ring "
+  :counted_twice => " A ring may have been counted twice near ring "
+}
 
-  years.add(edit out, dating.best.last_ring)
-  match felling(dating.best.last_ring, outer) {
+fn add_miscount(edit out: List<u8>, found: Miscount) {
+  out.extend(slip_words(found.slip))
+  add_count(edit out, found.ring)
+  out.push('.')
+}
+
+fn add_felling_line(edit out: List<u8>, opening: Str, last_ring: Int, outer: Outer) {
+  out.extend(opening)
+  years.add(edit out, last_ring)
+  match felling(last_ring, outer) {
     :after_growing(year) => {
       out.extend(": felled in ")
       years.add(edit out, year)

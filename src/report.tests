@@ -64,6 +64,18 @@ test "only a clear match gives its felling year as settled" {
   expect report.ends_with("Clearly dated: 0 of 1 beam.\n")
 }
 
+test "a beam that's sent for a recount gets two years, and neither is settled" {
+  verdict = Verdict.recount(Miscount { slip: :counted_twice, ring: 1000 })
+  report = report_on(:scored(Dating { ..clear, verdict }), :missing(4))
+  expect report.lines()[..3] == [
+    "sill (2 rings): CHECK THE COUNT. A ring may have been counted twice near ring 1,000.",
+    "  If so, the last ring is 5 BC: outer rings missing, so felled in 1 BC at the earliest.",
+    "  If not, the last ring is 4 BC: outer rings missing, so felled in 1 at the earliest.",
+  ]
+  expect report.lines()[3..9] == report_on(:scored(clear)).lines()[2..8]
+  expect report.ends_with("Clearly dated: 0 of 1 beam.\n")
+}
+
 test "a single position has no lead" {
   report = report_on(:scored(Dating { ..clear, runners_up: [], tries: 1 }))
   expect report.lines()[2] == "  No other year has enough overlap to compare."

@@ -4,6 +4,7 @@ part proofs/search
 import masks
 import parallel
 import ./calendar { Span }
+import ./miscount { Alignment }
 import ./pattern { Overlap, Pattern }
 import ./ranking { Candidate, Shortlist, TValue }
 import ./reference { Reference, SizeRange }
@@ -146,13 +147,18 @@ pub fn Search.tries(self, size: Size) -> Int {
 }
 
 // The indexes of a beam and of a chronology that a candidate of this search lays side by side.
-pub fn Search.compared(self, beam: [F64], candidate: Candidate) -> ([F64], [F32]) {
+pub fn Search.compared(self, beam: [F64], candidate: Candidate) -> Alignment {
   for shelf in @shelves {
     at = shelf.sources.find_where(source => source.chronology == candidate.chronology) else continue
     shift = candidate.last_ring - shelf.sources[at].last_ring(0, beam.size)
     pairs = candidate.shared_rings - 2 * edge_rings
     years = shelf.screen.references[at].narrow_indexes()
-    return (beam[max(-shift, 0)..][..pairs], years[max(shift, 0)..][..pairs])
+    skipped = max(-shift, 0)
+    return Alignment {
+      skipped,
+      rings: beam[skipped..][..pairs],
+      years: years[max(shift, 0)..].first_items(pairs + 1),
+    }
   }
 
   panic("a candidate's chronology is on a shelf")

@@ -43,9 +43,13 @@ fn expect_agreement(
       expect (found[member].candidates, search.tries(beam.size()))
         == plain_best_years(beam, masters, min_pairs)
       for candidate in found[member].candidates {
-        (rings, years) = search.compared(beam.indexes(), candidate)
-        correlation = plain.pearson(rings, years.map(index => F64(index)))
-        expect (rings.size + 4, years.size + 4) == (candidate.shared_rings, candidate.shared_rings)
+        Alignment { skipped, rings, years } = search.compared(beam.indexes(), candidate)
+        correlation = plain.pearson(rings, years[..rings.size].map(index => F64(index)))
+        master = masters[candidate.chronology]
+        has_next_year = candidate.last_ring < master.first_year + master.indexes.size + 3
+        expect (rings.size + 4, years.size + 4)
+          == (candidate.shared_rings, candidate.shared_rings + Int(has_next_year))
+        expect rings == beam.indexes()[skipped..][..rings.size]
         expect (correlation - candidate.correlation).abs() <= 1e-12
       }
     }

@@ -76,19 +76,24 @@ CYCLES = [
 LOOSE_CYCLE = Climate(0.15, factor=2, spell=2, cycle=(12, 14))
 
 
-def clear_years(climate, regions, beams):
-    """Returns the last ring of each beam that's clearly dated, and None for the others."""
+def reports_on(climate, regions, beams):
     text = "".join([*beams, *map(climate.chronology, regions)])
     output = subprocess.check_output([os.environ["PROGRAM"], "date", "-"], input=text, text=True)
     reports = output.split("\n\n")[:-1]
     assert len(reports) == len(beams)
-    return [int(re.search(r"Last ring (\d+)", each)[1]) if "CLEAR MATCH" in each else None for each in reports]
+    return reports
+
+
+def matched_year(report):
+    """Returns the last ring of a beam that's clearly dated, or would be but for a recount, or else None."""
+    found = re.search(r"(?:Last ring|If not, the last ring is) (\d+)", report)
+    return found and int(found[1])
 
 
 def check_few_strangers_are_dated(climate, regions, percent):
     sizes = [random.randint(50, 180) for _ in range(3000)]
     beams = [climate.beam(climate.weather(size), random.sample(range(size), climate.absent)) for size in sizes]
-    dated = sum(year is not None for year in clear_years(climate, regions, beams))
+    dated = sum(matched_year(report) is not None for report in reports_on(climate, regions, beams))
     assert dated < percent * len(beams) / 100, (climate, len(regions), dated)
 
 
@@ -101,9 +106,12 @@ def check_natives_get_their_dates(climate, regions, percent, noise=0.6, least_ri
         growth = [factor * math.exp(random.gauss(0, noise * climate.swing)) for factor in home[end - size : end]]
         beams.append(climate.beam(growth, []))
         truths.append(end)
-    years = clear_years(climate, regions, beams)
+    reports = reports_on(climate, regions, beams)
+    years = [matched_year(report) for report in reports]
     assert all(year in (None, truth) for year, truth in zip(years, truths)), climate
     assert years.count(None) <= (100 - percent) * len(beams) / 100, (climate, len(regions), years.count(None))
+    recounts = sum("CHECK THE COUNT" in report for report in reports)
+    assert recounts <= (0.05 * len(beams) if noise else 0), (climate, len(regions), recounts)
 
 
 def sets_of_regions(climate):

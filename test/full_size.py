@@ -66,7 +66,7 @@ def check_under_one_stranger_in_a_hundred_is_dated():
     results = with_truths(sample(12_000, 20, 2000))
     strangers = [report for truth, report in results if truth.startswith("from none")]
     assert len(strangers) == 2000
-    assert sum(map(is_clear, strangers)) < 20
+    assert sum(is_clear(report) or "CHECK THE COUNT" in report for report in strangers) < 20
 
 
 def check_a_whole_long_chronology_matches_itself():
@@ -118,7 +118,7 @@ def check_real_vector_instructions_agree_with_one_year_at_a_time():
                 scores.append((t_value, r, 1420 + shift + len(widths), len(pairs) + 4))
 
         assert f"in {len(scores)} tries" in report, report
-        rows = [line.split()[1:5] for line in report.splitlines()[5:]]
+        rows = [line.split()[1:5] for line in report.split("chronology\n")[1].splitlines()]
         assert len(rows) == 4, report
         for row, (t_value, r, year, overlap) in zip(rows, sorted(scores, reverse=True)):
             assert (int(row[0]), int(row[3])) == (year, overlap), report

@@ -1,0 +1,103 @@
+// Looks for a ring that was overlooked or counted twice. All the rings that are younger than such a
+// slip lie a year out, so they fit better if they're moved while the older ones stay put.
+import ./ranking { TValue }
+import ./series { edge_rings }
+import ./sliding { spread_of }
+
+// A stretch is at least this many of the youngest rings that were compared, but not all of them.
+const min_stretch = 5
+
+// Moving one has to raise the t-value by at least this much.
+const min_gain = 1.0
+
+// Each slip is undone by moving the younger rings this many years later.
+pub table Slip  | years: Int {
+  overlooked    | 1
+  counted_twice | -1
+}
+
+pub data Miscount {
+  slip: Slip,
+  ring: Size,  // The stretch's oldest, counting the beam's first ring as 1.
+}
+
+// A beam's indexes, laid beside a chronology's.
+pub data Alignment {
+  skipped: Size,  // How many of the beam's indexes are older than all of the chronology's.
+  rings: [F64],   // Those that are compared.
+  years: [F32],   // Those that they're compared with, and the next one if there is one.
+} where rings.size <= years.size
+
+// `t_value` is the beam's with nothing moved.
+pub fn find(alignment: Alignment, t_value: TValue) -> Miscount? {
+  rings = alignment.rings.map(index => whole(index))
+  years = alignment.years.map(index => whole(F64(index)))
+  best = try best_move(rings, years)
+  if best.t_value - t_value < min_gain { return none }
+  Miscount { slip: best.slip, ring: alignment.skipped + best.oldest + edge_rings + 1 }
+}
+
+fn whole(index: F64) -> i32 {
+  i32(index.to_int(-32_768, 32_768) else panic("indexes are small whole numbers"))
+}
+
+// The rings from `oldest` on, moved to undo a slip.
+data Move { oldest: Size, slip: Slip, t_value: TValue }
+
+// Among equal t-values the shorter stretch wins, and then the move later.
+fn best_move(rings: [i32], years: [i32]) -> Move? {
+  require rings.size <= years.size
+
+  later = try best_move_for(:overlooked, rings, years)
+  earlier = try best_move_for(:counted_twice, rings, years)
+  if (earlier.t_value, earlier.oldest) > (later.t_value, later.oldest) { earlier } else { later }
+}
+
+// The stretch grows by a ring at a time, so each score only takes a change to the totals.
+fn best_move_for(slip: Slip, rings: [i32], years: [i32]) -> Move? {
+  require rings.size <= years.size
+
+  if rings.size <= min_stretch { return none }
+
+  // A ring that would move past the chronology's end is left out.
+  count = min(rings.size, years.size - slip.years)
+  var totals = Totals {}, best: Move? = none
+  for at in 0..count { totals.add(rings[at], years[at]) }
+  for oldest in reverse 1..count {
+    totals.change_year(rings[oldest], years[oldest], years[oldest + slip.years])
+    if rings.size - oldest < min_stretch { continue }
+    t_value = TValue(totals.t_value(count))
+    if best is some(shorter) and shorter.t_value >= t_value { continue }
+    best = Move { oldest, slip, t_value }
+  }
+
+  best
+}
+
+// Sums over the pairs that are compared. They're exact, so that equal scores really do tie.
+data Totals {
+  rings: Int = 0,
+  ring_squares: Int = 0,
+  years: Int = 0,
+  year_squares: Int = 0,
+  products: Int = 0,
+}
+
+inline fn Totals.add(edit self, ring: Int, year: Int) {
+  @rings += ring
+  @ring_squares += ring * ring
+  @change_year(ring, 0, year)
+}
+
+inline fn Totals.change_year(edit self, ring: Int, from: Int, to: Int) {
+  @years += to - from
+  @year_squares += to * to - from * from
+  @products += ring * to - ring * from
+}
+
+inline fn Totals.t_value(self, count: Int) -> F64 {
+  (pairs, rings, years) = (F64(count), F64(@rings), F64(@years))
+  spreads =
+    spread_of(pairs, rings, F64(@ring_squares)) * spread_of(pairs, years, F64(@year_squares))
+  sliding.measures(pairs, F64(@products), rings * years, spreads).1
+}
