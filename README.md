@@ -107,9 +107,15 @@ Each proof covers one stage, for the calls that return. No proof runs from a fil
 **Verdicts**
 - Proved: each scored beam's verdict follows the table above, given its listed t-values and its chance
   of luck. So a clear date leads every listed runner-up by 1 and by a fifth.
+- Proved: given the rings and years that the best row compares, no stretch of a clear match gains 1 or
+  more from a move. A recount names the best move, with ties going to the shorter stretch and then the
+  move later, and that move gains at least 1.
+- Only tested: picking out those rings and years, and the formula that turns their sums into a t-value.
+  The whole check is compared with a plain version.
 - Proved: given the last ring's true year, and a true minimum for the lost rings, the earliest felling
   year is after the last ring and never after the real felling.
-- Only tested: the chance of luck, how seldom unrelated wood is called clear, and the report's wording.
+- Only tested: the chance of luck, how seldom unrelated wood is called clear, and the report's wording,
+  including a recount's two years, and that neither is given as settled.
 
 **Years**
 - Proved: a beam that ended in a listed year would share just the listed number of rings with that

@@ -62,9 +62,24 @@ spec fn Archive.fits(self, rings: Int, finding: Finding) -> Bool {
     }
 }
 
+// Whether a clear match has passed the check of its count, and a recount names what that found.
+spec fn Archive.has_checked(self, indexes: [F64], finding: Finding) -> Bool {
+  :scored(dating) = finding else return true
+  best = dating.best
+  match dating.verdict {
+    :clear => @search.compared(indexes, best).shows_no_slip(best.t_value)
+    :recount(found) => @search.compared(indexes, best).points_to(found, best.t_value)
+    :too_close | :weak | :weak_and_close => true
+  }
+}
+
 spec fn Archive.is_for(self, beam: PackedBeam, finding: Finding) -> Bool {
   if beam.rings < @min_overlap { return finding is :too_few_rings }
-  if has_pattern(beam) { @fits(beam.rings, finding) } else { finding is :no_pattern }
+  if has_pattern(beam) {
+    @fits(beam.rings, finding) and @has_checked(indexes_of(beam), finding)
+  } else {
+    finding is :no_pattern
+  }
 }
 
 spec fn has_pattern(beam: PackedBeam) -> Bool { series.varies(indexes_of(beam)) }
@@ -105,6 +120,7 @@ pub fn Archive.new(
 // few hundred at once are quickest.
 pub fn Archive.date(self, beams: [PackedBeam], edit survey: Survey) -> List<Finding> {
   // Each beam's finding has the years, the overlaps and the count of tries that go with its rings.
+  // None is called clear if moving a stretch of them by a year would gain 1.
   claim result.size == beams.size
   claim every at, beam in beams { @is_for(beam, result[at]) }
 
@@ -167,6 +183,7 @@ fn Archive.date_team(
     invariant every member, place in places {
       0 <= place < beams.size
         and has_pattern(beams[place])
+        and identical(tracks[member].indexes(), indexes_of(beams[place]))
         and tracks[member].size() + 2 * edge_rings == beams[place].rings >= @min_overlap
     }
 
@@ -202,6 +219,7 @@ fn Archive.judge(self, indexes: [F64], shortlist: Shortlist) -> Finding {
   proved require indexes.size + 2 * edge_rings >= @min_overlap
   proved require @search.lists_positions(indexes.size, shortlist)
   claim @fits(indexes.size + 2 * edge_rings, result)
+  claim @has_checked(indexes, result)
   claim if result is :scored(dating) { dating.follows_the_table() }
   claim if result is :scored(dating) and dating.verdict is :clear { dating.stands_out() }
 

@@ -1,5 +1,7 @@
 // Looks for a ring that was overlooked or counted twice. All the rings that are younger than such a
 // slip lie a year out, so they fit better if they're moved while the older ones stay put.
+part proofs/miscount
+
 import ./ranking { TValue }
 import ./series { edge_rings }
 import ./sliding { spread_of }
@@ -28,14 +30,50 @@ pub data Alignment {
   years: [F32],   // Those that they're compared with, and the next one if there is one.
 } where rings.size <= years.size
 
+// Whether no move of any stretch raises this t-value by 1 or more.
+pub spec fn Alignment.shows_no_slip(self, t_value: F64) -> Bool {
+  every oldest: Int, slip: Slip {
+    if is_stretch(@rings.size, oldest) {
+      moved_t_value(@whole_rings(), @whole_years(), oldest, slip) - t_value < 1.0
+    }
+  }
+}
+
+// Whether this is the best of all the moves, and raises the t-value by 1 or more.
+pub spec fn Alignment.points_to(self, found: Miscount, t_value: F64) -> Bool {
+  any move: Move {
+    move.is_best(@whole_rings(), @whole_years())
+      and move.t_value - t_value >= 1.0
+      and found.slip == move.slip
+      and found.ring == @skipped + move.oldest + 3
+  }
+}
+
 // `t_value` is the beam's with nothing moved.
 pub fn find(alignment: Alignment, t_value: TValue) -> Miscount? {
-  rings = alignment.rings.map(index => whole(index))
-  years = alignment.years.map(index => whole(F64(index)))
+  claim if result is some(found) {
+    alignment.points_to(found, t_value)
+  } else {
+    alignment.shows_no_slip(t_value)
+  }
+
+  (rings, years) = (alignment.whole_rings(), alignment.whole_years())
   best = try best_move(rings, years)
+  prove every oldest: Int, slip: Slip {
+    if is_stretch(rings.size, oldest) {
+      moved_t_value(rings, years, oldest, slip) - t_value <= best.t_value - t_value
+    }
+  } by {
+    lower_gains_less(t_value, best.t_value, moved_t_value(rings, years, oldest, slip))
+  }
+
   if best.t_value - t_value < min_gain { return none }
   Miscount { slip: best.slip, ring: alignment.skipped + best.oldest + edge_rings + 1 }
 }
+
+fn Alignment.whole_rings(self) -> List<i32> { @rings.map(index => whole(index)) }
+
+fn Alignment.whole_years(self) -> List<i32> { @years.map(index => whole(F64(index))) }
 
 fn whole(index: F64) -> i32 {
   i32(index.to_int(-32_768, 32_768) else panic("indexes are small whole numbers"))
@@ -47,6 +85,7 @@ data Move { oldest: Size, slip: Slip, t_value: TValue }
 // Among equal t-values the shorter stretch wins, and then the move later.
 fn best_move(rings: [i32], years: [i32]) -> Move? {
   require rings.size <= years.size
+  claim if result is some(best) { best.is_best(rings, years) } else { rings.size <= 5 }
 
   later = try best_move_for(:overlooked, rings, years)
   earlier = try best_move_for(:counted_twice, rings, years)
@@ -56,14 +95,37 @@ fn best_move(rings: [i32], years: [i32]) -> Move? {
 // The stretch grows by a ring at a time, so each score only takes a change to the totals.
 fn best_move_for(slip: Slip, rings: [i32], years: [i32]) -> Move? {
   require rings.size <= years.size
+  claim if result is some(best) { best.is_real(rings, years) and best.slip == slip }
+  claim every oldest: Int {
+    if is_stretch(rings.size, oldest) {
+      result is some(best) and best.beats(rings, years, oldest, slip)
+    }
+  }
 
   if rings.size <= min_stretch { return none }
 
   // A ring that would move past the chronology's end is left out.
   count = min(rings.size, years.size - slip.years)
   var totals = Totals {}, best: Move? = none
-  for at in 0..count { totals.add(rings[at], years[at]) }
+  for at in 0..count {
+    invariant totals.are(moved_sums(rings, years, count, slip, at))
+
+    totals.add(rings[at], years[at])
+  }
+
   for oldest in reverse 1..count {
+    invariant totals.are(moved_sums(rings, years, oldest, slip, count))
+    invariant if best is some(move) {
+      move.is_real(rings, years) and move.slip == slip and move.oldest >= oldest
+    }
+
+    invariant every done: Int {
+      if done >= oldest and is_stretch(rings.size, done) {
+        best is some(move) and move.beats(rings, years, done, slip)
+      }
+    }
+
+    proof move_one_more(rings, years, oldest, slip, count)
     totals.change_year(rings[oldest], years[oldest], years[oldest + slip.years])
     if rings.size - oldest < min_stretch { continue }
     t_value = TValue(totals.t_value(count))
