@@ -178,6 +178,7 @@ fn Archive.date_team(
 
   var places = List<Int>(), tracks = List<Track>()
   for at in team {
+    // Whatever has been filled in so far is right for its beam.
     invariant @only_improves(beams, old findings, findings)
     invariant places.size == tracks.size
     invariant every member, place in places {

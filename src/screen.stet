@@ -242,6 +242,7 @@ inline fn mark_rows(rows: [Row], least: F32, edit marks: [Mark]) -> Size {
 
   var count: Size = 0, row: Size = 0
   while row + rows_per_mark <= rows.size {
+    // The marks so far cover all the rows before this one.
     invariant count <= marks.size
       and row <= rows.size
       and are_marked(rows, least, marks[..count], row)

@@ -185,6 +185,7 @@ pub fn Search.best_years(self, beams: [Track], edit survey: Survey) -> List<Shor
   }
 
   for shelf in @shelves {
+    // The earlier shelves have listed only real positions.
     invariant every at, listed in shortlists { @lists_positions(beams[at].size(), listed) }
 
     if not patterns.is_empty() { shelf.screen.survey(patterns, edit survey) }
