@@ -100,6 +100,32 @@ as 1. Look for a very narrow ring that you passed over, or a false one that you 
 one, correct the widths and date the beam again. If the count holds, the "If not" year is the one that
 goes with it, but the report will go on asking.
 
+**The check has limits.** These were measured on made-up beams of 70 to 180 rings, like `sample`'s.
+
+About 1 sound beam in 100 is sent for a recount. It's 3 in 100 if the beam has an absent ring that the
+chronology doesn't show, and up to 4 in calm wood with droughts. When a ring was miscounted, the one
+that's named is within five of it 9 times in 10.
+
+**A clear match still doesn't show that you counted right,** so count the youngest 20 rings with extra
+care. This is how often a beam with one slip gets a clear date that's a year out, as test/miscounts.py
+measures it:
+
+| Which ring | Overlooked: a year early | Counted twice: a year late |
+|-|-:|-:|
+| One of the youngest 5 | 93% | 78% |
+| The 6th to 10th youngest | 55% | 37% |
+| The 11th to 20th youngest | 16% | 11% |
+| The 21st to 70th youngest | under 1% | under 1% |
+| Any ring, at random | 7% | 6% |
+
+- When the date is a year late, so is the earliest felling year.
+- A slip in rings that are younger than the chronology's end can't be seen, and nearly always gets a
+  wrong clear date.
+- With two slips, about 5 beams in 100 get a wrong clear date, and about half of the recounts have the
+  wrong "If so" year.
+- A slip among the oldest rings usually leaves the date clear and right. One near the middle usually
+  leaves no clear date, and isn't pointed out, since only a beam that would be clear is checked.
+
 ## What's proved, and what's tested
 
 Each proof covers one stage, for the calls that return. No proof runs from a file to its report.
