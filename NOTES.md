@@ -14,7 +14,7 @@
 3. When the top years are too close to call, the report says so, and gives no felling year as settled.
 4. A beam that belongs to none of my chronologies is hardly ever given a clear date.
 5. A beam that has lost its outer rings gets only an earliest felling year, and that is never later
-   than the tree could have been cut, unless a miscount has gone unnoticed.
+   than the tree could have been cut.
 6. A mistake in my file is pointed out by its line. It's never skipped, since one lost ring would
    shift the date.
 7. A beam is never called a clear match when moving a stretch by a year raises its t-value by 1 or more.
@@ -36,6 +36,8 @@
   finite score, and a near copy elsewhere is too close to call against it.
 - In the correlation of ranks, tied years are no evidence. Years can tie if their differences from
   their neighbors are within an eighth of each other.
+- Widths can't always reveal a miscount. One that the check misses can put a date a year out, and
+  then an earliest felling year too. README.md says which ones those are.
 - In the check of the count, a ring that moves past the chronology's last comparable year is left out
   of that correlation and of its t-value's count. Rings that weren't compared stay out, even if a move
   would bring them in. Among equal t-values the shorter stretch wins, and then the move later.

@@ -106,6 +106,9 @@ About 1 sound beam in 100 is sent for a recount. It's 3 in 100 if the beam has a
 chronology doesn't show, and up to 4 in calm wood with droughts. When a ring was miscounted, the one
 that's named is within five of it 9 times in 10.
 
+A clean copy stays a clear match, with one exception that was found. In very calm wood, whose years
+differ by about 2%, a trend that falls to a tenth in the youngest rings sends 1 copy in 100 for a recount.
+
 **A clear match still doesn't show that you counted right,** so count the youngest 20 rings with extra
 care. This is how often a beam with one slip gets a clear date that's a year out, as test/miscounts.py
 measures it:
@@ -131,8 +134,8 @@ measures it:
 Each proof covers one stage, for the calls that return. No proof runs from a file to its report.
 
 **Verdicts**
-- Proved: each scored beam's verdict follows the table above, given its listed t-values and its chance
-  of luck. So a clear date leads every listed runner-up by 1 and by a fifth.
+- Proved: each scored beam's verdict follows the table above, given its listed t-values, its chance
+  of luck and the check below. So a clear date leads every listed runner-up by 1 and by a fifth.
 - Proved: given the rings and years that the best row compares, no stretch of a clear match gains 1 or
   more from a move. A recount names the best move, with ties going to the shorter stretch and then the
   move later, and that move gains at least 1.
