@@ -1,17 +1,16 @@
 # Notes
 
 ## Open questions
-- **Which gives way when rules 2 and 7 clash?** They can in very calm wood, whose years differ by about
-  2%. If a copy's trend there falls smoothly to a tenth over its last 30 rings or so, about 1 in 100
-  gains 1 from a move. I kept rule 7, since a wrong date costs more than a missing one. So that copy is
-  sent for a recount, and its true date is the "If not" year.
+None.
 
 ## Rules that must always hold
 1. Every listed score is, within rounding, the one that I'd get by trying one year at a time. Every
    position with enough overlap is tried, and none that deserves a place in the list is passed over.
 2. A long, clean sample copied from a chronology is a clear match, with its true date, whatever its
-   growth trend. A copy with a sudden jump in growth isn't a clean one.
+   growth trend. A copy with a sudden jump in growth isn't a clean one. Where this clashes with rule
+   7, the recount wins.
 3. When the top years are too close to call, the report says so, and gives no felling year as settled.
+   A beam and its group are each judged by their own top years.
 4. A beam that belongs to none of my chronologies is hardly ever given a clear date.
 5. A beam that has lost its outer rings gets only an earliest felling year, and that is never later
    than the tree could have been cut.
@@ -19,6 +18,10 @@
    shift the date.
 7. A beam is never called a clear match when moving a stretch by a year raises its t-value by 1 or more.
 8. A beam that's sent for a recount has no felling year given as settled.
+9. No beam is ever given two different settled dates.
+10. A group settles felling years only if it's a clear match, and each goes by that beam's own last
+    ring and outer rings.
+11. A beam that's unrelated to the others hardly ever gets a clear date from their group.
 
 ## Other rules
 - A wrong date costs more than a missing one. So a few extreme years aren't enough for a clear date,
@@ -49,3 +52,9 @@
 - A lone CR, or any other odd line ending, is a mistake inside a comment, a heading, or an `outer` or
   `first-year` line. Between widths, a lone CR or a form feed counts as a space.
 - Names needn't be unique. Beams are reported in the order that they were given.
+- A group's mean is rounded as a beam's detrended values are, to 1 part in 32,768 of their full scale.
+- "Left out" has a line for each beam that was free when the group was finished, even if the group is
+  NOT DATED. Such a beam can still join a later group, and be dated there.
+- Every beam whose own date makes its group disagree is left out of the last line's count, though only
+  the first is named. A group that wouldn't be clear anyway takes no beam out of the count.
+- A beam that's given twice counts as two, in a mean and toward the limit of 200.
