@@ -84,7 +84,7 @@ spec fn Archive.is_for(self, beam: PackedBeam, finding: Finding) -> Bool {
 
 spec fn has_pattern(beam: PackedBeam) -> Bool { series.varies(indexes_of(beam)) }
 
-fn indexes_of(beam: PackedBeam) -> List<F64> { series.detrend(beam.widths()) }
+pub fn indexes_of(beam: PackedBeam) -> List<F64> { series.detrend(beam.widths()) }
 
 // `ring_counts` has to include that of every beam that will be dated.
 pub fn Archive.new(
@@ -107,6 +107,15 @@ pub fn Archive.new(
     indexes: series.detrend(chronology.widths),
   })
 
+  Archive.of_masters(masters, ring_counts, min_overlap)
+}
+
+// The same, for series that have been detrended already.
+pub fn Archive.of_masters(
+  masters: [Master],
+  ring_counts: [Size],
+  min_overlap: MinOverlap,
+) -> Archive {
   sizes =
     ring_counts.filter(rings => rings >= min_overlap).map(rings => Size(rings - 2 * edge_rings))
   Archive {
@@ -114,6 +123,17 @@ pub fn Archive.new(
     rhythms: masters.map(master => Rhythm(master.indexes)),
     search: Search(masters, sizes, PairCount(min_overlap - 2 * edge_rings)),
   }
+}
+
+// Dates one series that has been detrended already, just as `date` does a beam.
+pub fn Archive.date_indexes(self, indexes: [F64]) -> Finding {
+  claim result.is_sound() and @has_checked(indexes, result)
+  claim if result is :scored(_) { @fits(indexes.size + 2 * edge_rings, result) }
+
+  if indexes.size + 2 * edge_rings < @min_overlap { return :too_few_rings }
+  if not series.varies(indexes) { return :no_pattern }
+  var survey = Survey()
+  @judge(indexes, @search.best_years([Track(indexes)], edit survey)[0])
 }
 
 // Returns a finding for each beam, in order. Beams of similar size are searched for together, so a

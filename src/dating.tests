@@ -290,3 +290,14 @@ test "a beam that would be clear is sent for just the recount that the plain ver
     expect dating.verdict == unchecked
   }
 }
+
+// The longest of these are too much for a trial's beam, or for its chronology.
+type AnyOverlap = Int where 7 <= it <= 90
+
+test "detrended series are dated just as their beams are" (trial: Trial, overlap: AnyOverlap) {
+  (widths, home) = trial.timbers()
+  master = Master { first_year: home.first_year, indexes: series.detrend(home.widths) }
+  archive = Archive.of_masters([master], [widths.size], overlap)
+  expect archive.date_indexes(series.detrend(widths)) == finding_for(widths, [home], overlap)
+  expect archive.date_indexes(List.filled(100, 5.0)) is :no_pattern
+}
