@@ -40,12 +40,14 @@ pub fn verdict(best: TValue, runner_up: TValue?, luck: F64) -> Verdict {
   claim if result is :clear and runner_up is some(next) { best > next }
 
   is_close = runner_up is some(next) and is_too_close(best, next)
-  if luck <= max_luck {
+  if beats_luck(luck) {
     if is_close { :too_close } else { :clear }
   } else {
     if is_close { :weak_and_close } else { :weak }
   }
 }
+
+pub fn beats_luck(luck: F64) -> Bool { luck <= max_luck }
 
 fn is_too_close(best: TValue, next: TValue) -> Bool {
   lead = best - next

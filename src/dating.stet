@@ -25,6 +25,11 @@ pub data Dating {
 
 pub type Finding = scored(Dating) | too_few_rings | no_pattern | chronologies_too_short
 
+// The year of the last ring, if it's a clear match.
+pub fn Finding.clear_year(self) -> Int? {
+  if self is :scored(dating) and dating.verdict is :clear { dating.best.last_ring } else { none }
+}
+
 spec fn is_close_behind(other: Candidate, best: Candidate) -> Bool {
   lead = best.t_value - other.t_value
   lead < 1.0 or lead < 0.2 * best.t_value
