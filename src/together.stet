@@ -1,0 +1,88 @@
+// Dates a barn's beams in groups, and decides which dates that settles.
+import parallel
+import ./dating { Archive, Finding, MinOverlap }
+import ./fitting { Rules }
+import ./grouping { Group }
+import ./lineup { Member }
+import ./packing { PackedBeam }
+import ./timbers { Chronology }
+
+// Every pair of beams is tried, so the work grows with the square of their number.
+pub const max_beams = 200
+
+pub data DatedGroup { group: Group, finding: Finding }
+
+pub data Barn {
+  own: List<Finding>,  // What each beam got alone.
+  groups: List<DatedGroup>,
+}
+
+pub fn date(
+  beams: [PackedBeam],
+  take own: List<Finding>,
+  chronologies: [Chronology],
+  min_overlap: MinOverlap,
+) -> Barn {
+  require own.size == beams.size
+
+  free = List.filled_by(beams.size, at => Size(at)).filter(beam => is_free(own[beam]))
+  rules = Rules { min_overlap, beam_count: beams.size }
+  made = grouping.make_groups(beams.map(beam => dating.indexes_of(beam)), free, rules)
+  archive = Archive(chronologies, made.map(group => group.lineup.rings()), min_overlap)
+  groups = parallel.map(made, group => DatedGroup {
+    group,
+    finding: archive.date_indexes(group.lineup.mean),
+  })
+
+  Barn { own, groups }
+}
+
+fn is_free(own: Finding) -> Bool {
+  match own {
+    :scored(dating) => dating.verdict is not :recount(_)
+    :chronologies_too_short => true
+    :too_few_rings | :no_pattern => false
+  }
+}
+
+// The year of a member's last ring, if the group's is this one.
+fn DatedGroup.year_of(self, member: Member, last_ring: Int) -> Int {
+  last_ring - (@group.lineup.rings() - member.last_ring)
+}
+
+// The beams whose own clear dates keep this group from being clear, as they were given.
+pub fn DatedGroup.dissenters(self, own: [Finding]) -> List<Size> {
+  last_ring = @finding.clear_year() else return []
+  @group.lineup.members
+    .filter(member => {
+      own[member.beam].clear_year() is some(year) and year != @year_of(member, last_ring)
+    })
+    .map(member => member.beam)
+}
+
+// What a group says about the year of a member's last ring.
+pub type MemberDate = settled(Int) | only_if(Int) | not_dated
+
+pub fn DatedGroup.date_of(self, member: Member, own: [Finding]) -> MemberDate {
+  :scored(dating) = @finding else return :not_dated
+  year = @year_of(member, dating.best.last_ring)
+  if dating.verdict is :clear and @dissenters(own).is_empty() {
+    :settled(year)
+  } else {
+    :only_if(year)
+  }
+}
+
+// How many beams are clearly dated, alone or in a group.
+pub fn Barn.clear_count(self) -> Int {
+  var is_clear = @own.map(finding => finding.clear_year() is not none)
+  for dated in @groups {
+    for member in dated.group.lineup.members {
+      if dated.date_of(member, @own) is :settled(_) { is_clear[member.beam] = true }
+    }
+
+    for beam in dated.dissenters(@own) { is_clear[beam] = false }
+  }
+
+  is_clear.count(each => each)
+}
