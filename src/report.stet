@@ -34,20 +34,14 @@ pub fn Reporter.add_beam(
   finding: Finding,
 ) {
   edit out = part.bytes
-  if name.all(byte => byte is ' '..='~') {
-    out.extend(name)
-  } else {
-    out.extend(printf.replace_control_chars(name.utf8_lossy()))
-  }
-
+  add_name(edit out, name)
   out.extend(" (")
   add_count(edit out, rings)
   out.extend(if rings == 1 { " ring): " } else { " rings): " })
-  match finding {
-    :scored(dating) => @add_dating(edit out, dating, outer)
-    :too_few_rings => out.extend("NOT DATED. A match takes at least {@min_overlap} rings.\n")
-    :no_pattern => out.extend("NOT DATED. Its widths have no pattern apart from their trend.\n")
-    :chronologies_too_short => out.extend("NOT DATED. No chronology has {@min_overlap} years.\n")
+  @add_verdict(edit out, finding)
+  if finding is :scored(dating) {
+    add_felling_lines(edit out, dating, outer)
+    @add_evidence(edit out, dating)
   }
 
   out.push('\n')
@@ -58,6 +52,28 @@ pub fn last_line(clear: Int, beams: Int) -> Text {
   "Clearly dated: {clear.with_commas()} of {beams.with_noun("beam", "beams")}.\n"
 }
 
+inline fn add_name(edit out: List<u8>, name: [u8]) {
+  if name.all(byte => byte is ' '..='~') {
+    out.extend(name)
+  } else {
+    out.extend(printf.replace_control_chars(name.utf8_lossy()))
+  }
+}
+
+// Writes the rest of a heading's line.
+fn Reporter.add_verdict(self, edit out: List<u8>, finding: Finding) {
+  match finding {
+    :scored(dating) => {
+      out.extend(headline(dating.verdict))
+      if dating.verdict is :recount(found) { add_miscount(edit out, found) }
+      out.push('\n')
+    }
+    :too_few_rings => out.extend("NOT DATED. A match takes at least {@min_overlap} rings.\n")
+    :no_pattern => out.extend("NOT DATED. Its widths have no pattern apart from their trend.\n")
+    :chronologies_too_short => out.extend("NOT DATED. No chronology has {@min_overlap} years.\n")
+  }
+}
+
 table headline(verdict: Verdict) -> Str {
   :clear          => "CLEAR MATCH."
   :recount(_)     => "CHECK THE COUNT."
@@ -66,10 +82,7 @@ table headline(verdict: Verdict) -> Str {
   :weak_and_close => "NO CONVINCING MATCH. The top years are too close to call, and could be luck."
 }
 
-fn Reporter.add_dating(self, edit out: List<u8>, dating: Dating, outer: Outer) {
-  out.extend(headline(dating.verdict))
-  if dating.verdict is :recount(found) { add_miscount(edit out, found) }
-  out.push('\n')
+fn add_felling_lines(edit out: List<u8>, dating: Dating, outer: Outer) {
   last_ring = dating.best.last_ring
   match dating.verdict {
     :clear => add_felling_line(edit out, "  Last ring ", last_ring, outer)
@@ -80,7 +93,9 @@ fn Reporter.add_dating(self, edit out: List<u8>, dating: Dating, outer: Outer) {
     :too_close | :weak | :weak_and_close =>
       add_felling_line(edit out, "  Only if the last ring is ", last_ring, outer)
   }
+}
 
+fn Reporter.add_evidence(self, edit out: List<u8>, dating: Dating) {
   add_lead_line(edit out, dating)
   add_luck_line(edit out, dating)
   if not dating.runners_up.is_empty()
