@@ -3,14 +3,15 @@ import cli
 import cores
 import io
 import system
-import ./dating { Archive, MinOverlap }
+import ./dating { Archive, Finding, MinOverlap }
 import ./packing { PackedBeams }
 import ./pieces { Cutter, Piece, Reading }
-import ./report { Reporter }
+import ./report { Part, Reporter }
 import ./rough { team_size }
 import ./sample { BeamCount, ChronologyCount, YearCount }
 import ./screen { Survey }
 import ./timbers { Timbers }
+import ./together { max_beams }
 import ./turns { Job, Turns }
 
 // Dates old timbers by matching their ring widths against regional chronologies.
@@ -23,6 +24,7 @@ type Files = List<cli.FileOrDash> where it.size > 0
 
 data DateOptions {
   min_overlap: MinOverlap = 50,  // the fewest rings that a beam has to share with a chronology
+  together: Bool,  // also date groups of beams that fit one another, for up to 200 beams
 }
 
 data SampleOptions {
@@ -73,18 +75,37 @@ fn read_timbers(file: cli.FileOrDash) -> Timbers {
   }
 }
 
-fn date(files: Files, min_overlap: MinOverlap) {
+fn date(files: Files, options: DateOptions) {
+  min_overlap = options.min_overlap
   var all = Timbers {}
   for file in files { all.append(read_timbers(file)) }
   if all.beams.count == 0 { fail Failure.bad_input("the files hold no beam to date") }
   if all.chronologies.is_empty() { fail Failure.bad_input("the files hold no chronology") }
+  if options.together and all.beams.count > max_beams {
+    fail Failure.bad_input(
+      "--together takes at most {max_beams} beams, and the files hold {all.beams.count.with_commas()}"
+    )
+  }
+
   archive = Archive(all.chronologies, all.beams.ring_counts.keys(), min_overlap)
   reporter = Reporter(all.chronologies, min_overlap)
+  if options.together { return date_together(all, archive, reporter, min_overlap) }
   with Jobs = Turns(all.beams.count) {
     workers = min(cores.count(), all.beams.count.ceil_div(team_size)).clamp(1, cores.most_threads)
     cores.each(workers, _ => work(all.beams, archive, reporter))
     print(report.last_line(Jobs.clear_count(), all.beams.count))
   }
+}
+
+// The beams are one batch, so that the groups go by the very findings that were printed.
+fn date_together(all: Timbers, archive: Archive, reporter: Reporter, min_overlap: MinOverlap) {
+  count = all.beams.count
+  var job = Job { from: 0, to: count, part: Part {} }, survey = Survey()
+  own = write_reports(all.beams, archive, reporter, edit survey, edit job)
+  print(concat([job.part.bytes, report.last_line(job.part.clear, count)]))
+
+  beams = all.beams.range(0, count)
+  print(reporter.groups(together.date(beams, own, all.chronologies, min_overlap), beams))
 }
 
 locked port Jobs = Turns
@@ -96,7 +117,7 @@ fn work(all: PackedBeams, archive: Archive, reporter: Reporter) {
   var survey = Survey()
   loop {
     var job = Jobs.deal() else return
-    write_reports(all, archive, reporter, edit survey, edit job)
+    _ = write_reports(all, archive, reporter, edit survey, edit job)
     var due = Jobs.hand_in(job)
     while due.take() is some(next) {
       print(next.part.bytes)
@@ -105,13 +126,14 @@ fn work(all: PackedBeams, archive: Archive, reporter: Reporter) {
   }
 }
 
+// Returns the findings that it reported.
 fn write_reports(
   all: PackedBeams,
   archive: Archive,
   reporter: Reporter,
   edit survey: Survey,
   edit job: Job,
-) {
+) -> List<Finding> {
   // Each of the job's beams is reported once, in order, with its own name, outer rings and finding.
   claim Reporter.add_beam.calls.size == job.to - job.from
     and job.from == old job.from
@@ -131,9 +153,12 @@ fn write_reports(
 
   beams = all.range(job.from, job.to)
   job.part.bytes.reserve(usual_report_bytes * beams.size)
-  for at, finding in archive.date(beams, edit survey) {
+  found = archive.date(beams, edit survey)
+  for at, finding in found {
     reporter.add_beam(edit job.part, beams[at].name, beams[at].rings, beams[at].outer, finding)
   }
+
+  found
 }
 
 fn print(output: [u8]) {
@@ -145,7 +170,7 @@ fn print(output: [u8]) {
 
 fn run(command: Command) {
   match command {
-    :date(files, options) => date(files, options.min_overlap)
+    :date(files, options) => date(files, options)
     :sample(size) =>
       print(sample.make(size.seed, size.beams, size.chronologies, size.years).file_text())
   }

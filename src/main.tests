@@ -428,3 +428,138 @@ test "only a beam that would be a clear match is checked" with scenarios {
 
     """
 }
+
+// Returns what `--together` prints after the usual report, which has to be unchanged.
+fn groups_in(timbers: Str, options: Str = "") -> Text {
+  var groups = ""
+  scenarios.run(main, autostart: false, () => {
+    usual = run_command("date - {options}", input: timbers).stdout + "\n"
+    dated = run_command("date - --together {options}", input: timbers)
+    expect (dated.exit_code, dated.stderr) == (0, "")
+    expect dated.stdout.starts_with(usual)
+    groups = dated.stdout[usual.size..]
+  })
+
+  groups
+}
+
+test "beams with no clear date of their own get one from their group" with scenarios {
+  timbers = """
+    beam sill
+    outer bark
+    280 251 525 231 179 263 254 519 307 199 382 246 264 213 151 197 258 306 383 167
+    262 171 201 134 131 173 225 225 199 274 345 205 97 111 262 159 318 206 255 310
+    287 200 107 106 209 172 192 106 146 175 147 160 126 134 128 111 124 143 176 79
+    88 107 79 93 72 106 127 147 68 63 185 135 118 100 98 129 119 183 130 95
+    94 110 84 94
+    beam post
+    outer missing 9
+    238 196 311 239 268 362 271 291 242 247 378 218 325 304 253 358 386 185 135 162
+    167 212 287 172 120 225 183 233 262 173 244 234 185 161 140 96 105 135 196 102
+    117 158 149 150 96 134 172 222 171 87 150 93 90 83 135 134 141 112 90 142
+    166 66 53 81 127 110 140 128 125 144 165 104 119 136 75 73 119 89 114 70
+    52 78 50 62 106 53 68 84 61 82 81 64
+    beam brace
+    outer bark
+    366 466 269 334 245 267 205 417 193 230 211 378 516 235 203 232 267 287 284 225
+    188 171 161 232 205 226 154 122 163 216 389 303 158 195 202 134 130 133 166 202
+    126 152 83 127 121 120 199 145 209 195 99 192 255 268 178 112 135 123 92 83
+    145 104 119 84 71 134
+    beam plate
+    outer missing 1
+    241 329 247 293 236 233 255 261 410 374 200 143 224 171 168 158 135 308 323 216
+    163 208 208 164 148 334 155 354 215 235 400 284 210 140 202 296 205 195 176 127
+    270 176 73 125 98 88 70 147 207 297 115 127 171 116 114 129 99 102 140 94
+    171 153 120 129 162 148 188 155 119 125
+    beam tie beam
+    outer bark
+    292 503 411 250 373 220 290 277 371 311 214 218 387 196 269 270 193 196 189 251
+    313 337 164 234 335 241 141 125 216 182 277 197 229 314 305 196 183 129 279 232
+    195 97 163 256 214 116 123 127 143 108 139 128 178 100 98 155 147 149 173 132
+    93 115 131 113 178 110 121 127 152 129 96 122 114 83 109 159 142 167
+    beam peg
+    outer bark
+    194 255 292 211 217 200 151 162 317 237 283 324 216 327 216 301 290 175 139 158
+    182 172
+    chronology Upland oak
+    first-year 1581
+    84 100 124 94 134 134 126 116 139 129 129 85 102 153 133 96 94 135 180 113
+    134 87 99 135 84 108 88 97 104 98 89 113 116 103 63 67 59 60 69 102
+    87 111 99 107 146 110 92 76 95 114 157 108 72 99 106 100 86 112 90 121
+    104 113 122 91 100 90 88 122 134 117 116 129 99 144 96 98 80 81 99 145
+    111 102 81 88 158 159 71 55 64 89 115 138 97 101 117 82 158 161 76 116
+    99 104 82 87 100 78 78 108 72 93 105 82 96 101 88 87 109 86 103 99
+    105 93 98 125 103 128 80 92 130 116 84 116 93 143 116 115 100 73 97 119
+    94 105 82 86 68 73 96 116 91 75 87 80 94 105 96 115 104 83 96 88
+    91 121 110 133 140 108 112 138 74 84 129 130 94 88 90 103 119 98 75 105
+    100 74 69 104 84 91 103 91 109 128 98 100 98 58 63 75 88 107 85 127
+    124 92 87 113 88 91 64 83 111 137 108 119 81 107 85 105 85 78 121 63
+    """
+
+  expect groups_in(timbers) == """
+    Group 1 (4 beams, 104 rings): CLEAR MATCH.
+      sill, rings 21 to 104. Last ring 1753: felled in 1753 or the winter after.
+      post, rings 1 to 92. Last ring 1741: outer rings missing, so felled in 1750 at the earliest.
+      plate, rings 30 to 99. Last ring 1748: outer rings missing, so felled in 1749 at the earliest.
+      tie beam, rings 27 to 104. Last ring 1753: felled in 1753 or the winter after.
+      Its t-value leads that of 1656 by 4.21.
+      Chance of unrelated wood matching this well in 225 tries: under 0.01%.
+                 last ring  t-value  correlation  overlap  chronology
+      best            1753     8.07        0.632      104  Upland oak
+      runner-up       1656     3.86        0.419       76  Upland oak
+      runner-up       1747     3.62        0.344      104  Upland oak
+      runner-up       1638     3.53        0.440       58  Upland oak
+
+    Clearly dated, alone or in a group: 4 of 6 beams.
+
+    """
+}
+
+test "beams that share too few rings make no group" with scenarios {
+  timbers = """
+    beam sill
+    outer bark
+    258 215 205 360 259 224 452 261 264 148 217 357 415 196 213 192 172 192 338 172
+    126 153 197 245 206 184 235 171 159 123 253 187 179 156 165 305 284 236 178 278
+    199 137 151 174 133 144 170 196 148 91 144 115 176 138 143 108 99 103 110 121
+    156 156 161 106 108 121 129 72 147 135
+    beam post
+    outer bark
+    369 294 340 280 270 441 381 366 311 551 376 216 301 275 146 214 352 299 206 150
+    209 163 242 194 197 150 146 142 141 190 203 235 180 133 148 175 193 116 172 136
+    258 145 117 124 129 122 171 105 146 125 184 127 96 145 159 144 139 107 76 92
+    86 78 85 171 155 156 103 88 111 120 139 148 162 140 148 89 110 108 87 71
+    chronology Upland oak
+    first-year 1581
+    123 79 79 100 80 91 101 83 70 92 121 93 90 139 99 89 163 85 112 67
+    76 127 142 93 88 97 75 102 164 88 62 90 94 145 110 102 97 79 107 77
+    118 106 114 93 80 137 124 141 117 188 135 89 113 115 63 83 116 126 101 77
+    102 78 123 100 82 82 78 81 79 85 99 114 82 76 83 95 100 64 124 89
+    143 84 76 86 90 81 109 69 111 87 125 99 73 99 163 117 108 94 81 79
+    69 64 87 136 125 120 113 86 99 91 119 139 148 124 136 96 97 94 80 74
+    74 81 61 132 115 106 117 102 112 116 124 66 109 106 117 117 112 142 104 113
+    98 99 169 177 130 134 105 67 98 93 75 54 110 116 118 90 96 133 97 104
+    81 97 78 82 86 115 115 91 94 96 98 81 110 109 107 176 109 119 76 137
+    91 77 87 77 69 104 117 106 94 113 91 82 114 86 78 103 94 79 89 91
+    82 99 115 132 83 96 100 63 70 89 65 93 130 82 129 240 128 102 91 51
+    """
+
+  expect groups_in(timbers) == """
+    No group was found.
+
+    Clearly dated, alone or in a group: 2 of 2 beams.
+
+    """
+}
+
+test "--together takes 200 beams, and refuses any more" with scenarios {
+  peg = "beam peg\nouter bark\n5 7 6\n"
+  expect groups_in(peg + vale).ends_with("in a group: 0 of 1 beam.\n")
+  expect groups_in(peg.repeat(200) + vale).ends_with("in a group: 0 of 200 beams.\n")
+  with_tool(() => {
+    refusal = failure(1, "--together takes at most 200 beams, and the files hold 201")
+    expect run_command("date --together - vale", input: peg.repeat(201)) == refusal
+    expect run_command("date --together - barn vale", input: peg.repeat(200)) == refusal
+    expect run_command("date - vale", input: peg.repeat(201)).exit_code == 0
+  })
+}

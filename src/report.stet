@@ -1,4 +1,6 @@
 // Words the findings for a historian.
+part group_report
+
 import printf
 import unicode
 import ./confidence { Verdict }
