@@ -563,3 +563,288 @@ test "--together takes 200 beams, and refuses any more" with scenarios {
     expect run_command("date - vale", input: peg.repeat(201)).exit_code == 0
   })
 }
+
+test "groups are numbered as they were made, and each has its own verdict" with scenarios {
+  timbers = """
+    beam old joist
+    outer missing 4
+    283 293 184 377 337 340 259 193 263 371 310 250 180 259 195 226 204 208 225 161
+    224 256 293 217 223 396 220 246 181 328 258 118 106 200 159 181 198 222 188 170
+    115 196 133 179 161 212 134 154 123 100 144 178 142 174 155 81 125 92 134 163
+    155 141 131 137 113 167 157 120 124 100 116 128 95 91 177
+    beam sill
+    outer bark
+    337 197 189 215 170 166 244 343 188 280 271 261 176 204 272 385 294 313 213 150
+    145 165 190 211 179 193 274 261 211 156 78 141 170 104 182 197 152 186 139 74
+    159 149 268 218 330 154 144 95 85 91 243 281 232 189 134 142 127 129 115 111
+    148 105 67 82 65 88 97 101 119 92 69 117 88 109 80 55 85 97 110 245
+    170 121 98 136 115 72 97 79 86 64
+    beam post
+    outer bark
+    221 192 181 298 328 222 203 375 223 238 182 145 203 295 177 276 205 167 154 177
+    150 231 132 260 204 309 201 215 174 125 125 309 296 283 195 131 158 153 154 91
+    81 128 135 124 211 145 149 156 157 137 171 126 189 176 176 170 136 108 86 107
+    184 245 170 131 179 130 67 111 92 100 95 109
+    beam old rafter
+    outer bark
+    290 296 614 401 370 250 312 241 291 223 216 235 148 208 219 233 250 256 432 184
+    186 180 333 303 161 140 168 191 175 168 220 195 140 157 194 143 179 172 223 137
+    202 125 115 137 224 159 172 157 111 158 105 126 171 187 179 104 113 90 206 207
+    146 152 108 119 152 83 106 133 211 111 87 127 112 154 131 93 83 98 168 190
+    chronology Upland oak
+    first-year 1581
+    71 65 62 93 125 97 96 69 91 92 140 217 131 93 97 86 82 112 106 115
+    76 90 84 126 117 105 100 110 93 80 79 98 106 71 60 96 101 123 125 104
+    105 106 84 66 110 112 89 108 105 126 148 169 131 142 92 76 70 92 110 98
+    105 122 106 81 87 101 125 136 115 134 112 126 129 171 101 84 99 151 104 97
+    124 176 110 127 157 151 116 140 107 78 81 105 96 84 62 59 111 89 86 88
+    115 67 83 100 80 88 119 79 72 100 72 93 79 72 96 146 134 117 101 99
+    85 84 90 104 82 114 156 132 144 110 70 78 76 70 68 91 90 104 107 74
+    132 111 130 107 117 98 76 68 75 100 120 131 101 127 96 89 91 100 83 69
+    84 109 88 80 107 73 72 95 76 79 70 92 77 117 94 99 87 83 80 119
+    124 92 75 108 130 80 100 99 81 89 85 109 76 74 86 88 64 93 85 106
+    85 120 102 114 118 107 99 93 89 112 122 73 101 103 101 114 62 91 74 109
+    """
+
+  expect groups_in(timbers) == """
+    Group 1 (2 beams, 87 rings): NO CONVINCING MATCH. The top years are too close to call, and could be luck.
+      old joist, rings 1 to 75. Only if the last ring is 1695: outer rings missing, so felled in 1699 at the earliest.
+      old rafter, rings 8 to 87. Only if the last ring is 1707: felled in 1707 or the winter after.
+      Its t-value leads that of 1673 by 0.01.
+      Chance of unrelated wood matching this well in 208 tries: high.
+                 last ring  t-value  correlation  overlap  chronology
+      best            1707     3.14        0.329       87  Upland oak
+      runner-up       1673     3.13        0.329       87  Upland oak
+      runner-up       1669     3.00        0.316       87  Upland oak
+      runner-up       1821     2.51        0.308       66  Upland oak
+
+    Group 2 (2 beams, 91 rings): CLEAR MATCH.
+      sill, rings 1 to 90. Last ring 1770: felled in 1770 or the winter after.
+      post, rings 20 to 91. Last ring 1771: felled in 1771 or the winter after.
+      Its t-value leads that of 1672 by 2.78.
+      Chance of unrelated wood matching this well in 212 tries: 0.04%.
+                 last ring  t-value  correlation  overlap  chronology
+      best            1771     6.18        0.557       91  Upland oak
+      runner-up       1672     3.40        0.346       91  Upland oak
+      runner-up       1828     2.71        0.337       63  Upland oak
+      runner-up       1665     2.66        0.286       85  Upland oak
+
+    Clearly dated, alone or in a group: 2 of 4 beams.
+
+    """
+}
+
+test "a beam whose count differs is left out, and one that's sent for a recount isn't tried"
+    with scenarios {
+  timbers = """
+    beam sill
+    outer bark
+    330 326 331 240 208 293 282 257 218 176 204 203 251 256 171 122 138 137 115 209
+    204 235 254 193 217 180 327 329 366 264 155 227 145 109 118 69 138 152 136 133
+    126 163 98 88 79 96 134 124 162 162 118 121 151 112 213 207 129 73 139 128
+    128 118 101 100 150 139 118 120 139 125 163 135 85 101 96 87 93 128 150 123
+    90 136 113 105 92 54 65 57 82 111 93 73 86 155 134 81 89 97 71 76
+    beam post
+    outer bark
+    227 295 266 225 237 231 247 321 309 295 268 204 204 225 220 312 268 304 166 198
+    141 157 186 224 253 170 119 132 106 143 188 252 209 193 216 170 255 266 289 215
+    115 226 163 163 113 73 106 102 99 88 154 193 85 89 107 141 148 121 116 86
+    97 97 121 97 206 142 89 49 149 139 140 90 70 69 197 189 105 97 96 101
+    132 106 73 118 106 94 83 80 89 102 75 77 65 64 66 94 100 127 107 97
+    84 116 210 116 89 115 124 91 89
+    beam plate
+    outer missing 3
+    312 310 272 230 287 298 263 197 169 219 256 260 175 189 171 208 165 268 221 263
+    297 212 247 191 230 235 301 241 171 223 154 136 156 93 143 156 129 121 187 217
+    92 91 87 107 121 94 167 100 93 93 135 106 177 129 80 59 109 117 137 124
+    98 79 150 197 131 149 103 122 151 149 92 141 106 83 82 114 120 134 106 129
+    72 78 78 58 88 81 85 77 90 110 119 149 91 63 96
+    beam brace
+    outer bark
+    396 356 308 271 188 247 256 321 284 242 192 204 145 235 141 160 141 190 126 157
+    164 200 312 248 254 168 254 221 364 262 132 209 173 235 119 69 151 161 137 172
+    162 215 130 99 127 121 114 110 115 76 56 75 109 77 224 182 142 92 170 148
+    147 118 71 88 127 155 107 93 81 112 159 106 80 87 105 75 59 94 112 150
+    86 57 55 64 47 91 69 78 108 115 85 103 131 107 62 73 109 67 83
+    chronology Upland oak
+    first-year 1581
+    81 84 82 87 112 71 82 84 77 89 96 170 129 109 125 86 83 106 91 78
+    81 69 113 138 199 119 101 96 111 104 121 100 73 127 98 128 101 104 70 71
+    97 113 99 103 67 88 82 74 97 90 79 84 86 89 98 90 118 150 144 105
+    88 104 97 134 116 116 93 101 79 66 90 75 79 112 147 116 96 117 130 123
+    89 86 119 84 95 129 137 97 93 93 76 92 81 106 81 81 81 94 57 101
+    95 101 132 111 114 108 124 126 140 111 83 99 79 92 90 61 78 74 68 59
+    91 111 81 74 75 72 100 80 113 62 57 97 90 61 134 127 116 60 100 98
+    94 88 64 65 92 118 120 114 108 113 165 119 75 98 91 75 68 101 85 89
+    78 116 95 88 68 66 108 81 115 116 112 108 102 128 111 76 85 132 85 93
+    96 125 89 129 86 97 77 95 86 69 94 79 107 59 118 104 150 137 114 101
+    92 115 103 75 88 110 108 112 119 64 92 139 129 105 82 84 146 106 118 108
+    """
+
+  expect groups_in(timbers) == """
+    Group 1 (2 beams, 100 rings): CLEAR MATCH.
+      sill, rings 1 to 100. Last ring 1760: felled in 1760 or the winter after.
+      plate, rings 3 to 97. Last ring 1757: outer rings missing, so felled in 1760 at the earliest.
+      Left out: post. Its count and the group's may differ near its ring 92.
+      Its t-value leads that of 1650 by 8.52.
+      Chance of unrelated wood matching this well in 221 tries: under 0.01%.
+                 last ring  t-value  correlation  overlap  chronology
+      best            1760    11.60        0.767      100  Upland oak
+      runner-up       1650     3.08        0.359       70  Upland oak
+      runner-up       1639     2.73        0.351       59  Upland oak
+      runner-up       1689     2.55        0.254      100  Upland oak
+
+    Clearly dated, alone or in a group: 2 of 4 beams.
+
+    """
+}
+
+test "a group isn't clear if one of its beams has another clear date" with scenarios {
+  timbers = """
+    beam sill
+    outer bark
+    199 213 413 348 229 231 200 247 415 284 156 169 295 323 229 284 238 198 210 111
+    235 171 196 196 160 200 194 266 194 292 215 175 196 222 111 167 198 231 156 119
+    163 134 199 154 176 173 99 137 124 153 163 169 113 122 118 126 115 79 114 111
+    189 81 111 119 121 110 153 95 153 95 150 107 65 126 171 119 144 109 87 139
+    90 85 123 194 151 123 97 69 72 79 126 117 184 148 161 103 99 106 78 91
+    93 94 65 142 91 108 139 86 135 109 90 54 82 70 82 75 71 129 105 87
+    78 68 123 141 107 87 67 42 110 87
+    beam post
+    outer bark
+    352 222 167 239 424 337 385 263 168 185 169 242 226 357 318 308 265 187 216 193
+    211 296 275 241 316 185 199 169 143 130 161 219 168 246 208 214 230 179 207 197
+    168 97 132 120 138 125 116 289 185 178 138 122 295 284 276 167 114 65 111 104
+    94 113 114 96 91 73 109 134 123 217 232 190 154 139 111 91 88 123 113 136
+    136 76 95 119 123 103 81 94 85 197 145 159 111 128 85 79 57 78 98 91
+    120 71 85 116 114 108 70 78 74 80 62 71 66 80 65 97 100 158 151 111
+    beam plate
+    outer missing 2
+    481 318 160 299 424 395 290 208 179 195 267 160 291 228 250 194 205 335 266 262
+    220 334 249 159 213 222 189 312 329 290 245 147 179 113 213 209 108 144 130 154
+    127 129 190 199 169 87 105 127 129 96 212 163 303 118 66 75 125 137 176 79
+    129 94 131 84 60 92 173 129 99 101 79 98 98 100 126 159 145 120 84 65
+    79 125 142 229 198 144 121 98 86 99 82 67 91 108 98 129 77 72 99 113
+    126 91 96 61 106 96 101 85 82 115 80 98 108 102 155 170 120 90 93 53
+    chronology Upland oak
+    first-year 1581
+    123 79 79 100 80 91 101 83 70 92 121 93 90 139 99 89 163 85 112 67
+    76 127 142 93 88 97 75 102 164 88 62 90 94 145 110 102 97 79 107 77
+    118 106 114 93 80 137 124 141 117 188 135 89 113 115 63 83 116 126 101 77
+    102 78 123 100 82 82 78 81 79 85 99 114 82 76 83 95 100 64 124 89
+    143 84 76 86 90 81 109 69 111 87 125 99 73 99 163 117 108 94 81 79
+    69 64 87 136 125 120 113 86 99 91 119 139 148 124 136 96 97 94 80 74
+    74 81 61 132 115 106 117 102 112 116
+    chronology Vale oak
+    first-year 1480
+    74 90 89 83 82 72 85 139 95 175 167 167 141 114 79 84 85 112 98 107
+    91 60 86 99 113 95 80 125 105 148 131 151 109 143 85 79 72 82 86 91
+    97 68 82 112 100 96 100 81 94 97 92 73 66 86 71 104 94 116 117 121
+    """
+
+  expect groups_in(timbers) == """
+    Group 1 (3 beams, 190 rings): BEAMS DISAGREE. On its own, post has another clear date.
+      sill, rings 1 to 130. Only if the last ring is 1730: felled in 1730 or the winter after.
+      post, rings 71 to 190. Only if the last ring is 1790: felled in 1790 or the winter after.
+      plate, rings 9 to 128. Only if the last ring is 1728: outer rings missing, so felled in 1730 at the earliest.
+      Its t-value leads that of 1539 by 10.23.
+      Chance of unrelated wood matching this well in 372 tries: under 0.01%.
+                 last ring  t-value  correlation  overlap  chronology
+      best            1790    17.80        0.868      110  Upland oak
+      runner-up       1539     7.57        0.717       60  Vale oak
+      runner-up       1663     2.95        0.318       83  Upland oak
+      runner-up       1686     2.49        0.242      106  Upland oak
+
+    Clearly dated, alone or in a group: 2 of 3 beams.
+
+    """
+}
+
+test "a group that's sent for a recount settles no year" with scenarios {
+  timbers = """
+    beam sill
+    outer bark
+    289 230 210 244 251 124 236 325 188 223 233 216 351 335 216 235 170 175 236 112
+    136 141 170 214 138 225 143 230 212 240 203 168 148 183 218 252 179 191 202 198
+    236 134 123 133 233 195 290 213 113 142 100 126 157 127 172 192 176 141 106 157
+    116 93 104 121 127 155 98 103 87 63 87 90 79 127 201 187 165 76 121 86
+    79 103 85 48 64 91 92 72 86 77 96 79 91 122 213 116 76 78 55 58
+    52 68 66 61 102 96 88 69 88
+    beam post
+    outer missing 5
+    320 263 220 453 241 162 202 190 239 248 122 273 149 210 221 223 257 241 171 270
+    284 221 169 197 210 190 165 166 161 128 200 197 297 307 148 167 190 226 176 201
+    187 174 112 127 101 139 115 102 115 152 147 188 113 129 86 64 111 90 92 121
+    275 144 118 107 82 81 126 98 82 80 135 133 139 105 107 117 131 109 115 95
+    160 161 104 64 60 92 69 136 105 72 102 72 103 80 72
+    chronology Upland oak
+    first-year 1581
+    109 180 156 149 133 120 124 108 88 79 72 96 114 154 133 121 127 111 70 114
+    97 107 99 196 168 135 88 120 89 128 79 93 123 91 102 107 130 101 120 176
+    89 81 106 90 73 128 139 149 151 140 96 59 96 79 96 111 80 88 147 141
+    80 91 100 117 129 111 101 126 81 124 120 98 89 104 74 54 90 138 111 107
+    104 83 105 125 111 130 88 103 87 86 103 106 126 128 84 128 77 90 104 101
+    113 106 82 113 103 82 95 98 107 90 100 96 142 104 135 109 133 187 114 108
+    84 80 82 95 121 131 98 103 73 102 95 77 78 104 104 117 96 102 95 70
+    85 92 83 112 168 165 120 82 90 84 97 129 108 75 122 109 140 92 170 92
+    100 120 60 70 62 124 126 88 65 58 86 79 100 89 66 129 122 92 90 129
+    131 83 130 95 112 79 79 110 79 94 107 88 133 128 106 128 148 151 113 125
+    118 83 87 150 96 110 151 106 102 85 106 78 101 83 101 68 69 108 117 53
+    """
+
+  expect groups_in(timbers) == """
+    Group 1 (2 beams, 109 rings): CHECK THE COUNT. A ring may have been overlooked near ring 89.
+      sill, rings 1 to 109. Only if the last ring is 1759: felled in 1759 or the winter after.
+      post, rings 15 to 109. Only if the last ring is 1759: outer rings missing, so felled in 1764 at the earliest.
+      Its t-value leads that of 1780 by 2.43.
+      Chance of unrelated wood matching this well in 230 tries: 0.03%.
+                 last ring  t-value  correlation  overlap  chronology
+      best            1759     5.91        0.504      109  Upland oak
+      runner-up       1780     3.49        0.325      109  Upland oak
+      runner-up       1749     2.70        0.257      109  Upland oak
+      runner-up       1725     2.63        0.250      109  Upland oak
+
+    Clearly dated, alone or in a group: 0 of 2 beams.
+
+    """
+}
+
+test "a group that can't be dated still has its beams lined up" with scenarios {
+  timbers = """
+    beam lath
+    outer bark
+    241 164 256 275 443 193 195 220 265 196 298 230 298 182 322 223 155 186 236 210
+    200 152 116 188 154 182 198 283 268 255 214 118 120 149 239 284 281 207 225 145
+    157 170 111 138
+    beam stud
+    outer missing 2
+    286 242 202 247 223 215 313 280 276 153 209 249 231 140 247 268 450 189 200 189
+    251 186 245 163 224 192 289 207 143 180 234 205 185 140 108 192 148 167 158 218
+    242 223 199 101 105 127 188 215
+    chronology Upland oak
+    first-year 1581
+    123 79 79 100 80 91 101 83 70 92 121 93 90 139 99 89 163 85 112 67
+    76 127 142 93 88
+    """
+
+  expect groups_in(timbers, "--min-overlap 30") == """
+    Group 1 (2 beams, 56 rings): NOT DATED. No chronology has 30 years.
+      lath, rings 13 to 56.
+      stud, rings 1 to 48.
+
+    Clearly dated, alone or in a group: 0 of 2 beams.
+
+    """
+}
+
+test "a group's rings have commas from 1,000, and its names are safe to show" with scenarios {
+  made = sample.make(1, 0, 1, 1200).chronologies[0].widths.map(width => "{width}")
+  beams = [made[..1100].list(), made[1000..].list(), made[..1050] + made[1051..1070]]
+  timbers = beams.map(widths => "beam a\u{1b}\nouter bark\n{widths.join(" ")}\n").join("")
+  expect groups_in(timbers + vale).lines()[..4] == [
+    "Group 1 (2 beams, 1,200 rings): NOT DATED. No chronology has 50 years.",
+    "  a\u{fffd}, rings 1 to 1,100.",
+    "  a\u{fffd}, rings 1,001 to 1,200.",
+    "  Left out: a\u{fffd}. Its count and the group's may differ near its ring 1,051.",
+  ]
+}
