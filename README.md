@@ -22,9 +22,11 @@ The report on each beam looks like this:
       runner-up       1679     3.28        0.265      148  region-3
 
 `date` takes any number of files, or `-` for standard input. A beam has to share 50 rings with a
-chronology, unless `--min-overlap N` gives another number. For a sample of full size, add
+chronology, unless `--min-overlap N` gives another number. `--together` also dates a barn's beams in
+groups, as described below. For a sample of full size, add
 `--beams 100 --chronologies 20 --years 2000`. The exit code is 0 for a report, whatever it finds, 1
-for a mistake in the input, 2 for a wrong option or an unreadable file, and 3 for lost output.
+for a mistake in the input or too many beams for `--together`, 2 for a wrong option or an unreadable
+file, and 3 for lost output.
 
 ## Your own timbers
 
@@ -128,6 +130,72 @@ measures it:
   wrong "If so" year.
 - A slip among the oldest rings usually leaves the date clear and right. One near the middle usually
   leaves no clear date, and isn't pointed out, since only a beam that would be clear is checked.
+
+## Dating a barn's beams together
+
+The mean of several beams has less of each tree's own luck in it, so it dates better than they do.
+`date --together` prints the usual report, and then the groups that it finds:
+
+    Group 1 (2 beams, 104 rings): CLEAR MATCH.
+      sill, rings 21 to 104. Last ring 1753: felled in 1753 or the winter after.
+      post, rings 1 to 92. Last ring 1741: outer rings missing, so felled in 1750 at the earliest.
+      Left out: brace. Its count and the group's may differ near its ring 69.
+
+The usual lead, chance of luck and table follow, for the group's last ring. It takes at most 200 beams.
+Against twenty chronologies of 2,000 years, 200 of `sample`'s take about 0.1 s. Every pair is compared,
+so beams of many thousands of rings take far longer.
+
+A beam is *free* unless it's too short, has no pattern, or was sent for a recount. It *fits* another
+beam, or a mean, if it would be a CLEAR MATCH with that as the only chronology, when the tries in its
+chance of luck are multiplied by the number of beams in the files.
+
+1. Each free beam is tried against each that was given before it. The fit with the highest t-value
+   starts a group.
+2. Of the free beams that fit the group's mean, the one with the highest t-value joins, until none fits.
+3. The beams that are still free start again, until no pair fits. Ties go to the beam given first.
+
+The mean is that of the beams' detrended values, ring by ring, and it's dated just as a beam is. Only a
+group that's a CLEAR MATCH settles its beams' years. Any other says "Only if the last ring is".
+
+- **BEAMS DISAGREE** means that the group would be clear, but a beam in it has another clear date of
+  its own. A count, a fit or a chronology is wrong. That beam's own report is unchanged, but the last
+  line doesn't count it as clearly dated.
+- **CHECK THE COUNT** names one of the group's rings, so look there in each beam that reaches it.
+- **Left out** names a beam that would fit the final mean, but for the check of the count. The ring is
+  the beam's own. The slip may be in that beam or in the group's, so recount both. The beam's own report
+  stands, and it can still join a later group.
+
+**What groups gain.** `test/barns.py 5` measures made-up barns, whose beams have 60 to 120 rings and
+come from one wood. The wood shares half of its weather with the chronology.
+
+| Beams in the barn | Clearly dated alone | Alone or in a group |
+|-:|-:|-:|
+| 2 | 49% | 64% |
+| 4 | 47% | 79% |
+| 8 | 51% | 90% |
+| 20 | 50% | 91% |
+
+About 1 sound beam in 1,000 got a wrong clear date, with groups or without. At most 2 unrelated beams in
+1,000 gained a clear date from a group, even where all the wood had outbreaks every 8 to 10 years. The
+worst that was found, in harsher climates, is 1 or 2 in 100, with sharp cycles of 12 to 20 years.
+
+**Groups let more miscounts through.** A beam with a slip near the bark can still fit its group, by its
+older rings, and then gets a clear date that's a year out, where alone it might have had none. This is
+how often that happens to the one miscounted beam in a barn of 8:
+
+| Which ring | Overlooked: alone | With groups | Counted twice: alone | With groups |
+|-|-:|-:|-:|-:|
+| One of the youngest 5 | 45% | 86% | 41% | 76% |
+| The 6th to 10th youngest | 30% | 59% | 23% | 43% |
+| The 11th to 20th youngest | 9% | 21% | 8% | 16% |
+| The 21st to 60th youngest | 2% | 3% | under 1% | 1% |
+| Any ring, at random | 9% | 13% | 5% | 9% |
+
+- The barn's other beams keep their right dates.
+- A slip in rings that are younger than all the other beams' can't show when the beam joins. Only the
+  check of the mean against the chronology can find it.
+- Nor does a slip show between beams that all have it, as when a ring is missing throughout a barn. With
+  one that's 11 to 20 or more rings from the bark in all 8, 5% or 6% of them get a wrong clear date.
 
 ## What's proved, and what's tested
 
