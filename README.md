@@ -23,10 +23,9 @@ The report on each beam looks like this:
 
 `date` takes any number of files, or `-` for standard input. A beam has to share 50 rings with a
 chronology, unless `--min-overlap N` gives another number. `--together` also dates a barn's beams in
-groups, as described below. For a sample of full size, add
-`--beams 100 --chronologies 20 --years 2000`. The exit code is 0 for a report, whatever it finds, 1
-for a mistake in the input or too many beams for `--together`, 2 for a wrong option or an unreadable
-file, and 3 for lost output.
+groups, as described below. For a sample of full size, add `--beams 100 --chronologies 20 --years 2000`.
+The exit code is 0 for a report, whatever it finds, 1 for a mistake in the input or too many beams for
+`--together`, 2 for a wrong option or an unreadable file, and 3 for lost output.
 
 ## Your own timbers
 
@@ -194,8 +193,8 @@ how often that happens to the one miscounted beam in a barn of 8:
 - The barn's other beams keep their right dates.
 - A slip in rings that are younger than all the other beams' can't show when the beam joins. Only the
   check of the mean against the chronology can find it.
-- Nor does a slip show between beams that all have it, as when a ring is missing throughout a barn. With
-  one that's 11 to 20 or more rings from the bark in all 8, 5% or 6% of them get a wrong clear date.
+- Nor does a slip show between beams that all have it, as when a ring is missing throughout a barn. If
+  all 8 have it, over 10 rings from their ends, 5% or 6% of them get a wrong clear date.
 
 ## What's proved, and what's tested
 
@@ -213,6 +212,17 @@ Each proof covers one stage, for the calls that return. No proof runs from a fil
   year is after the last ring and never after the real felling.
 - Only tested: the chance of luck, how seldom unrelated wood is called clear, and the report's wording,
   including a recount's two years, and that neither is given as settled.
+
+**Groups**
+- Proved: no beam is in two groups, or twice in one. Given the beams' own findings, none gets two
+  different settled years for its last ring, and none that was sent for a recount gets one.
+- Proved: a beam's line in a group begins "Last ring" just when the mean is a clear match and none of the
+  group's beams has another clear date. Its years go by the best row, the beam's place in the group and
+  its own outer rings.
+- Only tested: which beams are grouped, their places, the mean and who's left out. Those are compared
+  with a plain version.
+- Only tested: a group's heading, the last line's count, and how seldom an unrelated beam gets a date
+  from a group.
 
 **Years**
 - Proved: a beam that ended in a listed year would share just the listed number of rings with that

@@ -51,6 +51,14 @@ fn add_member(
   own: [Finding],
   beams: [PackedBeam],
 ) {
+  // The year goes by the beam's own last ring and outer rings, and only a clear group settles it.
+  claim before add_felling_line(_, opening, year, outer) {
+    beams.get(member.beam) is some(own_beam)
+      and outer == own_beam.outer
+      and dated.puts(member, year)
+      and opening == if dated.is_clear(own) { " Last ring " } else { " Only if the last ring is " }
+  }
+
   beam = beams[member.beam]
   out.extend("  ")
   add_name(edit out, beam.name)

@@ -9,13 +9,20 @@ pub data Member {
   last_ring: Int,
 }
 
-pub type Lineup {
-  pub readonly members: List<Member>,  // In the order that the beams were given.
-  pub readonly mean: List<F64>,
+pub type Lineup { pub readonly members: List<Member>, pub readonly mean: List<F64> }
+  // The beams are in the order that they were given, and none has two places.
+  claim every later in 0..@members.size {
+    every earlier in 0..later { @members[earlier].beam < @members[later].beam }
+  }
+
+pub spec fn Lineup.has(self, beam: Int) -> Bool {
+  any member in @members { member.beam == beam }
 }
 
 // `beams` has every beam's indexes, here and below.
 pub fn Lineup.new(beams: [List<F64>], beam: Size) -> Lineup {
+  claim every other: Int { result.has(other) == (other == beam) }
+
   Lineup {
     members: [Member { beam, first_ring: 1, last_ring: ring_count(beams[beam]) }],
     mean: beams[beam],
@@ -27,9 +34,14 @@ pub fn Lineup.rings(self) -> Size { ring_count(@mean) }
 // The beam has to share some indexes with the mean. If it begins before it, the rings are numbered
 // afresh.
 pub fn Lineup.add(edit self, beams: [List<F64>], beam: Size, last_ring: Int) {
+  proved require not @has(beam)
+  claim every other: Int {
+    if @has(other) { other == beam or (old self).has(other) }
+  }
+
   first_ring = last_ring - ring_count(beams[beam]) + 1
   older = max(1 - first_ring, 0)
-  place = @members.count(member => member.beam < beam)
+  place = @members.find_where(member => member.beam > beam) else @members.size
   @members.insert(place, Member { beam, first_ring, last_ring })
   @members = @members.map(member => member.later_by(older))
   @mean = mean_of(beams, @members)

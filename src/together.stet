@@ -17,6 +17,44 @@ pub data Barn {
   groups: List<DatedGroup>,
 }
 
+// Whether a beam's own finding, or any group, settles this as the year of its last ring.
+spec fn Barn.settles(self, beam: Int, year: Int) -> Bool {
+  is_clear_in(@own, beam, year) or any dated in @groups {
+    any member in dated.group.lineup.members {
+      member.beam == beam and dated.settles(member, @own, year)
+    }
+  }
+}
+
+spec fn is_clear_in(own: [Finding], beam: Int, year: Int) -> Bool {
+  own.get(beam) is some(:scored(dating))
+    and dating.verdict is :clear
+    and dating.best.last_ring == year
+}
+
+// Whether the best row puts a member's last ring in this year.
+pub spec fn DatedGroup.puts(self, member: Member, year: Int) -> Bool {
+  @finding is :scored(dating)
+    and dating.best.last_ring - year == @group.lineup.mean.size + 4 - member.last_ring
+}
+
+// Whether the mean is a clear match, and none of its beams has another clear date.
+pub spec fn DatedGroup.is_clear(self, own: [Finding]) -> Bool {
+  @finding is :scored(dating)
+    and dating.verdict is :clear
+    and every member in @group.lineup.members { not @is_disputed_by(member, own) }
+}
+
+spec fn DatedGroup.is_disputed_by(self, member: Member, own: [Finding]) -> Bool {
+  own.get(member.beam) is some(:scored(dating))
+    and dating.verdict is :clear
+    and not @puts(member, dating.best.last_ring)
+}
+
+spec fn DatedGroup.settles(self, member: Member, own: [Finding], year: Int) -> Bool {
+  @is_clear(own) and @puts(member, year)
+}
+
 pub fn date(
   beams: [PackedBeam],
   take own: List<Finding>,
@@ -24,6 +62,18 @@ pub fn date(
   min_overlap: MinOverlap,
 ) -> Barn {
   require own.size == beams.size
+  claim identical(result.own, old own)
+
+  // No beam is given two different settled dates, and none that was sent for a recount gets one.
+  claim every beam: Size, year: Int, other: Int {
+    if result.settles(beam, year) and result.settles(beam, other) { year == other }
+  }
+
+  claim every beam, finding in result.own {
+    if finding is :scored(dating) and dating.verdict is :recount(_) {
+      every year: Int { not result.settles(beam, year) }
+    }
+  }
 
   free = List.filled_by(beams.size, at => Size(at)).filter(beam => is_free(own[beam]))
   rules = Rules { min_overlap, beam_count: beams.size }
@@ -34,6 +84,7 @@ pub fn date(
     finding: archive.date_indexes(group.lineup.mean),
   })
 
+  prove every at, dated in groups { identical(dated.group, made[at]) }
   Barn { own, groups }
 }
 
@@ -52,6 +103,8 @@ fn DatedGroup.year_of(self, member: Member, last_ring: Int) -> Int {
 
 // The beams whose own clear dates keep this group from being clear, as they were given.
 pub fn DatedGroup.dissenters(self, own: [Finding]) -> List<Size> {
+  claim @is_clear(own) == (@finding.clear_year() is not none and result.is_empty())
+
   last_ring = @finding.clear_year() else return []
   @group.lineup.members
     .filter(member => {
@@ -64,6 +117,12 @@ pub fn DatedGroup.dissenters(self, own: [Finding]) -> List<Size> {
 pub type MemberDate = settled(Int) | only_if(Int) | not_dated
 
 pub fn DatedGroup.date_of(self, member: Member, own: [Finding]) -> MemberDate {
+  claim match result {
+    :settled(year) => @settles(member, own, year)
+    :only_if(year) => @puts(member, year) and not @is_clear(own)
+    :not_dated => @finding is not :scored(_)
+  }
+
   :scored(dating) = @finding else return :not_dated
   year = @year_of(member, dating.best.last_ring)
   if dating.verdict is :clear and @dissenters(own).is_empty() {
