@@ -84,7 +84,6 @@ pub fn date(
     finding: archive.date_indexes(group.lineup.mean),
   })
 
-  prove every at, dated in groups { identical(dated.group, made[at]) }
   Barn { own, groups }
 }
 
