@@ -142,7 +142,7 @@ The mean of several beams has less of each tree's own luck in it, so it dates be
 
 The usual lead, chance of luck and table follow, for the group's last ring. It takes at most 200 beams.
 Against twenty chronologies of 2,000 years, 200 of `sample`'s take about 0.1 s. Every pair is compared,
-so beams of many thousands of rings take far longer.
+so long beams take far longer: 200 of 1,000 rings take 3 s, and 200 of 5,000 take 30 s.
 
 A beam is *free* unless it's too short, has no pattern, or was sent for a recount. It *fits* another
 beam, or a mean, if it would be a CLEAR MATCH with that as the only chronology, when the tries in its
