@@ -1,7 +1,14 @@
 # Notes
 
 ## Open questions
-None.
+1. Should `--list` show a best year that isn't settled? The ticket takes each year from the best match
+   or the group, but a bare year would break rules 3, 4, 8, 10 and 11. For now the line keeps its place
+   by that year, with the verdict and "Only if the last ring is", and "Latest felling" passes it over.
+   The other choice is `no date.`
+2. Should a group that isn't clear replace a beam's own clear date in the list? The ticket says so, but
+   a clean copy could then lose its true date, against rule 2. For now the beam keeps its own year.
+3. A beam with missing rings, and an earlier year in the list, may really have been felled last. For now
+   "Latest felling" only says "at the earliest" if such a beam has the latest year itself (rule 5).
 
 ## Rules that must always hold
 1. Every listed score is, within rounding, the one that I'd get by trying one year at a time. Every
@@ -22,6 +29,7 @@ None.
 10. A group settles felling years only if it's a clear match, and each goes by that beam's own last
     ring and outer rings.
 11. A beam that's unrelated to the others hardly ever gets a clear date from their group.
+12. Every beam is in the list exactly once, and the years are in order.
 
 ## Other rules
 - A wrong date costs more than a missing one. So a few extreme years aren't enough for a clear date,
@@ -51,10 +59,14 @@ None.
 - The first mistake in any file stops the run with no report. So does having no beam or no chronology.
 - A lone CR, or any other odd line ending, is a mistake inside a comment, a heading, or an `outer` or
   `first-year` line. Between widths, a lone CR or a form feed counts as a space.
-- Names needn't be unique. Beams are reported in the order that they were given.
+- Names needn't be unique. The report has the beams in the order that they were given.
 - A group's mean is rounded as a beam's detrended values are, to 1 part in 32,768 of their full scale.
 - "Left out" has a line for each beam that was free when the group was finished, even if the group is
   NOT DATED. Such a beam can still join a later group, and be dated there.
 - Every beam whose own date makes its group disagree is left out of the last line's count, though only
   the first is named. A group that wouldn't be clear anyway takes no beam out of the count.
 - A beam that's given twice counts as two, in a mean and toward the limit of 200.
+- The list settles a year for just the beams that the report's last line counts as clearly dated. So a
+  beam whose own date makes its group disagree has its own year there, but not as settled.
+- A beam that's sent for a recount is listed by its "If not" year, which goes with the count as it stands.
+- In the list, a beam whose group is NOT DATED has whatever it got alone.
