@@ -11,6 +11,12 @@ pub type Felling =
   | after_growing(Int)  // In this year, or before the next year's ring began.
   | no_earlier_than(Int)
 
+pub fn Felling.year(self) -> Int {
+  match self {
+    :after_growing(year) | :no_earlier_than(year) => year
+  }
+}
+
 pub fn felling(last_ring: Int, outer: Outer) -> Felling {
   claim if outer is :bark { result is :after_growing(year) and year == last_ring }
   claim if outer is :missing(lost) {

@@ -1,19 +1,10 @@
 import ./confidence { Verdict }
-import ./dating { Dating }
+import ./findings { recount, scored }
 import ./lineup { Lineup }
-import ./miscount { Miscount }
 import ./packing { PackedBeams }
-import ./ranking { Candidate }
 import ./sample
 import ./screen { Survey }
 import ./series { Width }
-
-const recount = Verdict.recount(Miscount { slip: :overlooked, ring: 9 })
-
-fn scored(verdict: Verdict, last_ring: Int) -> Finding {
-  best = Candidate { last_ring, chronology: 0, shared_rings: 50, correlation: 0.7, t_value: 7.0 }
-  :scored(Dating { best, runners_up: [], tries: 1, luck: 0.0, verdict })
-}
 
 // The first three beams end at the group's rings 10, 13 and 12, and any others are outside it.
 fn barn_of(finding: Finding, own: [Finding]) -> Barn {
