@@ -2,9 +2,11 @@
 import ./confidence { Verdict }
 import ./dating { Finding }
 import ./felling { Felling, Outer, felling }
+import ./lineup { Member }
+import ./together { Barn, DatedGroup }
 
 // Why a year isn't settled.
-pub type Doubt = recount | too_close | weak | weak_and_close
+pub type Doubt = recount | too_close | weak | weak_and_close | disagreement
 
 table doubt_of(verdict: Verdict) -> Doubt? {
   :clear          => none
@@ -22,6 +24,40 @@ pub fn Date.felled(self) -> Felling { felling(@last_ring, @outer) }
 pub fn date_alone(finding: Finding, outer: Outer) -> Date? {
   :scored(dating) = finding else return none
   Date { last_ring: dating.best.last_ring, outer, doubt: doubt_of(dating.verdict) }
+}
+
+// Returns a date for each beam. `outers` has every beam's outer rings.
+pub fn dates_together(barn: Barn, outers: [Outer]) -> List<Date?> {
+  require outers.size == barn.own.size
+
+  var dates = List.filled_by(outers.size, beam => date_alone(barn.own[beam], outers[beam]))
+  for dated in barn.groups {
+    for member in dated.group.lineup.members {
+      dates[member.beam] = date_in_group(dated, member, barn.own, outers[member.beam])
+    }
+  }
+
+  dates
+}
+
+fn date_in_group(dated: DatedGroup, member: Member, own: [Finding], outer: Outer) -> Date? {
+  // No group replaces a clear date. One that settles its beams' years has the same one anyway.
+  if own[member.beam].clear_year() is some(last_ring) {
+    is_disputed = dated.dissenters(own).has(member.beam)
+    return Date { last_ring, outer, doubt: if is_disputed { :disagreement } else { none } }
+  }
+
+  match dated.date_of(member, own) {
+    :settled(last_ring) => Date { last_ring, outer, doubt: none }
+    :only_if(last_ring) => Date { last_ring, outer, doubt: doubt_about(dated) }
+    :not_dated => date_alone(own[member.beam], outer)
+  }
+}
+
+// Why a group that was scored settles nothing.
+fn doubt_about(dated: DatedGroup) -> Doubt {
+  if dated.finding is :scored(dating) and doubt_of(dating.verdict) is some(doubt) { return doubt }
+  :disagreement
 }
 
 // Returns the beams' positions, with the oldest felling first and those with no date last. The sort

@@ -1,19 +1,9 @@
 import ./confidence { Verdict }
-import ./findings { recount, scored }
-import ./lineup { Lineup }
+import ./findings { barn_of, recount, scored }
 import ./packing { PackedBeams }
 import ./sample
 import ./screen { Survey }
 import ./series { Width }
-
-// The first three beams end at the group's rings 10, 13 and 12, and any others are outside it.
-fn barn_of(finding: Finding, own: [Finding]) -> Barn {
-  beams = List.filled(3, List.filled(6, 1.0))
-  var lineup = Lineup(beams, 0)
-  lineup.add(beams, 1, 13)
-  lineup.add(beams, 2, 12)
-  Barn { own, groups: [DatedGroup { group: Group { lineup, left_out: [] }, finding }] }
-}
 
 fn Barn.dates(self) -> List<MemberDate> {
   @groups.flat_map(dated => dated.group.lineup.members.map(member => dated.date_of(member, @own)))
