@@ -1,11 +1,11 @@
 // Words the findings for a historian.
-part group_report
+part group_report, list_report
 
 import printf
 import unicode
 import ./confidence { Verdict }
 import ./dating { Dating, Finding }
-import ./felling { Outer, felling }
+import ./felling { Felling, Outer, felling }
 import ./miscount { Miscount, Slip }
 import ./ranking { Candidate }
 import ./timbers { Chronology }
@@ -123,14 +123,20 @@ fn add_miscount(edit out: List<u8>, found: Miscount) {
 fn add_felling_line(edit out: List<u8>, opening: Str, last_ring: Int, outer: Outer) {
   out.extend(opening)
   years.add(edit out, last_ring)
-  match felling(last_ring, outer) {
+  out.extend(": ")
+  add_felling(edit out, felling(last_ring, outer))
+}
+
+// Writes the rest of a line.
+fn add_felling(edit out: List<u8>, felled: Felling) {
+  match felled {
     :after_growing(year) => {
-      out.extend(": felled in ")
+      out.extend("felled in ")
       years.add(edit out, year)
       out.extend(" or the winter after.\n")
     }
     :no_earlier_than(year) => {
-      out.extend(": outer rings missing, so felled in ")
+      out.extend("outer rings missing, so felled in ")
       years.add(edit out, year)
       out.extend(" at the earliest.\n")
     }

@@ -1,3 +1,4 @@
+import ./packing { PackedBeams }
 import ./plain_report
 import ./ranking { TValue }
 
@@ -147,4 +148,43 @@ test "numbers that widen their columns, and odd names, are worded as the plain v
   )
   name = each("Vale", "\u{200e}", "a \u{200f}", "\u{6a6b}\ta\u{1b}", "\u{a0}", "a\u{7f}")
   expect_plain_wording(name, 1, :bark, Dating { ..clear, runners_up: [odd] }, [name, "Upland oak"])
+}
+
+fn list_of(names: [Str], dates: [Date?]) -> Text {
+  var packed = PackedBeams()
+  for at, name in names { packed.add(name, dates[at]?.outer else :bark, []) }
+  list(packed.range(0, packed.count), dates).utf8_lossy()
+}
+
+test "a list has a line for each beam, and only a settled year stands alone" {
+  dates: List<Date?> = [
+    none,
+    Date { last_ring: 1790, outer: :bark, doubt: :disagreement },
+    Date { last_ring: 1753, outer: :bark, doubt: none },
+    Date { last_ring: 1752, outer: :bark, doubt: :recount },
+    Date { last_ring: 1741, outer: :missing(9), doubt: none },
+    Date { last_ring: 1700, outer: :missing(1), doubt: :too_close },
+    Date { last_ring: 0, outer: :bark, doubt: :weak },
+    Date { last_ring: -43, outer: :bark, doubt: :weak_and_close },
+  ]
+  expect list_of(["a\u{1b}", "b", "c", "d", "e", "f", "g", "h"], dates).lines() == [
+    "h: NO CONVINCING MATCH, and too close to call. Only if the last ring is 44 BC: felled in 44 BC or the winter after.",
+    "g: NO CONVINCING MATCH. Only if the last ring is 1 BC: felled in 1 BC or the winter after.",
+    "f: TOO CLOSE TO CALL. Only if the last ring is 1700: outer rings missing, so felled in 1701 at the earliest.",
+    "e: outer rings missing, so felled in 1750 at the earliest.",
+    "d: CHECK THE COUNT. Only if the last ring is 1752: felled in 1752 or the winter after.",
+    "c: felled in 1753 or the winter after.",
+    "b: BEAMS DISAGREE. Only if the last ring is 1790: felled in 1790 or the winter after.",
+    "a\u{fffd}: no date.",
+    "Latest felling: 1753.",
+  ]
+}
+
+test "the last line of a list is no surer than the beam that it comes from" {
+  (date, words) = each(
+    (Date { last_ring: -3, outer: :bark, doubt: none }, "4 BC"),
+    (Date { last_ring: -3, outer: :missing(4), doubt: none }, "1 at the earliest"),
+    (Date { last_ring: -3, outer: :bark, doubt: :too_close }, "not known"),
+  )
+  expect list_of(["sill"], [date]).ends_with(".\nLatest felling: {words}.\n")
 }

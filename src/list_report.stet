@@ -1,0 +1,42 @@
+// Words the short list of felling years.
+part of report
+
+import ./listing { Date, Doubt }
+
+// The whole list, as UTF-8. Each beam has its date at the same position.
+pub fn list(beams: [PackedBeam], dates: [Date?]) -> List<u8> {
+  require dates.size == beams.size
+
+  var out = List<u8>()
+  for at in listing.order(dates) { add_list_line(edit out, beams[at].name, dates[at]) }
+  out.extend("Latest felling: {latest_words(listing.latest(dates))}.\n")
+  out
+}
+
+fn add_list_line(edit out: List<u8>, name: [u8], date: Date?) {
+  add_name(edit out, name)
+  out.extend(": ")
+  known = date else return out.extend("no date.\n")
+  if known.doubt is some(doubt) {
+    out.extend(doubt_words(doubt))
+    add_felling_line(edit out, " Only if the last ring is ", known.last_ring, known.outer)
+  } else {
+    add_felling(edit out, known.felled())
+  }
+}
+
+table doubt_words(doubt: Doubt) -> Str {
+  :recount        => "CHECK THE COUNT."
+  :too_close      => "TOO CLOSE TO CALL."
+  :weak           => "NO CONVINCING MATCH."
+  :weak_and_close => "NO CONVINCING MATCH, and too close to call."
+  :disagreement   => "BEAMS DISAGREE."
+}
+
+fn latest_words(latest: Felling?) -> Text {
+  match latest {
+    some(:after_growing(year)) => years.text(year)
+    some(:no_earlier_than(year)) => "{years.text(year)} at the earliest"
+    none => "not known"
+  }
+}
