@@ -1,8 +1,12 @@
 // Decides which felling year each beam is listed by, and puts the list in order.
+import parallel
 import ./confidence { Verdict }
-import ./dating { Finding }
+import ./dating { Archive, Finding }
 import ./felling { Felling, Outer, felling }
 import ./lineup { Member }
+import ./packing { PackedBeam }
+import ./rough { team_size }
+import ./screen { Survey }
 import ./together { Barn, DatedGroup }
 
 // Why a year isn't settled.
@@ -21,9 +25,22 @@ pub data Date { last_ring: Int, outer: Outer, doubt: Doubt? }
 
 pub fn Date.felled(self) -> Felling { felling(@last_ring, @outer) }
 
-pub fn date_alone(finding: Finding, outer: Outer) -> Date? {
+fn date_alone(finding: Finding, outer: Outer) -> Date? {
   :scored(dating) = finding else return none
   Date { last_ring: dating.best.last_ring, outer, doubt: doubt_of(dating.verdict) }
+}
+
+// Dates each beam. Large batches make better teams, but there have to be enough for every core.
+pub fn dates_alone(beams: [PackedBeam], archive: Archive) -> List<Date?> {
+  size = (beams.size / 32).clamp(1, 256).round_up(team_size)
+  batches = parallel.filled_by(beams.size.ceil_div(size), number => {
+    batch = beams[number * size..].first_items(size)
+    var survey = Survey()
+    found = archive.date(batch, edit survey)
+    List.filled_by(batch.size, at => date_alone(found[at], batch[at].outer))
+  })
+
+  batches.flat_map(dates => dates)
 }
 
 // Returns a date for each beam. `outers` has every beam's outer rings.

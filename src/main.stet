@@ -4,6 +4,7 @@ import cores
 import io
 import system
 import ./dating { Archive, Finding, MinOverlap }
+import ./listing
 import ./packing { PackedBeams }
 import ./pieces { Cutter, Piece, Reading }
 import ./report { Part, Reporter }
@@ -25,6 +26,7 @@ type Files = List<cli.FileOrDash> where it.size > 0
 data DateOptions {
   min_overlap: MinOverlap = 50,  // the fewest rings that a beam has to share with a chronology
   together: Bool,  // also date groups of beams that fit one another, for up to 200 beams
+  list: Bool,  // print each beam's felling year, oldest first, in place of the report
 }
 
 data SampleOptions {
@@ -88,6 +90,7 @@ fn date(files: Files, options: DateOptions) {
   }
 
   archive = Archive(all.chronologies, all.beams.ring_counts.keys(), min_overlap)
+  if options.list { return print(list_fellings(all, archive, options)) }
   reporter = Reporter(all.chronologies, min_overlap)
   if options.together { return date_together(all, archive, reporter, min_overlap) }
   with Jobs = Turns(all.beams.count) {
@@ -106,6 +109,18 @@ fn date_together(all: Timbers, archive: Archive, reporter: Reporter, min_overlap
 
   beams = all.beams.range(0, count)
   print(reporter.groups(together.date(beams, own, all.chronologies, min_overlap), beams))
+}
+
+fn list_fellings(all: Timbers, archive: Archive, options: DateOptions) -> List<u8> {
+  beams = all.beams.range(0, all.beams.count)
+  if not options.together {
+    return report.list(beams, listing.dates_alone(beams, archive))
+  }
+
+  var survey = Survey()
+  own = archive.date(beams, edit survey)
+  barn = together.date(beams, own, all.chronologies, options.min_overlap)
+  report.list(beams, listing.dates_together(barn, beams.map(beam => beam.outer)))
 }
 
 locked port Jobs = Turns
