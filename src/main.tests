@@ -918,3 +918,272 @@ test "a list has at most 200 beams only with --together" with scenarios {
   expect listed("barn.txt", [("barn.txt", timbers)])
     == CommandResult { stdout: lines + "Latest felling: not known.\n" }
 }
+
+test "ties, and beams with no date, are listed as they were given, across files" with scenarios {
+  barn_file = """
+    beam wall plate
+    outer bark
+    241 292 352 410 254 245 224 191 222 177 250 179 193 161 222 131 258 237 235 289
+    230 247 225 229 237 279 220 164 199 128 161 179 118 141 121 109 111 157 194 137
+    127 114 97 142 119 141 83 81 138 126 76 167 154 157 83 141 120 108 109 80
+    88 116 141 155 135 125 145 228 148 82
+    beam shim
+    outer bark
+    7 7 7 7 7 7 7 7 7 7 7 7 7 7 7 7 7 7 7 7
+    7 7 7 7 7 7 7 7 7 7 7 7 7 7 7 7 7 7 7 7
+    7 7 7 7 7 7 7 7 7 7 7 7 7 7 7 7 7 7 7 7
+    beam rafter
+    outer bark
+    260 175 247 244 310 211 195 196 236 152 283 281 277 363 233 228 231 251 257 295
+    246 180 213 161 192 199 121 156 145 127 103 154 185 143 134 139 127 158 132 159
+    98 102 152 135 80 184 177 168 90 145 153 148 127 94 84 108 134 166 143 127
+    137 203 156 103
+    """
+
+  oak_file = """
+    chronology Upland oak
+    first-year 1601
+    81 84 82 87 112 71 82 84 77 89 96 170 129 109 125 86 83 106 91 78
+    81 69 113 138 199 119 101 96 111 104 121 100 73 127 98 128 101 104 70 71
+    97 113 99 103 67 88 82 74 97 90 79 84 86 89 98 90 118 150 144 105
+    88 104 97 134 116 116 93 101 79 66 90 75 79 112 147 116 96 117 130 123
+    89 86 119 84 95 129 137 97 93 93 76 92 81 106 81 81 81 94 57 101
+    95 101 132 111 114 108 124 126 140 111 83 99 79 92 90 61 78 74 68 59
+    91 111 81 74 75 72 100 80 113 62 57 97 90 61 134 127 116 60 100 98
+    94 88 64 65 92 118 120 114 108 113 165 119 75 98 91 75 68 101 85 89
+    78 116 95 88 68 66 108 81 115 116 112 108 102 128 111 76 85 132 85 93
+    """
+
+  shed_file = """
+    beam tie
+    outer bark
+    276 306 272 303 243 179 324 265 348 260 273 165 188 253 314 251 224 167 201 169
+    133 161 168 159 163 189 182 202 164 202 244 256 187 155 185 168 233 162 184 155
+    177 131 101 127 118 115 174 227 162 137 182 196 159 119 114 161 111 131 165 177
+    134 127 124 100 127 112 143 90 85 86 104 60 99 99 102
+    beam brace
+    outer bark
+    261 242 233 202 260 214 259 210 195 195 219 129 266 246 268 353 274 228 234 280
+    245 264 237 178 219 152 186 175 121 134 128 101 90 143 178 129 115 124 116 146
+    125 192 98 81 155 144 81 185 173 189 90 132 137 140 109 81 81 126 161 150
+    146 136 126 177 145 96
+    beam peg
+    outer bark
+    341 303 285 228 184 163 222 299 285 337 273 248
+    beam rafter
+    outer bark
+    319 295 274 194 262 202 195 252 231 203 219 207 218 222 222 289 372 333 236 185
+    202 198 235 242 243 163 191 164 142 174 142 126 193 271 212 169 201 228 192 123
+    119 202 148 157 177 202 134 167 155 109 121 107 135 102 99 105 133 73 132 123
+    111
+    """
+
+  files: List<(Str, [u8])> = [
+    ("barn.txt", barn_file),
+    ("oak.txt", oak_file),
+    ("shed.txt", shed_file),
+  ]
+  expect listed("barn.txt oak.txt shed.txt", files) == CommandResult {
+    stdout: """
+      tie: felled in 1702 or the winter after.
+      rafter: felled in 1702 or the winter after.
+      wall plate: felled in 1753 or the winter after.
+      rafter: felled in 1753 or the winter after.
+      brace: felled in 1753 or the winter after.
+      shim: no date.
+      peg: no date.
+      Latest felling: 1753.
+
+      """,
+  }
+}
+
+test "years BC are listed first" with scenarios {
+  timbers = """
+    beam lintel
+    outer bark
+    394 452 431 333 261 301 289 336 248 286 214 288 232 203 191 162 182 300 283 253
+    237 249 187 130 144 184 351 149 121 133 144 133 154 118 164 125 119 114 142 202
+    153 156 126 142 152 143 181 145 200 125 139 161 221 152 162 165 153 149 163 133
+    186 166 144 104 101 83 133 164 93 111
+    beam pile
+    outer bark
+    418 316 279 301 238 245 269 268 201 246 232 221 289 269 252 226 182 238 244 273
+    269 214 266 275 317 197 243 248 164 184 188 189 264 159 219 217 179 160 166 157
+    152 176 256 128 247 129 186 139 155 128 111 175 128 83 98 65 103 112 100 113
+    207 257 221 220 163 123
+    beam stake
+    outer bark
+    289 251 216 287 364 348 309 251 286 272 313 213 265 317 223 225 253 267 368 181
+    225 240 192 173 213 197 168 172 286 144 271 160 235 164 179 146 148 229 169 106
+    130 87 111 128 116 123 213 278 291 237 185 121 114 105 100 106 120 145 151 155
+    beam plank
+    outer bark
+    253 162 188 211 355 299 284 279 236 278 278 222 224 260 212 215 215 206 235 260
+    229 212 181 146 201 230 210 219 179 206 185 213 176 266 248 162 170 151 172 232
+    125 186 201 150 137 187 142 134 139 243 139 209 121 172 137 152 114 115 167 123
+    74 96 59 67 103 112 113 174 239 221 208 174
+    beam trough
+    outer bark
+    425 386 285 222 278 301 204 279 312 297 250 280 343 241 343 289 274 346 300 265
+    227 225 251 222 186 255 288 186 176 240 273 167 161 251 274 236 143 214 166 156
+    185 147 130 71 144 139 140 134 131 140 135 120 77 77 113 158 152 170 174 120
+    129 127 117 127 129 101 97 118 113 114 126 120 127 104 81 119 136 152 133 108
+    chronology Upland oak
+    first-year 140 BC
+    132 91 102 63 83 128 158 91 86 89 53 116 123 121 134 103 106 123 127 98
+    75 104 111 81 120 123 118 108 116 144 106 142 120 117 148 121 118 94 98 103
+    90 83 115 134 91 84 113 135 89 89 124 167 149 89 128 108 97 108 84 79
+    49 102 107 93 99 99 89 82 87 56 56 76 124 120 128 128 105 109 103 92
+    97 108 93 83 99 101 105 132 116 106 89 76 103 117 119 121 95 109 108 119
+    97 129 139 91 95 99 112 139 79 117 123 97 88 110 99 91 90 150 77 138
+    80 120 97 101 88 89 129 92 60 76 53 68 85 82 83 141 187 179 175 134
+    94 84 74 76 81 107 139 124 126 94 112 88 94 146 124 103 116 91 100 83
+    114 104 103 108 110 111 106 98 112 116 134 149 160 120 99 110 107 134 111 129
+    89 114 99 84 72 71 80 132 138 127 102 110 82 65 70 90 168 82 77 74
+    72 69 78 72 89 67 74 73 80 104 84 93 85 97 109 97 121 88 140 88
+    104 118 147 114 121 117 123 120 113 107 130 117 100 77 78 69 110 134 88 95
+    124 102 87 67 77 92 104 120 116 129 154 136 116 77 103 112 149 88 90 62
+    """
+
+  expect listed("-", [], input: timbers) == CommandResult {
+    stdout: """
+      trough: felled in 44 BC or the winter after.
+      plank: felled in 1 BC or the winter after.
+      pile: felled in 1 or the winter after.
+      stake: felled in 9 or the winter after.
+      lintel: felled in 100 or the winter after.
+      Latest felling: 100.
+
+      """,
+  }
+}
+
+test "--min-overlap applies to a list" with scenarios {
+  timbers = """
+    beam stud
+    outer bark
+    276 272 177 236 230 219 239 321 305 279 251 218 273 288 236 251 206 156 183 134
+    193 163 151 230 212 208 191 153 195 230 180 170 179 170 189 219 149 208 153 171
+    beam peg
+    outer bark
+    274 178 225 224 221 251 318 317 285 226 224 254 265 245 261 220 181 227 164 174
+    139 147 213 202 212 174 160 227 260
+    beam sill
+    outer bark
+    228 235 239 223 211 290 205 231 208 165 233 330 224 219 280 309 362 335 295 244
+    265 263 158 227 205 293 215 121 176 187 261 264 281 183 185 245 165 173 218 157
+    156 102 182 103 172 149 95 84 86 98 144 130 144 102 127 110 122 132 166 160
+    153 125 113 140 142 123 126 107 89 112 83 97 89 89 147 133 143 126 100 129
+    135 105 88 100
+    chronology Upland oak
+    first-year 1601
+    84 90 132 117 110 122 83 113 133 109 205 125 109 112 131 157 79 69 120 101
+    93 96 146 121 90 69 65 75 67 61 102 119 91 142 128 97 114 113 90 136
+    82 113 96 127 123 144 73 87 122 99 159 146 144 104 61 88 95 116 94 72
+    76 62 67 86 97 115 89 114 103 74 73 88 82 80 102 74 84 77 64 82
+    121 99 86 129 126 124 142 120 106 127 117 78 116 111 156 119 69 89 92 146
+    152 162 111 110 148 93 108 135 98 101 59 109 78 118 109 71 62 62 74 111
+    94 101 69 90 85 89 97 127 122 117 105 92 107 111 99 99 89 74 92 66
+    83 72 81 123 118 120 97 75 105 122 94 90 89 87 107 125 99 140 96 108
+    122 73 91 87 94 108 102 79 141 150 122 111 126 94 117 84 111 125 109 99
+    """
+
+  expect listed("--min-overlap 30 barn.txt", [("barn.txt", timbers)]) == CommandResult {
+    stdout: """
+      sill: felled in 1753 or the winter after.
+      stud: felled in 1760 or the winter after.
+      peg: no date.
+      Latest felling: 1760.
+
+      """,
+  }
+}
+
+test "the latest felling isn't known if no beam has a date" with scenarios {
+  timbers = """
+    beam peg
+    outer bark
+    209 258 275 240 376 236 243 393 297 304 345 322 275 227 363 283 233 264
+    beam sill
+    outer bark
+    225 212 282 172 245 166 336 278 354 235 241 218 198 236 186 246 304 219 201 317
+    231 212 212 150 166 164 250 187 178 206 280 198 192 294 139 141 202 276 183 88
+    134 129 121 144 161 176 146 190 254 187 140 187 159 116 124 166 133 126 128 119
+    111 88 155 156 116 146 148 134 159 188
+    chronology Upland oak
+    first-year 1601
+    65 96 118 110 142 105 117 122 128 93 154 127 135 140 94 83 107 99 92 91
+    109 100 66 84 101 94 133 82 80 130 112 118 117 124 121 86 151 112 110 130
+    """
+
+  expect listed("barn.txt", [("barn.txt", timbers)]) == CommandResult {
+    stdout: """
+      peg: no date.
+      sill: no date.
+      Latest felling: not known.
+
+      """,
+  }
+}
+
+test "with --together, a beam is listed by its group's year" with scenarios {
+  timbers = """
+    beam sill
+    outer bark
+    290 255 208 204 220 239 359 467 323 196 453 310 126 152 160 234 139 232 320 181
+    172 196 205 262 335 248 138 120 121 163 199 273 224 274 176 168 158 256 125 197
+    293 215 226 190 175 151 168 179 126 120 103 92 127 159 196 117 189 92 96 100
+    99 112 83 130 142 99 121 117 210 135 84 176 90 95 139 137 150 126 131 94
+    83 93 53 117
+    beam peg
+    outer bark
+    280 206 296 357 218 628 263 219 369 260 314 275 219 268 255 185 115 176
+    beam post
+    outer bark
+    405 268 330 273 158 234 356 296 216 344 303 262 419 279 263 418 333 236 215 181
+    210 224 240 253 227 174 287 280 240 177 456 318 179 132 122 147 129 195 224 135
+    90 79 138 137 195 170 140 142 130 179 206 214 174 204 128 136 150 129 83 113
+    109 132 107 119 132 106 89 187 174 114 81 71 91 95 113 63 136 109 123 132
+    103 121 97 178 165 115 140 124 231 136 81 121
+    beam old tie
+    outer bark
+    246 225 278 316 318 443 287 379 224 155 205 279 411 258 274 198 232 251 192 227
+    270 251 205 187 225 158 223 163 192 171 155 144 173 199 203 251 160 217 161 137
+    117 177 239 178 145 120 151 168 170 180 192 156 139 120 106 79 101 99 91 103
+    119 147 74 94 142 138 125 115 76 118
+    beam brace
+    outer bark
+    188 141 291 484 328 158 137 217 155 218 208 230 145 105 165 161 223 230 361 205
+    215 189 236 139 138 213 202 196 265 168 189 163 247 252 174 131 105 152 251 240
+    117 177 116 125 119 164 162 142 246 228 108 129 90 140 136 112 187 156 119 158
+    125 129 108 101 106 143 97 55
+    chronology Upland oak
+    first-year 1521
+    85 115 85 107 78 109 101 137 135 112 98 110 103 84 107 60 83 149 129 81
+    118 110 91 85 97 119 104 149 101 121 77 60 82 99 150 108 110 80 94 111
+    96 124 147 131 109 100 115 85 117 94 105 81 76 77 103 103 104 127 90 118
+    94 81 83 119 154 104 81 66 88 106 112 111 141 115 115 100 82 58 83 83
+    84 83 95 101 62 78 101 108 98 103 71 96 93 99 115 108 80 60 75 90
+    101 126 118 113 71 105 105 160 139 95 101 115 86 66 95 88 92 99 94 116
+    112 111 125 107 78 92 73 94 76 90 127 126 91 71 81 116 119 76 110 110
+    122 145 95 112 108 131 103 75 94 122 102 95 102 98 91 89 133 101 105 131
+    140 79 78 70 86 58 61 82 101 78 97 132 90 128 108 64 89 99 138 96
+    148 114 118 102 113 138 113 93 114 99 107 128 113 114 110 106 124 141 121 74
+    65 103 141 151 105 108 92 107 101 81 107 104 163 154 84 115 87 84 91 73
+    177 148 95 127 67 115 109 110 128 116 121 88 107 97 113 101 112 94 75 78
+    115 101 104 96 122 92 55 71 79 122 91 88 110 124 101 135 103 106 85 59
+    """
+
+  expect listed("--together barn.txt", [("barn.txt", timbers)]) == CommandResult {
+    stdout: """
+      old tie: felled in 1612 or the winter after.
+      post: felled in 1741 or the winter after.
+      brace: felled in 1752 or the winter after.
+      sill: felled in 1753 or the winter after.
+      peg: no date.
+      Latest felling: 1753.
+
+      """,
+  }
+}
