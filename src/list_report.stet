@@ -7,6 +7,15 @@ import ./listing { Date, Doubt }
 pub fn list(beams: [PackedBeam], dates: [Date?]) -> List<u8> {
   require dates.size == beams.size
 
+  // The lines follow the order that was worked out, each with its beam's own name and date.
+  claim add_list_line.calls.size == beams.size
+  claim before add_list_line(_, name, date) {
+    listing.order(dates).get(add_list_line.calls.size) is some(at)
+      and at < beams.size
+      and name == beams[at].name
+      and date == dates[at]
+  }
+
   var out = List<u8>()
   for at in listing.order(dates) { add_list_line(edit out, beams[at].name, dates[at]) }
   out.extend("Latest felling: {latest_words(listing.latest(dates))}.\n")

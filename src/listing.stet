@@ -26,6 +26,13 @@ pub data Date { last_ring: Int, outer: Outer, doubt: Doubt? }
 pub fn Date.felled(self) -> Felling { felling(@last_ring, @outer) }
 
 fn date_alone(finding: Finding, outer: Outer) -> Date? {
+  claim (result is none) == (finding is not :scored(_))
+  claim if finding is :scored(dating) and result is some(date) {
+    date.last_ring == dating.best.last_ring
+      and date.outer == outer
+      and (date.doubt is none) == (dating.verdict is :clear)
+  }
+
   :scored(dating) = finding else return none
   Date { last_ring: dating.best.last_ring, outer, doubt: doubt_of(dating.verdict) }
 }
@@ -46,6 +53,18 @@ pub fn dates_alone(beams: [PackedBeam], archive: Archive) -> List<Date?> {
 // Returns a date for each beam. `outers` has every beam's outer rings.
 pub fn dates_together(barn: Barn, outers: [Outer]) -> List<Date?> {
   require outers.size == barn.own.size
+  claim result.size == outers.size
+
+  // The list settles no year that the report doesn't, and no group replaces a beam's own clear one.
+  claim every beam, date in result {
+    if date is some(known) {
+      known.outer == outers[beam] and if known.doubt is none { barn.settles(beam, known.last_ring) }
+    }
+  }
+
+  claim every beam, own in barn.own {
+    if own.clear_year() is some(year) { result[beam] is some(known) and known.last_ring == year }
+  }
 
   var dates = List.filled_by(outers.size, beam => date_alone(barn.own[beam], outers[beam]))
   for dated in barn.groups {
@@ -77,9 +96,29 @@ fn doubt_about(dated: DatedGroup) -> Doubt {
   :disagreement
 }
 
-// Returns the beams' positions, with the oldest felling first and those with no date last. The sort
-// is stable, so ties stay as they were given.
+spec fn Date.felling_year(self) -> Int {
+  if @outer is :missing(lost) { @last_ring + lost } else { @last_ring }
+}
+
+// The oldest felling is first, and beams with no date are last. Ties stay as they were given.
+spec fn goes_before(dates: [Date?], first: Int, second: Int) -> Bool {
+  match (dates.get(first), dates.get(second)) {
+    (some(some(one)), some(some(other))) => one.felling_year() < other.felling_year()
+      or (one.felling_year() == other.felling_year() and first < second)
+    (some(some(_)), some(none)) => true
+    (some(none), some(none)) => first < second
+    else => false
+  }
+}
+
+// Returns the beams' positions, in the order of their lines.
 pub fn order(dates: [Date?]) -> List<Size> {
+  claim result.size == dates.size
+  claim every beam in 0..dates.size { result.count(each => each == beam) == 1 }
+  claim every later in 0..result.size {
+    every earlier in 0..later { goes_before(dates, result[earlier], result[later]) }
+  }
+
   List.filled_by(dates.size, at => Size(at)).sorted_by(beam => sort_key(dates[beam]))
 }
 
@@ -90,6 +129,25 @@ fn sort_key(date: Date?) -> (Bool, Int) {
 // The latest felling that's settled. Within a year, a beam with missing rings counts as the later,
 // since it may be.
 pub fn latest(dates: [Date?]) -> Felling? {
+  claim if result is some(felled) {
+    any date in dates {
+      date is some(known) and known.doubt is none and known.felled() == felled
+    }
+  }
+
+  claim every date in dates {
+    if date is some(known) and known.doubt is none {
+      result is some(felled) and known.felling_year() <= felled.year()
+    }
+  }
+
+  // It's never given as exact when it's the earliest year of a beam with missing rings.
+  claim every date in dates {
+    if date is some(known) and known.doubt is none and result is some(:after_growing(year)) {
+      known.outer is :bark or known.felling_year() < year
+    }
+  }
+
   dates
     .filter_map(date => if date is some(known) and known.doubt is none {
       known.felled()

@@ -18,7 +18,7 @@ pub data Barn {
 }
 
 // Whether a beam's own finding, or any group, settles this as the year of its last ring.
-spec fn Barn.settles(self, beam: Int, year: Int) -> Bool {
+pub spec fn Barn.settles(self, beam: Int, year: Int) -> Bool {
   is_clear_in(@own, beam, year) or any dated in @groups {
     any member in dated.group.lineup.members {
       member.beam == beam and dated.settles(member, @own, year)
