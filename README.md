@@ -23,7 +23,8 @@ The report on each beam looks like this:
 
 `date` takes any number of files, or `-` for standard input. A beam has to share 50 rings with a
 chronology, unless `--min-overlap N` gives another number. `--together` also dates a barn's beams in
-groups, as described below. For a sample of full size, add `--beams 100 --chronologies 20 --years 2000`.
+groups, and `--list` prints only the felling years, as described below.
+For a sample of full size, add `--beams 100 --chronologies 20 --years 2000`.
 The exit code is 0 for a report, whatever it finds, 1 for a mistake in the input or too many beams for
 `--together`, 2 for a wrong option or an unreadable file, and 3 for lost output.
 
@@ -196,6 +197,30 @@ how often that happens to the one miscounted beam in a barn of 8:
 - Nor does a slip show between beams that all have it, as when a ring is missing throughout a barn. If
   all 8 have it, over 10 rings from their ends, 5% or 6% of them get a wrong clear date.
 
+## Listing the felling years
+
+`date --list` prints a line for each beam in place of the report, with the oldest felling first:
+
+    post: felled in 1741 or the winter after.
+    plate: outer rings missing, so felled in 1750 at the earliest.
+    sill: felled in 1753 or the winter after.
+    tie beam: TOO CLOSE TO CALL. Only if the last ring is 1779: felled in 1779 or the winter after.
+    peg: no date.
+    Latest felling: 1753.
+
+- **A year that isn't settled** follows its verdict and "Only if the last ring is". It may be far out,
+  so read that beam's full report before you use it.
+- A beam with missing rings is placed by its earliest felling year. One that's NOT DATED has `no date.`
+  and comes last. Ties keep the order in which they were given.
+- **Latest felling** is the latest of the settled years, or `not known` if there are none. If that year
+  is an earliest one, it says so, as in `1750 at the earliest`. Any beam with missing rings, or with
+  no settled year, may really have been felled later.
+- With `--together` as well, a beam in a group takes its year and verdict from the group, unless it's a
+  clear match on its own. Then it keeps its own year, which is marked BEAMS DISAGREE if it makes its
+  group disagree. The groups aren't printed, and nor is "Left out".
+
+A list takes about as long as the report. The limit of 200 beams applies only with `--together`.
+
 ## What's proved, and what's tested
 
 Each proof covers one stage, for the calls that return. No proof runs from a file to its report.
@@ -223,6 +248,17 @@ Each proof covers one stage, for the calls that return. No proof runs from a fil
   with a plain version.
 - Only tested: a group's heading, the last line's count, and how seldom an unrelated beam gets a date
   from a group.
+
+**The list**
+- Proved: given the beams' dates, each beam gets just one line, with its own name and date. They go by
+  felling year, with no date last, and ties as they were given.
+- Proved: a beam's date alone is its best year, and is settled just when it's a clear match. With
+  groups, a year is settled only if the beam's own match or a clear group settles it, and a beam's own
+  clear year is never replaced.
+- Proved: the latest felling is that of a settled beam, no settled year is later, and it's an earliest
+  year if a settled beam with missing rings has that year.
+- Only tested: dating the beams in batches, that a grouped beam gets its group's year and verdict, and
+  the wording, including "Only if". The whole list is compared with one that's copied out of the report.
 
 **Years**
 - Proved: a beam that ended in a listed year would share just the listed number of rings with that
