@@ -1,0 +1,109 @@
+# Reviews
+
+## 2027-01-06, of f79cc7f
+
+Two bugs were found. Below, `tmp/main` is what `stet build` writes.
+
+### Bug 1: one beam's miscount gives a correctly counted beam a wrong clear date
+
+`old` is counted right. Its last ring is 1590, and it has lost at least one more. `long` has one ring
+overlooked, that of 1610. The chronology begins in 1601.
+
+```sh
+python3 - > tmp/bridge.txt <<'END'
+import math, random
+random.seed(1)
+wood = {year: 100 * math.exp(random.gauss(0, 0.2)) for year in range(1500, 1801)}
+def beam(name, outer, years):
+    print(f"beam {name}\nouter {outer}\n", *(round(wood[y] * math.exp(random.gauss(0, 0.1))) for y in years))
+beam("old", "missing 1", range(1521, 1591))
+beam("long", "bark", (y for y in range(1521, 1751) if y != 1610))
+print("chronology c\nfirst-year 1601\n", *(round(wood[y]) for y in range(1601, 1801)))
+END
+tmp/main date --together tmp/bridge.txt
+```
+
+**Right answer:** `old` was felled in 1591 at the earliest, or has no settled year. README.md says of a
+barn with one miscounted beam, "The barn's other beams keep their right dates", and rule 5 says that an
+earliest year is never too late. NOTES.md excuses the miscounts that README.md names, but this isn't
+one: it says that a slip among the oldest rings "usually leaves the date clear and right".
+
+**What it did,** with no warning, and with the same settled year under `--list`:
+
+    Group 1 (2 beams, 229 rings): CLEAR MATCH.
+      old, rings 1 to 70. Last ring 1591: outer rings missing, so felled in 1592 at the earliest.
+      long, rings 1 to 229. Last ring 1750: felled in 1750 or the winter after.
+
+Without the slip, it gives 1591. Recounting `old`, or anyone's youngest 20 rings, would show nothing.
+
+**How often.** These barns are of test/barns.py's wood, but have two building phases. Three beams of 60
+to 120 rings end near 1600, four near 1700, and one runs from 1521 to 1700. Of 1,000 barns, this many
+gave one of the seven short, sound beams a wrong settled year under `--together`:
+
+| The chronology covers | No slip | A random ring of the long beam overlooked |
+|-|-:|-:|
+| 1201 to 1800 | 2 | 11 |
+| 1591 to 1800 | 4 | 102 |
+| 1201 to 1620 | 5 | 62 |
+
+In barns of one phase, which are all that README.md measured, it was 1 in 1,000.
+
+### Bug 2: a long, clean copy of calm wood loses its date under a smooth growth trend
+
+Each beam is 100 rings copied from the chronology, with no noise or rounding. Its trend is that of a
+tree that adds the same area of wood each year, from the pith on. Years differ by about 2%, as in
+README.md's "very calm wood".
+
+```sh
+python3 - > tmp/copies.txt <<'END'
+import math, random
+random.seed(1)
+years = [100 * math.exp(random.gauss(0, 0.02)) for _ in range(2000)]
+print("chronology calm\nfirst-year 1\n", *years)
+for end in range(1100, 2001, 100):
+    copy = years[end - 100 : end]
+    print(f"beam true-{end}\nouter bark\n", *(w * ((age + 1) ** 0.5 - age**0.5) for age, w in enumerate(copy)))
+END
+tmp/main date tmp/copies.txt
+```
+
+**Right answer:** ten clear matches, each in the year of its name. Rule 2 says so "whatever its growth
+trend", and README.md knows of only one exception, a recount for 1 copy in 100.
+
+**What it did:** four of the ten are NO CONVINCING MATCH. The copy that ends in 1100 has a correlation
+of 0.344 with its own source. Against twenty such chronologies, of 500 copies:
+
+| Years differ by | Rings | Not clear with the true date | Best year is wrong |
+|-:|-:|-:|-:|
+| 2% | 100 | 349 | 124, and one of those is a CLEAR MATCH |
+| 2% | 150 | 19 | 2 |
+| 3% | 100 | 37 | 3 |
+| 5% | 50 | 288 | 49 |
+
+None failed at 5% with 100 rings, at 10%, or with `sample`'s gentler trend. So it takes calm wood.
+
+### Known gaps that could hurt, for the owner to decide
+
+1. **Should the list pass on "Left out"?** A beam whose count differs from its group's keeps its own
+   clear date. `--list --together` then prints that year bare, and drops the warning that the report
+   has. With one ring overlooked 6 to 20 from the bark, in a barn of 8, that was a wrong year 78 times
+   in 1,500.
+2. **Should a year in the future be settled?** `sample --beams 100000 --chronologies 20 --years 2000`
+   ends in 2020, but its list ends `Latest felling: 2113.` One false clear match is enough to set that line.
+3. **Should a file mark where a series ends?** With `sample`'s beam-1 last in the file, cutting off 30
+   bytes turns a clear 1995 into a clear 1987, still "felled in". One stray number after its widths
+   gives a clear 1996. Neither can be noticed today, and README.md doesn't warn of a file cut short.
+4. **Should README.md warn against a low `--min-overlap`?** At 7, the full-size sample has 42 clear
+   dates, against 65 at the usual 50. Unrelated wood was no likelier to be dated.
+
+### What else was tried, with nothing found
+
+- About 98,000 beams against an independent version that tries one year at a time: flat, periodic,
+  spiky, coarse and zero-filled series, overhangs, BC years, and overlaps from 7 to 100. The listed
+  years, t-values and tries all agreed. With `--together` and `--list`, none panicked, and the list
+  settled as many beams as the report counted.
+- Unrelated beams in ten climates. Under 1 in 100 was called clear, except for wood that's pollarded
+  every 5 to 25 years, at up to 2 in 100, which is within README.md's worst case.
+- Odd numbers, names, line endings and encodings, the limits of years and lost rings, a file given
+  twice, links, pipes, a folder, a full disk, and the report as input.
+- 100,000 beams (1 s), and 200 beams together against 1,000 chronologies of 20,000 years (3 s).
