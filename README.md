@@ -223,83 +223,84 @@ A list takes about as long as the report. The limit of 200 beams applies only wi
 
 ## What's proved, and what's tested
 
-Each proof covers one stage, for the calls that return. No proof runs from a file to its report.
+Each proof covers one stage, and says that any answer it gives is right. The code that connects the
+stages is only tested, and so is the wording of what's printed. **No proof says that a clear date is the
+true one.** Below, a *settled* year is one that's printed with no "If" or "Only if".
 
 **Verdicts**
-- Proved: each scored beam's verdict follows the table above, given its listed t-values, its chance
-  of luck and the check below. So a clear date leads every listed runner-up by 1 and by a fifth.
-- Proved: given the rings and years that the best row compares, no stretch of a clear match gains 1 or
-  more from a move. A recount names the best move, with ties going to the shorter stretch and then the
-  move later, and that move gains at least 1.
-- Only tested: picking out those rings and years, and the formula that turns their sums into a t-value.
-  The whole check is compared with a plain version.
-- Proved: given the last ring's true year, and a true minimum for the lost rings, the earliest felling
-  year is after the last ring and never after the real felling.
-- Only tested: the chance of luck, how seldom unrelated wood is called clear, and the report's wording,
-  including a recount's two years, and that neither is given as settled.
+- Proved: a scored beam's verdict follows the table in "How a year is judged", from its t-values, its
+  chance of luck and the check of its count. So a clear match's t-value leads every listed runner-up's
+  by at least 1, and by a fifth of itself.
+- Proved: a beam is never a clear match if moving a stretch by a year raises its t-value by 1 or more.
+  A recount names the move that raises it most, which is by at least 1.
+- Only tested: that this check is given the right rings and years, and the formula for a t-value. The
+  whole check is compared with a plain version.
+- Proved: if the last ring's year is right, and at least as many rings are lost as you said, the earliest
+  felling year is after the last ring and never after the real felling.
+- Only tested: the chance of luck, how seldom unrelated wood is called clear, a recount's two years, and
+  that neither of those is given as settled.
 
 **Groups**
-- Proved: no beam is in two groups, or twice in one. Given the beams' own findings, none gets two
-  different settled years for its last ring, and none that was sent for a recount gets one.
-- Proved: a beam's line in a group begins "Last ring" just when the mean is a clear match and none of the
-  group's beams has another clear date. Its years go by the best row, the beam's place in the group and
-  its own outer rings.
+- Proved: no beam is in two groups, or twice in one. None gets two different settled years for its last
+  ring, and none that was sent for a recount gets one.
+- Proved: a group settles its beams' years just when it's a clear match and none of them has another
+  clear date. Each year follows from the group's best year, the beam's place in the group and its own
+  outer rings. So one beam's miscount can still put another's year out: see bug 1 in REVIEWS.md.
 - Only tested: which beams are grouped, their places, the mean and who's left out. Those are compared
   with a plain version.
-- Only tested: a group's heading, the last line's count, and how seldom an unrelated beam gets a date
-  from a group.
+- Only tested: that a group's year and verdict are those of its mean, its heading, the last line's count,
+  and how seldom an unrelated beam gets a date from a group.
 
 **The list**
-- Proved: given the beams' dates, each beam gets just one line, with its own name and date. They go by
-  felling year, with no date last, and ties as they were given.
+- Proved: each beam gets just one line, with its own name. The lines go by felling year, with ties as
+  they were given, and beams with no date last.
 - Proved: a beam's date alone is its best year, and is settled just when it's a clear match. With
   groups, a year is settled only if the beam's own match or a clear group settles it, and a beam's own
   clear year is never replaced.
-- Proved: the latest felling is that of a settled beam, no settled year is later, and it's an earliest
-  year if a settled beam with missing rings has that year.
-- Only tested: dating the beams in batches, that a grouped beam gets its group's year and verdict, and
-  the wording, including "Only if". The whole list is compared with one that's copied out of the report.
+- Proved: the latest felling is the latest of the settled years. It's only an earliest year if a settled
+  beam with missing rings has that year.
+- Only tested: that each beam is paired with its own date, that a grouped beam gets its group's year and
+  verdict, and that a beam which makes its group disagree isn't settled. The whole list is compared with
+  one that's copied out of the report.
 
 **Years**
-- Proved: a beam that ended in a listed year would share just the listed number of rings with that
-  chronology, and that's enough of them. The number of tries is the number of such years in all the
-  chronologies.
-- Proved: a piece that's cut from a series is detrended just as it was in the whole, and the formula
-  gives a correlation of 1, within rounding, from a copy's sums, unless it's flat.
+- Proved: each row's overlap is right for its year and chronology, and is at least `--min-overlap`. The
+  number of tries is the number of positions with that much overlap, in all the chronologies.
+- Proved: a piece that's cut from a series is detrended just as it was in the whole. The formula for a
+  correlation gives 1, within rounding, for an exact copy that isn't flat.
 - Only tested: a listed score is the right one for its beam and year. Full scores agree with a plain
   version that tries one year at a time, to 1e-12 in the correlation, and the built program is also
   compared with a version in Python.
 - Only tested: a beam that can be scored is scored, and a clean copy of 50 rings or more gets its true
-  date back, with or without a smooth growth trend, droughts or absent rings.
+  date back, with or without a gentle growth trend, droughts or absent rings. In calm wood, a steep
+  trend can lose it that date: see bug 2 in REVIEWS.md.
 
-**That no position is hidden**
-- Proved: the 8-bit sums never overflow, and are exactly the sums of products of the rounded series.
-- Proved: the rough scores have a place for every position with enough overlap, and the slower way
+**That no good year is missed**
+- Only tested: the report lists exactly what scoring every position in full would, and the order of
+  equal scores. The parts below are proved.
+- Proved: the sums behind the rough scores are exact for the rounded values, and never overflow.
+- Proved: every position with enough overlap has a place among the rough scores, and the slower way
   visits each one once.
-- Proved: if the limits that are worked out from a position's rough scores aren't below its full
-  score, the search doesn't pass it over for a worse one, though it may hand the beam to the slower way.
-- Proved: the list of best years is in order, has each year once, and never drops a better year that
-  it was offered for a worse one.
-- Only tested: those limits really are high enough. They're tried at every position of awkward series,
-  and each allowance for rounding is compared with its definition.
-- Only tested: that these stages together list exactly what scoring every position in full does, and
-  the order of equal scores.
+- Proved: the rough search never passes a position over for a worse one, so long as it has allowed enough
+  for rounding. That it has is only tested, at every position of awkward series.
+- Proved: the best years are in order, each is listed once, and none that the search finds is dropped for
+  a worse one.
 
 **Reading**
-- Proved: cutting a file into pieces loses no byte and splits no line. Joining what they held keeps
-  every beam and chronology in order, and fails if any piece had a mistake. A piece's line numbers are
-  moved on by the lines before it.
-- Proved: reading 64 bytes at a time takes only whole lines of digits and spaces, and gives each
-  number in them once, in order, with its value.
-- Proved: packed beams come back in order, with their names, outer rings and exact widths.
-- Only tested: headings, decimals, finding the mistakes, and the code that connects these stages.
-  Reading is compared with a plain version.
+- Proved: a file is read in pieces with no byte lost and no line split. Their beams and chronologies are
+  joined in order. A mistake that's found in any piece stops the run, and its line number allows for the
+  pieces before it.
+- Proved: the fast reader, for lines of short whole numbers, gives each number once, in order, with its
+  value. It takes no line that has anything else in it.
+- Proved: beams that have been read keep their order, names, outer rings and exact widths.
+- Only tested: headings, decimals, other lines of widths, and finding the mistakes. Reading is compared
+  with a plain version.
 
-**Printing**
-- Proved: beams are dealt out in batches with no gap or overlap. Each beam of a batch is reported once,
-  in order, with its own name, outer rings and finding. A batch is released for printing only in its turn.
-- Checked at run time: each printed batch was the next, and none is missing before the last line.
-- Only tested: the loop that prints the batches, that the report is the same on any number of cores,
-  and the speed.
+**Printing the report**
+- Proved: the beams are shared among the cores in batches, with none missed or repeated. Each beam of a
+  batch is reported once, in order, with its own name, outer rings and result. No batch is handed over
+  for printing before its turn.
+- Checked on every run that prints in batches: each was the next, and none is missing before the last line.
+- Only tested: the printing itself, that the report is the same on any number of cores, and the speed.
 
 Indexes and arithmetic that aren't proved safe are checked at run time.
