@@ -95,6 +95,15 @@ None failed at 5% with 100 rings, at 10%, or with `sample`'s gentler trend. So i
    gives a clear 1996. Neither can be noticed today, and README.md doesn't warn of a file cut short.
 4. **Should README.md warn against a low `--min-overlap`?** At 7, the full-size sample has 42 clear
    dates, against 65 at the usual 50. Unrelated wood was no likelier to be dated.
+5. **Should the count be checked against the other chronologies too?** README.md says that a slip past
+   the chronology's end can't be seen. That holds even when another chronology covers it. Of 500 beams of
+   1551 to 1700, each with a ring overlooked 25 to 40 from the bark, a regional chronology to 1800 gave
+   37 a wrong clear date and sent 203 for a recount. Adding a closer, local one that ends in 1660 made
+   that 494 wrong clear dates and 5 recounts.
+6. **Should a clear match warn that its youngest rings are barely checked?** With one of the youngest 5
+   overlooked, 446 of 500 beams got a settled year that's a year early. Only README.md warns of it.
+7. **Should "Latest felling" allow for missing rings?** With one beam felled in 1700, and another in
+   "1691 at the earliest", it's a bare `1700.`, though the second may be later. This is NOTES.md's question 3.
 
 ### What else was tried, with nothing found
 
@@ -102,6 +111,8 @@ None failed at 5% with 100 rings, at 10%, or with `sample`'s gentler trend. So i
   spiky, coarse and zero-filled series, overhangs, BC years, and overlaps from 7 to 100. The listed
   years, t-values and tries all agreed. With `--together` and `--list`, none panicked, and the list
   settled as many beams as the report counted.
+- The lists of 600 barns from around 1 BC, with ties, lost rings and miscounts, with and without groups.
+  Each had every beam once and in order, and the right last line. The 23 given cases match exactly.
 - Unrelated beams in ten climates. Under 1 in 100 was called clear, except for wood that's pollarded
   every 5 to 25 years, at up to 2 in 100, which is within README.md's worst case.
 - Odd numbers, names, line endings and encodings, the limits of years and lost rings, a file given
