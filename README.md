@@ -223,16 +223,17 @@ A list takes about as long as the report. The limit of 200 beams applies only wi
 
 ## What's proved, and what's tested
 
-Each proof covers one stage, and says that any answer it gives is right. The code that connects the
-stages is only tested, and so is the wording of what's printed. **No proof says that a clear date is the
-true one.** Below, a *settled* year is one that's printed with no "If" or "Only if".
+Each proof covers one stage of the program, and holds whenever that stage gives an answer. The code that
+connects the stages is only tested, and so is the wording of what's printed. **No proof says that a clear
+date is the true one.** Below, a *settled* year is one that's printed with no "If" or "Only if".
 
 **Verdicts**
 - Proved: a scored beam's verdict follows the table in "How a year is judged", from its t-values, its
   chance of luck and the check of its count. So a clear match's t-value leads every listed runner-up's
   by at least 1, and by a fifth of itself.
 - Proved: a beam is never a clear match if moving a stretch by a year raises its t-value by 1 or more.
-  A recount names the move that raises it most, which is by at least 1.
+  A recount names the move that raises it most, which is by at least 1. This covers only the chronology
+  that matches best, so a slip past its end is missed even if another chronology would show it.
 - Only tested: that this check is given the right rings and years, and the formula for a t-value. The
   whole check is compared with a plain version.
 - Proved: if the last ring's year is right, and at least as many rings are lost as you said, the earliest
