@@ -118,3 +118,125 @@ None failed at 5% with 100 rings, at 10%, or with `sample`'s gentler trend. So i
 - Odd numbers, names, line endings and encodings, the limits of years and lost rings, a file given
   twice, links, pipes, a folder, a full disk, and the report as input.
 - 100,000 beams (1 s), and 200 beams together against 1,000 chronologies of 20,000 years (3 s).
+
+## 2027-01-06, a second review, of 5793b68
+
+The code is as it was, so bugs 1 and 2 stand. Two more were found, and the numbers carry on from above.
+Both take wood with *setbacks*, as from insects or pollarding: here, four years at 0.4 of the usual
+width. Its other years differ by about 12%. Each series has its own weather and its own setbacks.
+
+### Bug 3: unrelated wood with setbacks often gets a clear date
+
+None of these beams belongs to any of the chronologies.
+
+```sh
+python3 - > tmp/strangers.txt <<'END'
+import math, random
+random.seed(1)
+def wood(years):
+    growth = []
+    while len(growth) < years + 100:
+        growth += [0.4] * 4 + [1] * random.randint(6, 26)
+    return [round(200 * g * math.exp(random.gauss(0, 0.12))) for g in growth[100 : 100 + years]]
+for n in range(20):
+    print(f"chronology c{n}\nfirst-year 1\n", *wood(2000))
+for n in range(1000):
+    print(f"beam stranger-{n}\nouter bark\n", *wood(random.randint(50, 180)))
+END
+tmp/main date tmp/strangers.txt
+```
+
+**Right answer:** hardly any clear dates (rule 4). A clear match's chance of luck is at most 1%, and
+README.md's worst case is about 3 in 100.
+
+**What it did:** `Clearly dated: 75 of 1,000 beams.` For 33 of those, the chance of luck is given as
+"under 0.01%". With `[1] * 4` in place of the setbacks, none is dated.
+
+**How often.** Of 5,000 such beams, this share was called clear:
+
+| Setbacks begin every | One chronology of 100 years | One of 200 | Three of 600 | Twenty of 2,000 |
+|-|-:|-:|-:|-:|
+| (none) | 0.4% | 0.3% | 0.3% | 0.2% |
+| 8 to 10 years | 0.1% | 0.1% | 0.1% | under 0.1% |
+| 18 to 20 years | 12% | 2% | 0.1% | under 0.1% |
+| 24 to 26 years | 15% | 4% | 0.2% | under 0.1% |
+| 30 to 40 years | 7% | 8% | 8% | 4% |
+| 10 to 30 years | 6% | 6% | 9% | 7% |
+
+In wood like the last row's, it fell to between 1% and 4% when the setbacks were to 0.6, when they wore
+off gradually, or when the other years differed by 20% to 28%. So it takes sharp setbacks.
+
+### Bug 4: a group gives a clear date to an unrelated beam that rightly has none alone
+
+`sill` and `post` come from the chronology, and `stranger` doesn't. Setbacks begin every 24 to 26
+years, as in one of test/climates.py's own climates.
+
+```sh
+python3 - > tmp/barn.txt <<'END'
+import math, random
+random.seed(1)
+def wood(years):
+    growth = []
+    while len(growth) < years + 25:
+        growth += [0.4] * 4 + [1] * random.randint(20, 22)
+    return [round(200 * g * math.exp(random.gauss(0, 0.12))) for g in growth[random.randrange(25) :][:years]]
+region = wood(600)
+print("chronology c\nfirst-year 1201\n", *region)
+for name, start, end in [("sill", 400, 500), ("post", 410, 490)]:
+    print(f"beam {name}\nouter bark\n", *(round(w * math.exp(random.gauss(0, 0.1))) for w in region[start:end]))
+print("beam stranger\nouter bark\n", *wood(90))
+END
+tmp/main date --together tmp/barn.txt
+```
+
+**Right answer:** no settled year for `stranger`, in all but a rare barn (rule 11). README.md's worst
+case, "with sharp cycles of 12 to 20 years", is 1 or 2 in 100.
+
+**What it did:** alone, `stranger` is NO CONVINCING MATCH, and its chance of luck is "high". Then it
+gets this year, which is settled under `--list` too:
+
+    Group 1 (3 beams, 108 rings): CLEAR MATCH.
+      sill, rings 9 to 108. Last ring 1700: felled in 1700 or the winter after.
+      post, rings 19 to 98. Last ring 1690: felled in 1690 or the winter after.
+      stranger, rings 1 to 90. Last ring 1682: felled in 1682 or the winter after.
+
+**How often.** A group dates `stranger` for 16 of the seeds from 1 to 200. In 2,000 barns, each with one
+stranger and beams of 60 to 120 rings, this share of the strangers had a settled year only with `--together`:
+
+| Setbacks begin every | Beside 2 sound beams | Beside 7 |
+|-|-:|-:|
+| (none), or 8 to 10 years | 0% | under 0.1% |
+| 18 to 20 years | 7% | 6% |
+| 24 to 26 years | 9% | 7% |
+| 10 to 30, or 30 to 40 years | 2% | 1% |
+
+### More known gaps that could hurt, for the owner to decide
+
+8. **Should the count be checked for a slip of several rings at one place?** It only tries a move of
+   one year. Of 2,000 beams with a slip 21 to 60 rings from the bark, one overlooked ring gave under 1% a
+   wrong clear date, as README.md says. Two in a row gave 5%, and three gave 29%. A line of ten widths
+   that was left out, or typed twice, gave 23%. README.md warns of nothing beyond two slips.
+9. **Should a match be clear when two chronologies give different clear dates?** Of 500 beams, a
+   regional chronology gave 453 their true date. After adding a closer, local one, with `first-year 1210`
+   mistyped for `1201`, 452 of those were a CLEAR MATCH nine years late. The only sign is a runner-up with
+   a high t-value, such as 9.12.
+10. **Should an exact copy be too close to call against a near copy?** NOTES.md says so, but rule 2 and
+    README.md promise a clear match. With two years at 0.2 of the usual width every 8 or 9, and other
+    years that differ by 5%, 484 of 500 exact copies of 100 rings were TOO CLOSE TO CALL against twenty
+    chronologies. At 12%, none was. The best year was always the true one.
+11. **Should a last width of 999 be questioned?** Tucson files, a common format for ring widths, end a
+    series with it. Pasted in with the widths, it gave 400 of 500 beams a clear date that's a year late.
+    This is a likely way to meet gap 3.
+
+### What else was tried, with nothing found
+
+- Strangers in barns of wood with no setbacks, at overlaps of 7, 20, 30 and 50: single ones, eight from
+  one other wood, two radii of each, and beams typed in backward. At most 6 in 1,000 gained a date from
+  a group.
+- 3,000 beams alone and 100 together, on 1, 2, 3 and 16 cores, and under valgrind, which hides AVX-512.
+  The reports were identical.
+- 300 mistakes at random lines of a large file, piped in uneven pieces, with LF or CR LF. Each stopped
+  the run and named its line.
+- 200 beams in a chain of 12,000 years, one beam 200 times, 10,000 short chronologies, and a beam of
+  100,000 rings. Each took under 3 s and 400 MB.
+- Standard input given twice, a repeated option, and the limits of `--min-overlap`.
