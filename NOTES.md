@@ -18,7 +18,8 @@
    7, the recount wins.
 3. When the top years are too close to call, the report says so, and gives no felling year as settled.
    A beam and its group are each judged by their own top years.
-4. A beam that belongs to none of my chronologies is hardly ever given a clear date.
+4. A beam that belongs to none of my chronologies hardly ever gets a settled year, alone or from a
+   group. In wood with setbacks, that's about 2 in 100 at most.
 5. A beam that has lost its outer rings gets only an earliest felling year, and that is never later
    than the tree could have been cut.
 6. A mistake in my file is pointed out by its line. It's never skipped, since one lost ring would
@@ -35,6 +36,8 @@
 - A wrong date costs more than a missing one. So a few extreme years aren't enough for a clear date,
   even for a copy whose other widths are nearly all equal, and a shared cycle counts against a match,
   even though that costs sound beams their dates.
+- The check for setbacks may cost ordinary wood about 2 clear dates in 100 at most. A beam that fails it
+  is still free to join a group.
 - Extreme years keep their full weight in the scores. So an absent ring that the chronology doesn't
   show can cost a sound beam its clear date, above all in calm wood.
 - Nothing is added for sapwood, which the user's own count of lost rings covers. The earliest felling

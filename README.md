@@ -63,10 +63,10 @@ the average chronology, and where the rough scores rule out too few.
 
 | The report says | When |
 |-|-|
-| CLEAR MATCH | The best t-value leads the next year's by at least 1 and by a fifth of itself, the chance of luck is at most 1%, and no miscount shows. |
-| CHECK THE COUNT | It would be a clear match, but moving its youngest rings by a year raises its t-value by 1 or more. |
+| CLEAR MATCH | The best t-value leads the next year's by at least 1 and by a fifth of itself, the chance of luck is at most 1%, no miscount shows, and it passes the check for setbacks. |
+| CHECK THE COUNT | Its lead and its chance of luck are those of a clear match, but moving its youngest rings by a year raises its t-value by 1 or more. |
 | TOO CLOSE TO CALL | The chance of luck is at most 1%, but the lead is smaller. |
-| NO CONVINCING MATCH | The chance of luck is higher. If the lead is small too, the report says so. |
+| NO CONVINCING MATCH | The chance of luck is higher, as it is when setbacks could explain the match. If the lead is small too, the report says so. |
 | NOT DATED | The beam or all the chronologies are too short, or the beam has no pattern. |
 
 The chance of luck is an estimate that allows for the number of positions tried. One absent ring that
@@ -81,9 +81,45 @@ caution also costs wood with no cycle: the owner measured 5 to 8 clear dates in 
 chronology of 100 to 300 years.
 
 In twenty made-up climates, most with droughts, cycles, absent rings or coarse measurements, under 1
-unrelated beam in 100 was called clear. The worst that was found is about 3 in 100, where sharp
-outbreaks come in a loose cycle, such as every 7 to 11 years. The program hasn't been tried on real
-wood.
+unrelated beam in 100 was called clear. The worst that was found is about 3 in 100, with faint setbacks
+as below, or where sharp outbreaks come in a loose cycle, such as every 7 to 11 years. The program
+hasn't been tried on real wood.
+
+## Setbacks
+
+Pollarding narrows several rings in a row, and unrelated wood can line up a few such setbacks. So **a
+clear match has to beat luck between its sudden jumps too.** That goes for a beam, a fit and a group.
+
+1. At the best position, the two detrended series are added. A *jump* is a change in that sum, from one
+   year to the next, of over 2.4 times the mean change.
+2. The two rings on either side of each jump are left out. So are the oldest two that were compared,
+   since growth can fall as steeply from the pith.
+3. The correlation of the rest needs a chance of luck of at most 1%, in a single try. If it's higher, the
+   report says NO CONVINCING MATCH, and gives the chance as "high". Its scores and years are the same.
+
+The check is passed if fewer than 12 rings are left, or if the chronology is flat in all of them, since
+even a clean copy might then fail. It comes after the check of the count.
+
+`test/setbacks.py 5` measures it on made-up wood with four years at 0.4 of the usual width, whose other
+years differ by 12%. This share of unrelated beams gets a settled year:
+
+| Setbacks begin every | One chronology of 100 years | Three of 600 | In a barn, with `--together` |
+|-|-:|-:|-:|
+| 18 to 20 years | 1.1% | under 0.1% | 1.2% |
+| 24 to 26 years | 1.9% | 0.1% | 1.2% |
+| 30 to 40 years | 1.0% | 1.8% | 2.1% |
+| 10 to 30 years | 0.4% | 0.7% | 0.7% |
+
+**What it costs.** Ordinary wood loses up to about 1 clear date in 100 beams against a chronology of 100
+years, and 2 in 1,000 against three of 600. Sound beams with setbacks lose as few, unless they're noisy:
+with more noise than weather between the setbacks, they lose 8 in 100 against the short chronology.
+
+**What still gets through.**
+- Faint setbacks make no jump. If they're to 0.6 of the usual width, or the other years differ by 20%,
+  about 3 unrelated beams in 100 are clear against a chronology of 100 years.
+- Only a match that would be clear is checked. Up to 3 in 100 unrelated beams with setbacks are sent for
+  a recount, and up to a third are TOO CLOSE TO CALL, with a low chance of luck. Neither settles a
+  year, but in such wood, don't take either as a sign that the beam belongs to the chronology.
 
 ## Miscounted rings
 
@@ -177,7 +213,7 @@ come from one wood. The wood shares half of its weather with the chronology.
 
 About 1 sound beam in 1,000 got a wrong clear date, with groups or without. At most 2 unrelated beams in
 1,000 gained a clear date from a group, even where all the wood had outbreaks every 8 to 10 years. The
-worst that was found, in harsher climates, is 1 or 2 in 100, with sharp cycles of 12 to 20 years.
+worst that was found, in harsher climates, is about 2 in 100, with setbacks or sharp cycles.
 
 **Groups let more miscounts through.** A beam with a slip near the bark can still fit its group, by its
 older rings, and then gets a clear date that's a year out, where alone it might have had none. This is
@@ -236,6 +272,8 @@ date is the true one.** Below, a *settled* year is one that's printed with no "I
   that matches best, so a slip past its end is missed even if another chronology would show it.
 - Only tested: that this check is given the right rings and years, and the formula for a t-value. The
   whole check is compared with a plain version.
+- Proved: no beam is a clear match unless it has passed the check for setbacks. That check's own
+  arithmetic is only tested, against a plain version.
 - Proved: if the last ring's year is right, and at least as many rings are lost as you said, the earliest
   felling year is after the last ring and never after the real felling.
 - Only tested: the chance of luck, how seldom unrelated wood is called clear, a recount's two years, and

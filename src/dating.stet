@@ -9,6 +9,7 @@ import ./rough { team_size }
 import ./screen { Survey }
 import ./search { Master, Search }
 import ./series { edge_rings }
+import ./setbacks
 import ./sliding { PairCount, Track }
 import ./timbers { Chronology }
 
@@ -67,12 +68,14 @@ spec fn Archive.fits(self, rings: Int, finding: Finding) -> Bool {
     }
 }
 
-// Whether a clear match has passed the check of its count, and a recount names what that found.
+// Whether a clear match has passed the checks of its count and for setbacks, and a recount names
+// what the first of those found.
 spec fn Archive.has_checked(self, indexes: [F64], finding: Finding) -> Bool {
   :scored(dating) = finding else return true
   best = dating.best
   match dating.verdict {
     :clear => @search.compared(indexes, best).shows_no_slip(best.t_value)
+      and not setbacks.could_explain(@search.compared(indexes, best))
     :recount(found) => @search.compared(indexes, best).points_to(found, best.t_value)
     :too_close | :weak | :weak_and_close => true
   }
@@ -145,7 +148,8 @@ pub fn Archive.date_indexes(self, indexes: [F64]) -> Finding {
 // few hundred at once are quickest.
 pub fn Archive.date(self, beams: [PackedBeam], edit survey: Survey) -> List<Finding> {
   // Each beam's finding has the years, the overlaps and the count of tries that go with its rings.
-  // None is called clear if moving a stretch of them by a year would gain 1.
+  // None is called clear if moving a stretch of them by a year would gain 1, or if setbacks could
+  // explain its match.
   claim result.size == beams.size
   claim every at, beam in beams { @is_for(beam, result[at]) }
 
@@ -264,6 +268,11 @@ fn Archive.judge(self, indexes: [F64], shortlist: Shortlist) -> Finding {
   var verdict = confidence.verdict(best.t_value, runners_up.first()?.t_value, luck)
   if verdict is :clear and miscount.find(alignment, best.t_value) is some(found) {
     verdict = :recount(found)
+  }
+
+  // This comes last, since a miscount also spoils the match between the jumps.
+  if verdict is :clear and setbacks.could_explain(alignment) {
+    return :scored(Dating { best, runners_up, tries, luck: 1.0, verdict: :weak })
   }
 
   :scored(Dating { best, runners_up, tries, luck, verdict })

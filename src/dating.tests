@@ -172,10 +172,16 @@ fn expect_plain_dating(
     years[max(best.shift, 0)..][..best.pairs].map(index => F32(index)),
   )
   worth = confidence.independent_pairs(best.pairs, Rhythm(beam), Rhythm(years))
-  luck = max(
+  var luck = max(
     confidence.luck(best.correlation, worth, all.size),
     confidence.luck(by_rank, worth, all.size),
   )
+  if luck <= 0.01
+      and dating.verdict is not :too_close | :recount(_)
+      and plain.rests_on_jumps(beam, years, best.shift) {
+    luck = 1.0
+  }
+
   expect (dating.luck - luck).abs() <= 1e-9 * luck
 
   expect dating.runners_up.size == 3

@@ -1226,6 +1226,10 @@ test "setbacks that line up don't date an unrelated beam" with scenarios {
 
       """,
   }
+
+  stranger = report_on(timbers).cut_text("stranger").1 else panic("it's reported")
+  expect stranger.starts_with(" (80 rings): NO CONVINCING MATCH. The best year could be luck.\n")
+  expect stranger.contains(" tries: high.\n")
 }
 
 test "setbacks that line up don't bring an unrelated beam into a group" with scenarios {

@@ -1,5 +1,6 @@
 // The plain version of the scoring, which tries one year at a time by the textbook's formulas. It
-// shares no code with the program.
+// shares no code with the program but the formula for luck.
+import ./confidence
 
 pub data Score { shift: Int, pairs: Int, correlation: F64, t_value: F64 }
 
@@ -56,6 +57,24 @@ pub fn best_move(beam: [F64], chronology: [F64], shift: Int) -> Move? {
   all = moves(beam, chronology, shift)
   highest = (try all.max_by(move => move.t_value)).t_value
   try all.first_where(move => move.t_value >= highest - 1e-11)
+}
+
+// Whether the match at this shift fails README.md's check for setbacks.
+pub fn rests_on_jumps(beam: [F64], chronology: [F64], shift: Int) -> Bool {
+  compared = List.filled_by(beam.size, at => at).filter(at => 0 <= at + shift < chronology.size)
+  sums = compared.map(at => beam[at] + chronology[at + shift])
+  changes = List.filled_by(sums.size - 1, at => (sums[at + 1] - sums[at]).abs())
+  usual = mean(changes)
+  var xs = List<F64>(), ys = List<F64>()
+  for place in 2..compared.size {
+    if changes[place - 2..].first_items(4).any(change => change > 2.4 * usual) { continue }
+    xs.push(beam[compared[place]])
+    ys.push(chronology[compared[place] + shift])
+  }
+
+  xs.size >= 12
+    and ys.any(y => y != ys[0])
+    and confidence.luck(pearson(xs, ys), F64(xs.size), 1) > 0.01
 }
 
 fn t_value(xs: [F64], ys: [F64]) -> F64 {

@@ -29,6 +29,8 @@ fn match_of(beam: [F64], target: [F64], min_overlap: Int, beam_count: Int) -> Ma
   if plain.best_move(beam, target, best.shift) is some(move)
       and move.t_value >= best.t_value + 1.0 {
     slip = move.oldest + 3
+  } else if plain.rests_on_jumps(beam, target, best.shift) {
+    return none
   }
 
   Match { shift: best.shift, t_value: best.t_value, slip }

@@ -1,0 +1,62 @@
+// Whether a match rests only on sudden jumps in growth.
+//
+// Pollarding or insects narrow several rings in a row. Unrelated wood will line up a few such
+// setbacks somewhere, and each sways so many indexes that even their ranks agree. But only wood of
+// the right years also matches in between.
+import ./confidence
+import ./miscount { Alignment }
+import ./series { edge_rings }
+import ./sliding { spread_of }
+
+// A jump is a change from one year to the next of over this many times the mean change. A lower
+// limit costs ordinary wood its dates, and a higher one misses setbacks: see test/setbacks.py.
+const jump_ratio = 2.4
+
+// With fewer indexes left than this, even a clean copy might not beat luck.
+const least_left = 12
+
+// Whether luck could explain how well the two agree away from their jumps, at this one position.
+// It's false if there's too little left to tell by.
+pub fn could_explain(alignment: Alignment) -> Bool {
+  Alignment { rings, years, .. } = alignment
+  var count = 0, ring_sum = 0.0, ring_squares = 0.0
+  var year_sum = 0.0, year_squares = 0.0, products = 0.0
+  for at, is_near in near_jumps(rings, years) {
+    if is_near { continue }
+    (ring, year) = (rings[at], F64(years[at]))
+    count += 1
+    ring_sum += ring
+    ring_squares += ring * ring
+    year_sum += year
+    year_squares += year * year
+    products += ring * year
+  }
+
+  pairs = F64(count)
+  year_spread = spread_of(pairs, year_sum, year_squares)
+  if count < least_left or year_spread == 0.0 { return false }
+  spreads = spread_of(pairs, ring_sum, ring_squares) * year_spread
+  (correlation, _) = sliding.measures(pairs, products, ring_sum * year_sum, spreads)
+  not confidence.beats_luck(confidence.luck(correlation, pairs, 1))
+}
+
+// For each year, whether its index was worked out across a jump. The two series are added, so that
+// a jump which they share stands out most.
+fn near_jumps(rings: [F64], years: [F32]) -> List<Bool> {
+  changes = List.filled_by(rings.size - 1, at => {
+    (rings[at + 1] + F64(years[at + 1]) - (rings[at] + F64(years[at]))).abs()
+  })
+
+  limit = jump_ratio * changes.sum() / F64(changes.size)
+  var is_near = List.filled(rings.size, false)
+
+  // Growth can fall as steeply from the pith as it does in a setback.
+  is_near.first_items(edge_rings).fill(true)
+  for at, change in changes {
+    if change <= limit { continue }
+    is_near[..at + 1].last_items(edge_rings).fill(true)
+    is_near[at + 1..].first_items(edge_rings).fill(true)
+  }
+
+  is_near
+}
