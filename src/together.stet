@@ -1,5 +1,6 @@
 // Dates a barn's beams in groups, and decides which dates that settles.
 import parallel
+import ./calendar { Span }
 import ./dating { Archive, Finding, MinOverlap }
 import ./fitting { Rules }
 import ./grouping { Group }
@@ -55,6 +56,14 @@ spec fn DatedGroup.settles(self, member: Member, own: [Finding], year: Int) -> B
   @is_clear(own) and @puts(member, year)
 }
 
+// How many of a member's own rings are in the best row's chronology, if its last grew in this year.
+spec fn DatedGroup.shared(self, member: Member, year: Int, chronologies: [Chronology]) -> Int {
+  :scored(dating) = @finding else return 0
+  home = chronologies.get(dating.best.chronology) else return 0
+  span = Span { first_year: home.first_year, last_year: home.first_year + home.widths.size - 1 }
+  span.shared(member.last_ring - member.first_ring + 1, year)
+}
+
 pub fn date(
   beams: [PackedBeam],
   take own: List<Finding>,
@@ -72,6 +81,17 @@ pub fn date(
   claim every beam, finding in result.own {
     if finding is :scored(dating) and dating.verdict is :recount(_) {
       every year: Int { not result.settles(beam, year) }
+    }
+  }
+
+  // A group never settles the year of a beam that shares too few rings with its chronology.
+  claim every dated in result.groups {
+    every member in dated.group.lineup.members {
+      every year: Int {
+        if dated.settles(member, result.own, year) {
+          dated.shared(member, year, chronologies) >= min_overlap
+        }
+      }
     }
   }
 
