@@ -28,7 +28,8 @@
 8. A beam that's sent for a recount has no felling year given as settled.
 9. No beam is ever given two different settled dates.
 10. A group settles felling years only if it's a clear match, and each goes by that beam's own last
-    ring and outer rings.
+    ring and outer rings. It never settles the year of a beam that shares too few rings with the
+    chronology in its best row.
 11. A beam that's unrelated to the others hardly ever gets a clear date from their group.
 12. Every beam is in the list exactly once, and the years are in order.
 
@@ -51,7 +52,7 @@
 - In the correlation of ranks, tied years are no evidence. Years can tie if their differences from
   their neighbors are within an eighth of each other.
 - Widths can't always reveal a miscount. One that the check misses can put a date a year out, and
-  then an earliest felling year too. README.md says which ones those are.
+  then an earliest felling year too, even another beam's in its group. README.md says which ones those are.
 - In the check of the count, a ring that moves past the chronology's last comparable year is left out
   of that correlation and of its t-value's count. Rings that weren't compared stay out, even if a move
   would bring them in. Among equal t-values the shorter stretch wins, and then the move later.
@@ -68,6 +69,8 @@
   NOT DATED. Such a beam can still join a later group, and be dated there.
 - Every beam whose own date makes its group disagree is left out of the last line's count, though only
   the first is named. A group that wouldn't be clear anyway takes no beam out of the count.
+- Only a clear group says BEYOND THE CHRONOLOGY, so one whose beams disagree doesn't. Rings that a beam
+  shares with any other chronology don't count, even if that one gives the group the same year.
 - A beam that's given twice counts as two, in a mean and toward the limit of 200.
 - The list settles a year for just the beams that the report's last line counts as clearly dated. So a
   beam whose own date makes its group disagree has its own year there, but not as settled.

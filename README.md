@@ -191,8 +191,12 @@ chance of luck are multiplied by the number of beams in the files.
 3. The beams that are still free start again, until no pair fits. Ties go to the beam given first.
 
 The mean is that of the beams' detrended values, ring by ring, and it's dated just as a beam is. Only a
-group that's a CLEAR MATCH settles its beams' years. Any other says "Only if the last ring is".
+group that's a CLEAR MATCH can settle its beams' years. Any other says "Only if the last ring is".
 
+- **BEYOND THE CHRONOLOGY** marks a beam in a clear group that, at its year, shares fewer than
+  `--min-overlap` rings with the best row's chronology. A slip in the beams that link it to the chronology
+  would move its year, and nothing could show that. So the year follows "Only if the last ring is", though
+  it's usually right, and the beam isn't counted as clearly dated. One with its own clear date isn't marked.
 - **BEAMS DISAGREE** means that the group would be clear, but a beam in it has another clear date of
   its own. A count, a fit or a chronology is wrong. That beam's own report is unchanged, but the last
   line doesn't count it as clearly dated.
@@ -206,9 +210,9 @@ come from one wood. The wood shares half of its weather with the chronology.
 
 | Beams in the barn | Clearly dated alone | Alone or in a group |
 |-:|-:|-:|
-| 2 | 49% | 64% |
-| 4 | 47% | 79% |
-| 8 | 51% | 90% |
+| 2 | 49% | 63% |
+| 4 | 46% | 79% |
+| 8 | 50% | 90% |
 | 20 | 50% | 91% |
 
 About 1 sound beam in 1,000 got a wrong clear date, with groups or without. At most 2 unrelated beams in
@@ -221,13 +225,17 @@ how often that happens to the one miscounted beam in a barn of 8:
 
 | Which ring | Overlooked: alone | With groups | Counted twice: alone | With groups |
 |-|-:|-:|-:|-:|
-| One of the youngest 5 | 45% | 86% | 41% | 76% |
-| The 6th to 10th youngest | 30% | 59% | 23% | 43% |
-| The 11th to 20th youngest | 9% | 21% | 8% | 16% |
+| One of the youngest 5 | 44% | 86% | 40% | 76% |
+| The 6th to 10th youngest | 30% | 59% | 22% | 43% |
+| The 11th to 20th youngest | 9% | 21% | 8% | 15% |
 | The 21st to 60th youngest | 2% | 3% | under 1% | 1% |
 | Any ring, at random | 9% | 13% | 5% | 9% |
 
-- The barn's other beams keep their right dates.
+- **One beam's slip can still move another's year.** That takes a beam with no clear date of its own,
+  which shares enough rings with the chronology but matches it poorly. If it joins the group on one side
+  of the slip, and the rings on the other side date the group, its settled year is one out. So count
+  with extra care any long beam that links two phases of building. With a slip in such a beam, under 1
+  barn in 100 gave another beam a wrong year. It's far likelier if the chronology is poor in one phase.
 - A slip in rings that are younger than all the other beams' can't show when the beam joins. Only the
   check of the mean against the chronology can find it.
 - Nor does a slip show between beams that all have it, as when a ring is missing throughout a barn. If
@@ -253,7 +261,8 @@ how often that happens to the one miscounted beam in a barn of 8:
   no settled year, may really have been felled later.
 - With `--together` as well, a beam in a group takes its year and verdict from the group, unless it's a
   clear match on its own. Then it keeps its own year, which is marked BEAMS DISAGREE if it makes its
-  group disagree. The groups aren't printed, and nor is "Left out".
+  group disagree. A beam that's BEYOND THE CHRONOLOGY has those words here too, and is placed by its
+  unsettled year. The groups aren't printed, and nor is "Left out".
 
 A list takes about as long as the report. The limit of 200 beams applies only with `--together`.
 
@@ -282,9 +291,9 @@ date is the true one.** Below, a *settled* year is one that's printed with no "I
 **Groups**
 - Proved: no beam is in two groups, or twice in one. None gets two different settled years for its last
   ring, and none that was sent for a recount gets one.
-- Proved: a group settles its beams' years just when it's a clear match and none of them has another
-  clear date. Each year follows from the group's best year, the beam's place in the group and its own
-  outer rings. So one beam's miscount can still put another's year out: see bug 1 in REVIEWS.md.
+- Proved: a group settles a beam's year just when it's a clear match, none of its beams has another clear
+  date, and that beam's place in the group has at least `--min-overlap` rings in the best row's chronology.
+  Each year follows from the group's best year, that place and the beam's own outer rings.
 - Only tested: which beams are grouped, their places, the mean and who's left out. Those are compared
   with a plain version.
 - Only tested: that a group's year and verdict are those of its mean, its heading, the last line's count,

@@ -15,10 +15,10 @@ pub fn scored(verdict: Verdict, last_ring: Int) -> Finding {
 }
 
 // The first three beams end at the group's rings 10, 13 and 12, and any others are outside it.
-pub fn barn_of(finding: Finding, own: [Finding]) -> Barn {
+pub fn barn_of(finding: Finding, own: [Finding], beyond: [Size] = []) -> Barn {
   beams = List.filled(3, List.filled(6, 1.0))
   var lineup = Lineup(beams, 0)
   lineup.add(beams, 1, 13)
   lineup.add(beams, 2, 12)
-  Barn { own, groups: [DatedGroup { group: Group { lineup, left_out: [] }, finding }] }
+  Barn { own, groups: [DatedGroup { group: Group { lineup, left_out: [] }, finding, beyond }] }
 }

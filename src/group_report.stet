@@ -52,11 +52,17 @@ fn add_member(
   beams: [PackedBeam],
 ) {
   // The year goes by the beam's own last ring and outer rings, and only a clear group settles it.
+  // Even that doesn't if the beam is beyond the chronology, and has no clear date of its own.
   claim before add_felling_line(_, opening, year, outer) {
     beams.get(member.beam) is some(own_beam)
       and outer == own_beam.outer
       and dated.puts(member, year)
-      and opening == if dated.is_clear(own) { " Last ring " } else { " Only if the last ring is " }
+      and opening
+        == if dated.is_clear(own) and not dated.only_links(member, own) {
+          " Last ring "
+        } else {
+          " Only if the last ring is "
+        }
   }
 
   beam = beams[member.beam]
@@ -65,6 +71,10 @@ fn add_member(
   out.extend(", rings {member.first_ring.with_commas()} to {member.last_ring.with_commas()}.")
   match dated.date_of(member, own) {
     :settled(year) => add_felling_line(edit out, " Last ring ", year, beam.outer)
+    :beyond(year) => {
+      out.extend(" {doubt_words(:beyond)}")
+      add_felling_line(edit out, " Only if the last ring is ", year, beam.outer)
+    }
     :only_if(year) => add_felling_line(edit out, " Only if the last ring is ", year, beam.outer)
     :not_dated => out.push('\n')
   }

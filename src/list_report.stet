@@ -40,6 +40,7 @@ table doubt_words(doubt: Doubt) -> Str {
   :weak           => "NO CONVINCING MATCH."
   :weak_and_close => "NO CONVINCING MATCH, and too close to call."
   :disagreement   => "BEAMS DISAGREE."
+  :beyond         => "BEYOND THE CHRONOLOGY."
 }
 
 fn latest_words(latest: Felling?) -> Text {

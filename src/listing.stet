@@ -10,7 +10,7 @@ import ./screen { Survey }
 import ./together { Barn, DatedGroup }
 
 // Why a year isn't settled.
-pub type Doubt = recount | too_close | weak | weak_and_close | disagreement
+pub type Doubt = recount | too_close | weak | weak_and_close | disagreement | beyond
 
 table doubt_of(verdict: Verdict) -> Doubt? {
   :clear          => none
@@ -85,6 +85,7 @@ fn date_in_group(dated: DatedGroup, member: Member, own: [Finding], outer: Outer
 
   match dated.date_of(member, own) {
     :settled(last_ring) => Date { last_ring, outer, doubt: none }
+    :beyond(last_ring) => Date { last_ring, outer, doubt: :beyond }
     :only_if(last_ring) => Date { last_ring, outer, doubt: doubt_about(dated) }
     :not_dated => date_alone(own[member.beam], outer)
   }

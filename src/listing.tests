@@ -43,6 +43,13 @@ test "where beams disagree, only one whose own clear date is the group's is sett
     == [settled(1747), doubted(1539, :disagreement), doubted(1749, :disagreement)]
 }
 
+test "a beam beyond the chronology is listed by its group's year, unsettled unless it's its own" {
+  own = [scored(:clear, 1747), scored(:too_close, 900), scored(:weak, 1)]
+  barn = barn_of(scored(:clear, 1750), own, beyond: [0, 1])
+  expect dates_together(barn, List.filled(3, Outer.bark))
+    == [settled(1747), doubted(1750, :beyond), settled(1749)]
+}
+
 test "a group that isn't dated leaves its beams as they were" {
   own = [scored(:clear, 1747), scored(:weak, 1), Finding.chronologies_too_short]
   expect dates_of(:no_pattern, own) == [settled(1747), doubted(1, :weak), none]
@@ -60,7 +67,8 @@ fn any_finding() -> Finding {
 }
 
 test "as many years are settled as the report counts" {
-  barn = barn_of(any_finding(), [any_finding(), any_finding(), any_finding(), scored(:clear, 5)])
+  own = [any_finding(), any_finding(), any_finding(), scored(:clear, 5)]
+  barn = barn_of(any_finding(), own, beyond: if each(false, true) { [0, 1] } else { [] })
   dates = dates_together(barn, List.filled(4, Outer.bark))
   expect dates.count(date => date is some(known) and known.doubt is none) == barn.clear_count()
 }

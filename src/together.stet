@@ -4,14 +4,18 @@ import ./calendar { Span }
 import ./dating { Archive, Finding, MinOverlap }
 import ./fitting { Rules }
 import ./grouping { Group }
-import ./lineup { Member }
+import ./lineup { Lineup, Member }
 import ./packing { PackedBeam }
 import ./timbers { Chronology }
 
 // Every pair of beams is tried, so the work grows with the square of their number.
 pub const max_beams = 200
 
-pub data DatedGroup { group: Group, finding: Finding }
+pub data DatedGroup {
+  group: Group,
+  finding: Finding,
+  beyond: List<Size>,  // The beams that share too few rings with the best row's chronology.
+}
 
 pub data Barn {
   own: List<Finding>,  // What each beam got alone.
@@ -53,7 +57,16 @@ spec fn DatedGroup.is_disputed_by(self, member: Member, own: [Finding]) -> Bool 
 }
 
 spec fn DatedGroup.settles(self, member: Member, own: [Finding], year: Int) -> Bool {
-  @is_clear(own) and @puts(member, year)
+  @is_clear(own) and @puts(member, year) and not @beyond.has(member.beam)
+}
+
+// Whether a member's year rests only on the other beams of a clear group.
+pub spec fn DatedGroup.only_links(self, member: Member, own: [Finding]) -> Bool {
+  @is_clear(own) and @beyond.has(member.beam) and not is_clear_alone(own, member.beam)
+}
+
+spec fn is_clear_alone(own: [Finding], beam: Int) -> Bool {
+  own.get(beam) is some(:scored(dating)) and dating.verdict is :clear
 }
 
 // How many of a member's own rings are in the best row's chronology, if its last grew in this year.
@@ -84,13 +97,15 @@ pub fn date(
     }
   }
 
-  // A group never settles the year of a beam that shares too few rings with its chronology.
+  // A group never settles the year of a beam that shares too few rings with its chronology. If it's
+  // clear, it settles every other's.
   claim every dated in result.groups {
     every member in dated.group.lineup.members {
       every year: Int {
-        if dated.settles(member, result.own, year) {
-          dated.shared(member, year, chronologies) >= min_overlap
-        }
+        dated.settles(member, result.own, year)
+          == (dated.is_clear(result.own)
+            and dated.puts(member, year)
+            and dated.shared(member, year, chronologies) >= min_overlap)
       }
     }
   }
@@ -99,9 +114,13 @@ pub fn date(
   rules = Rules { min_overlap, beam_count: beams.size }
   made = grouping.make_groups(beams.map(beam => dating.indexes_of(beam)), free, rules)
   archive = Archive(chronologies, made.map(group => group.lineup.rings()), min_overlap)
-  groups = parallel.map(made, group => DatedGroup {
-    group,
-    finding: archive.date_indexes(group.lineup.mean),
+  groups = parallel.map(made, group => {
+    finding = archive.date_indexes(group.lineup.mean)
+    DatedGroup {
+      group,
+      finding,
+      beyond: beams_beyond(group.lineup, finding, chronologies, min_overlap),
+    }
   })
 
   Barn { own, groups }
@@ -113,6 +132,24 @@ fn is_free(own: Finding) -> Bool {
     :chronologies_too_short => true
     :too_few_rings | :no_pattern => false
   }
+}
+
+// A slip in a beam that links one of these to the chronology would move its year, and not show.
+fn beams_beyond(
+  lineup: Lineup,
+  finding: Finding,
+  chronologies: [Chronology],
+  min_overlap: MinOverlap,
+) -> List<Size> {
+  :scored(dating) = finding else return []
+  home = chronologies[dating.best.chronology]
+
+  // These are the lineup's rings for the chronology's first and last years.
+  first = lineup.rings() - (dating.best.last_ring - home.first_year)
+  last = first + home.widths.size - 1
+  lineup.members
+    .filter(member => min(member.last_ring, last) - max(member.first_ring, first) + 1 < min_overlap)
+    .map(member => member.beam)
 }
 
 // The year of a member's last ring, if the group's is this one.
@@ -133,22 +170,25 @@ pub fn DatedGroup.dissenters(self, own: [Finding]) -> List<Size> {
 }
 
 // What a group says about the year of a member's last ring.
-pub type MemberDate = settled(Int) | only_if(Int) | not_dated
+pub type MemberDate =
+  | settled(Int)
+  | beyond(Int)   // The group is clear, but the beam shares too few rings with its chronology.
+  | only_if(Int)  // The group isn't clear.
+  | not_dated
 
 pub fn DatedGroup.date_of(self, member: Member, own: [Finding]) -> MemberDate {
   claim match result {
-    :settled(year) => @settles(member, own, year)
+    :settled(year) => @puts(member, year) and @is_clear(own) and not @only_links(member, own)
+    :beyond(year) => @puts(member, year) and @only_links(member, own)
     :only_if(year) => @puts(member, year) and not @is_clear(own)
     :not_dated => @finding is not :scored(_)
   }
 
   :scored(dating) = @finding else return :not_dated
   year = @year_of(member, dating.best.last_ring)
-  if dating.verdict is :clear and @dissenters(own).is_empty() {
-    :settled(year)
-  } else {
-    :only_if(year)
-  }
+  if dating.verdict is not :clear or not @dissenters(own).is_empty() { return :only_if(year) }
+  if @beyond.has(member.beam) and own[member.beam].clear_year() is none { return :beyond(year) }
+  :settled(year)
 }
 
 // How many beams are clearly dated, alone or in a group.

@@ -32,6 +32,20 @@ test "a beam with another clear date unsettles its group, and isn't counted" {
   expect barn.clear_count() == count
 }
 
+test "a beam beyond the chronology is settled only by its own clear date" {
+  own = [scored(:clear, 1747), scored(:weak, 900), scored(:weak, 901)]
+  barn = barn_of(scored(:clear, 1750), own, beyond: [0, 1])
+  expect barn.dates() == [:settled(1747), :beyond(1750), :settled(1749)]
+  expect barn.clear_count() == 2
+}
+
+test "a group that isn't clear treats a beam beyond the chronology as it does any other" {
+  (verdict, first) = each((Verdict.too_close, 1747), (Verdict.clear, 1600))
+  own = [scored(:clear, first), scored(:weak, 900), scored(:weak, 901)]
+  barn = barn_of(scored(verdict, 1750), own, beyond: [0, 1])
+  expect barn.dates() == [:only_if(1747), :only_if(1750), :only_if(1749)]
+}
+
 test "only beams that are too short, have no pattern or were sent for a recount aren't free" {
   expect [Finding.too_few_rings, :no_pattern, scored(recount, 1)].all(own => not is_free(own))
   expect is_free(:chronologies_too_short)
@@ -55,4 +69,30 @@ test "pieces of a chronology get their true dates from their group" (
   expect barn.groups.size == 1
   expect barn.dates() == starts.map(start => MemberDate.settled(Int(first_year) + start + 99))
   expect barn.clear_count() == starts.size
+}
+
+type Place = Int where 0 <= it <= 180
+type Places = List<Place> where 1 <= it.size <= 4
+type Overlap = Int where 40 <= it <= 60
+
+test "a group settles just the pieces that have enough years in the chronology" (
+  seed: u16,
+  places: Places,
+  min_overlap: Overlap,
+) {
+  wood = sample.make(seed, 0, 1, 250).chronologies[0].widths
+  home = Chronology { name: "middle", first_year: 80, widths: wood[80..170] }
+  var packed = PackedBeams()
+  for start in places { packed.add("piece", :bark, wood[start..][..70]) }
+  packed.add("link", :bark, wood)
+  beams = packed.range(0, packed.count)
+
+  // None has a date of its own, so that each depends on the group.
+  barn = date(beams, List.filled(beams.size, scored(:weak, 0)), [home], min_overlap)
+  expected = places.map(start => {
+    shared = List.filled_by(70, age => start + age).count(year => 80 <= year < 170)
+    if shared >= min_overlap { MemberDate.settled(start + 69) } else { :beyond(start + 69) }
+  })
+
+  expect barn.dates() == expected + [:settled(249)]
 }

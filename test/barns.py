@@ -46,10 +46,10 @@ def make_barn(count, cycle=(), rings=(60, 120), years=YEARS):
     return [round(100 * math.exp(each)) for each in region], beams
 
 
-def settled_years(chronology, beams):
+def settled_years(chronology, beams, first_year=1):
     """Returns each beam's settled last ring alone, and alone or in a group. It's None if it has none."""
     text = "".join(f"beam b{at}\nouter bark\n{' '.join(map(str, widths))}\n" for at, (_, widths) in enumerate(beams))
-    text += f"chronology c\nfirst-year 1\n{' '.join(map(str, chronology))}\n"
+    text += f"chronology c\nfirst-year {first_year}\n{' '.join(map(str, chronology))}\n"
     report = subprocess.check_output([os.environ["PROGRAM"], "date", "--together", "-"], input=text, text=True)
     alone = dict(re.findall(r"^b(\d+) .*\n  Last ring (\d+(?: BC)?):", report, re.M))
     grouped = re.findall(r"^  b(\d+), rings .*\. Last ring (\d+(?: BC)?):", report, re.M)
@@ -116,6 +116,25 @@ def check_miscounts(slip, nearest, furthest, most, slipped=1, count=8):
     assert not sound or percentages("  the other beams", sound)["wrong together"] < (1 if count > 2 else 5)
 
 
+def check_a_slip_seldom_moves_other_beams(first_year, last_year, most, least):
+    """Three beams end near 400 and four near 500. The long one that links them has a ring overlooked."""
+    barns_harmed, trials = 0, []
+    for _ in range(SCALE * 200):
+        region = weather(YEARS)
+        wood = [0.75 * regional + 0.75 * local for regional, local in zip(region, weather(YEARS))]
+        ends = [felled - random.randint(0, 20) for felled in [400] * 3 + [500] * 4]
+        beams = [(end, widths_of(wood[end - random.randint(60, 120) : end])) for end in ends]
+        link = (500, overlooked(widths_of(wood[320:500]), random.randrange(180)))
+        chronology = [round(100 * math.exp(each)) for each in region[first_year - 1 : last_year]]
+        sound = list(zip(beams, settled_years(chronology, beams + [link], first_year)))
+        barns_harmed += any(year not in (None, str(end)) for (end, _), (_, year) in sound)
+        trials += sound
+    assert percentages(f"two phases, chronology from {first_year} to {last_year}", trials)["right together"] >= least
+    share = 100 * barns_harmed / (SCALE * 200)
+    print(f"  barns in which a sound beam has a wrong year: {share:.1f}%")
+    assert share <= most
+
+
 def check_the_most_beams_take_seconds():
     chronology, beams = make_barn(200, rings=(70, 180), years=2000)
     started = time.monotonic()
@@ -137,3 +156,5 @@ for slip in [overlooked, counted_twice]:
     check_miscounts(slip, 11, 20, 15, slipped=8)
     check_miscounts(slip, 11, 20, 25, count=2)
 check_the_most_beams_take_seconds()
+for first_year, last_year, most, least in [(1, 600, 2, 65), (391, 600, 2, 38), (1, 420, 2, 28)]:
+    check_a_slip_seldom_moves_other_beams(first_year, last_year, most, least)

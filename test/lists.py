@@ -18,6 +18,7 @@ DOUBTS = [
     "TOO CLOSE TO CALL.",
     "CHECK THE COUNT.",
     "BEAMS DISAGREE.",
+    "BEYOND THE CHRONOLOGY.",
 ]
 
 
@@ -38,8 +39,8 @@ def dates_in(report):
     for section in report.split("\n\n"):
         heading = section.split("\n")[0]
         if heading.startswith("Group"):
-            for name, *years in re.findall(r"^  (\S+), rings .*?\. " + YEARS, section, re.M):
-                own, grouped = dates[name], Date(doubt_in(heading), *years)
+            for name, remark, *years in re.findall(r"^  (\S+), rings .*?\. (.*?)" + YEARS, section, re.M):
+                own, grouped = dates[name], Date(doubt_in(heading + remark), *years)
                 if not grouped.doubt or not own or own.doubt:
                     dates[name] = grouped
                 elif grouped.doubt == "BEAMS DISAGREE." and own.last_ring != grouped.last_ring:
