@@ -142,10 +142,10 @@ pub fn latest(dates: [Date?]) -> Felling? {
     }
   }
 
-  // It's never given as exact when it's the earliest year of a beam with missing rings.
+  // It's never given as exact while a settled beam has missing rings, since that may be the later.
   claim every date in dates {
-    if date is some(known) and known.doubt is none and result is some(:after_growing(year)) {
-      known.outer is :bark or known.felling_year() < year
+    if date is some(known) and known.doubt is none and result is some(:after_growing(_)) {
+      known.outer is :bark
     }
   }
 
