@@ -1,14 +1,7 @@
 # Notes
 
 ## Open questions
-1. Should `--list` show a best year that isn't settled? The ticket takes each year from the best match
-   or the group, but a bare year would break rules 3, 4, 8, 10 and 11. For now the line keeps its place
-   by that year, with the verdict and "Only if the last ring is", and "Latest felling" passes it over.
-   The other choice is `no date.`
-2. Should a group that isn't clear replace a beam's own clear date in the list? The ticket says so, but
-   a clean copy could then lose its true date, against rule 2. For now the beam keeps its own year.
-3. A beam with missing rings, and an earlier year in the list, may really have been felled last. For now
-   "Latest felling" only says "at the earliest" if such a beam has the latest year itself (rule 5).
+None.
 
 ## Rules that must always hold
 1. Every listed score is, within rounding, the one that I'd get by trying one year at a time. Every
@@ -32,6 +25,7 @@
     chronology in its best row.
 11. A beam that's unrelated to the others hardly ever gets a clear date from their group.
 12. Every beam is in the list exactly once, and the years are in order.
+13. "Latest felling" is never exact while a settled beam has missing rings.
 
 ## Other rules
 - A wrong date costs more than a missing one. So a few extreme years aren't enough for a clear date,

@@ -250,15 +250,15 @@ how often that happens to the one miscounted beam in a barn of 8:
     sill: felled in 1753 or the winter after.
     tie beam: TOO CLOSE TO CALL. Only if the last ring is 1779: felled in 1779 or the winter after.
     peg: no date.
-    Latest felling: 1753.
+    Latest felling: 1753 at the earliest.
 
 - **A year that isn't settled** follows its verdict and "Only if the last ring is". It may be far out,
   so read that beam's full report before you use it.
 - A beam with missing rings is placed by its earliest felling year. One that's NOT DATED has `no date.`
   and comes last. Ties keep the order in which they were given.
-- **Latest felling** is the latest of the settled years, or `not known` if there are none. If that year
-  is an earliest one, it says so, as in `1750 at the earliest`. Any beam with missing rings, or with
-  no settled year, may really have been felled later.
+- **Latest felling** is the latest of the settled years, or `not known` if there are none. It says
+  `at the earliest` if any beam with a settled year has missing rings, since that beam may have been
+  felled last. A beam with no settled year doesn't affect the line, and may really have been felled later.
 - With `--together` as well, a beam in a group takes its year and verdict from the group, unless it's a
   clear match on its own. Then it keeps its own year, which is marked BEAMS DISAGREE if it makes its
   group disagree. A beam that's BEYOND THE CHRONOLOGY has those words here too, and is placed by its
@@ -305,8 +305,8 @@ date is the true one.** Below, a *settled* year is one that's printed with no "I
 - Proved: a beam's date alone is its best year, and is settled just when it's a clear match. With
   groups, a year is settled only if the beam's own match or a clear group settles it, and a beam's own
   clear year is never replaced.
-- Proved: the latest felling is the latest of the settled years. It's only an earliest year if a settled
-  beam with missing rings has that year.
+- Proved: the latest felling is the latest of the settled years. It's an earliest year just when some
+  settled beam has missing rings.
 - Only tested: that each beam is paired with its own date, that a grouped beam gets its group's year and
   verdict, and that a beam which makes its group disagree isn't settled. The whole list is compared with
   one that's copied out of the report.

@@ -127,12 +127,11 @@ fn sort_key(date: Date?) -> (Bool, Int) {
   if date is some(known) { (false, known.felled().year()) } else { (true, 0) }
 }
 
-// The latest felling that's settled. Within a year, a beam with missing rings counts as the later,
-// since it may be.
+// The latest felling year that's settled.
 pub fn latest(dates: [Date?]) -> Felling? {
   claim if result is some(felled) {
     any date in dates {
-      date is some(known) and known.doubt is none and known.felled() == felled
+      date is some(known) and known.doubt is none and known.felling_year() == felled.year()
     }
   }
 
@@ -149,11 +148,22 @@ pub fn latest(dates: [Date?]) -> Felling? {
     }
   }
 
-  dates
-    .filter_map(date => if date is some(known) and known.doubt is none {
-      known.felled()
-    } else {
-      none
-    })
-    .max_by(felled => (felled.year(), felled is :no_earlier_than(_)))
+  claim if result is some(:no_earlier_than(_)) {
+    any date in dates {
+      date is some(known) and known.doubt is none and known.outer is :missing(_)
+    }
+  }
+
+  fellings = dates.filter_map(date => if date is some(known) and known.doubt is none {
+    known.felled()
+  } else {
+    none
+  })
+
+  year = (try fellings.max_by(felled => felled.year())).year()
+  if fellings.any(felled => felled is :no_earlier_than(_)) {
+    :no_earlier_than(year)
+  } else {
+    :after_growing(year)
+  }
 }

@@ -88,9 +88,10 @@ test "the latest felling passes over years that aren't settled" {
   expect latest([doubted(1790, doubt), none]) is none
 }
 
-test "the latest felling is only an earliest year if a beam with missing rings has it" {
+test "the latest felling is only an earliest year if any settled beam has missing rings" {
   bark = settled(1753)
-  expect latest([bark, settled(1741, :missing(11))]) == :after_growing(1753)
+  expect latest([bark, settled(1741)]) == :after_growing(1753)
+  expect latest([bark, settled(1741, :missing(11))]) == :no_earlier_than(1753)
   expect latest([bark, settled(1741, :missing(12)), bark]) == :no_earlier_than(1753)
   expect latest([settled(1741, :missing(13)), bark]) == :no_earlier_than(1754)
 }

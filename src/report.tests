@@ -176,7 +176,7 @@ test "a list has a line for each beam, and only a settled year stands alone" {
     "c: felled in 1753 or the winter after.",
     "b: BEAMS DISAGREE. Only if the last ring is 1790: felled in 1790 or the winter after.",
     "a\u{fffd}: no date.",
-    "Latest felling: 1753.",
+    "Latest felling: 1753 at the earliest.",
   ]
 }
 

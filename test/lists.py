@@ -74,8 +74,7 @@ def plain_list(report):
 
     latest = "not known"
     if settled:
-        last = [date for date in settled if year_of(date) == year_of(settled[-1])]
-        latest = written_year(last[0]) + " at the earliest" * any("earliest" in date.felled for date in last)
+        latest = written_year(settled[-1]) + " at the earliest" * any("earliest" in date.felled for date in settled)
     return "".join(f"{line}\n" for line in lines) + f"Latest felling: {latest}.\n"
 
 
