@@ -6,9 +6,10 @@ None.
 ## Rules that must always hold
 1. Every listed score is, within rounding, the one that I'd get by trying one year at a time. Every
    position with enough overlap is tried, and none that deserves a place in the list is passed over.
-2. A long, clean sample copied from a chronology is a clear match, with its true date, whatever its
-   growth trend. A copy with a sudden jump in growth isn't a clean one. Where this clashes with rule
-   7, the recount wins.
+2. A long, clean sample copied from a chronology is a clear match, with its true date, under a gentle
+   growth trend or none. Under a steep trend from the pith, that holds for a copy of 60 rings or more
+   whose years differ by 10% or more, or whose oldest 10 rings are left off. A copy with a sudden jump
+   in growth isn't a clean one. Where this clashes with rule 7, the recount wins.
 3. When the top years are too close to call, the report says so, and gives no felling year as settled.
    A beam and its group are each judged by their own top years.
 4. A beam that belongs to none of my chronologies hardly ever gets a settled year, alone or from a

@@ -85,6 +85,20 @@ unrelated beam in 100 was called clear. The worst that was found is about 3 in 1
 as below, or where sharp outbreaks come in a loose cycle, such as every 7 to 11 years. The program
 hasn't been tried on real wood.
 
+## Steep growth trends
+
+A long, clean copy of a chronology gets its true date back, with a gentle growth trend or none. But
+widths can't tell a steep trend from weather, as when a tree adds the same area of wood each year from
+the pith on. **In calm wood, that can cost a copy its date.** If years differ by 2%, only about 3 in 10
+copies of 100 rings are clear and right, and about 2 in 1,000 get a wrong clear date.
+
+Under that trend, a copy of 60 rings or more keeps its clear, true date if its years differ by 10% or
+more, or if you **leave off its oldest 10 rings.** So do that for any calm beam that reaches the pith.
+
+Against twenty chronologies of 2,000 years, each of those held for all of 20,000 copies of 60 rings.
+They have little to spare at two extremes. At just 10% and 60 rings, a few in 10,000 aren't clear if a good
+year carries over into the next. And leaving off 10 rings needs years that differ by about 0.5% or more.
+
 ## Setbacks
 
 Pollarding narrows several rings in a row, and unrelated wood can line up a few such setbacks. So **a
@@ -144,7 +158,7 @@ About 1 sound beam in 100 is sent for a recount. It's 3 in 100 if the beam has a
 chronology doesn't show, and up to 4 in calm wood with droughts. When a ring was miscounted, the one
 that's named is within five of it 9 times in 10.
 
-A clean copy stays a clear match, with one exception that was found. In very calm wood, whose years
+This check leaves a clean copy a clear match, with one exception that was found. In very calm wood, whose years
 differ by about 2%, a trend that falls to a tenth in the youngest rings sends 1 copy in 100 for a recount.
 
 **A clear match still doesn't show that you counted right,** so count the youngest 20 rings with extra
@@ -320,8 +334,8 @@ date is the true one.** Below, a *settled* year is one that's printed with no "I
   version that tries one year at a time, to 1e-12 in the correlation, and the built program is also
   compared with a version in Python.
 - Only tested: a beam that can be scored is scored, and a clean copy of 50 rings or more gets its true
-  date back, with or without a gentle growth trend, droughts or absent rings. In calm wood, a steep
-  trend can lose it that date: see bug 2 in REVIEWS.md.
+  date back, with or without a gentle growth trend, droughts or absent rings. So does one of 60
+  rings or more with a steep trend, within the limits in "Steep growth trends".
 
 **That no good year is missed**
 - Only tested: the report lists exactly what scoring every position in full would, and the order of

@@ -1,5 +1,8 @@
 # Reviews
 
+Each review describes the program as it was then. Bugs 1 to 4 and gap 7 have since been dealt with, and
+README.md gives the limits that remain.
+
 ## 2027-01-06, of f79cc7f
 
 Two bugs were found. Below, `tmp/main` is what `stet build` writes.
