@@ -1,7 +1,9 @@
 # Notes
 
 ## Open questions
-None.
+1. Is it acceptable that rule 2's limits for a steep trend fail a few times in 100,000? A copy of 60 rings
+   whose years differ by 10% can seem to share a cycle with its chronology, and is then NO CONVINCING
+   MATCH, with its true year. Allowing less for cycles would date more unrelated beams, so for now rule 4 wins.
 
 ## Rules that must always hold
 1. Every listed score is, within rounding, the one that I'd get by trying one year at a time. Every
@@ -13,7 +15,7 @@ None.
 3. When the top years are too close to call, the report says so, and gives no felling year as settled.
    A beam and its group are each judged by their own top years.
 4. A beam that belongs to none of my chronologies hardly ever gets a settled year, alone or from a
-   group. In wood with setbacks, that's about 2 in 100 at most.
+   group. In wood with sharp setbacks, that's about 2 in 100 at most.
 5. A beam that has lost its outer rings gets only an earliest felling year, and that is never later
    than the tree could have been cut.
 6. A mistake in my file is pointed out by its line. It's never skipped, since one lost ring would

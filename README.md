@@ -95,9 +95,9 @@ copies of 100 rings are clear and right, and about 2 in 1,000 get a wrong clear 
 Under that trend, a copy of 60 rings or more keeps its clear, true date if its years differ by 10% or
 more, or if you **leave off its oldest 10 rings.** So do that for any calm beam that reaches the pith.
 
-Against twenty chronologies of 2,000 years, each of those held for all of 20,000 copies of 60 rings.
-They have little to spare at two extremes. At just 10% and 60 rings, a few in 10,000 aren't clear if a good
-year carries over into the next. And leaving off 10 rings needs years that differ by about 0.5% or more.
+Both were tried on copies of 60 rings, against twenty chronologies of 2,000 years. At 10%, from 2 to 7 in
+100,000 weren't clear, as when a copy's years happen to look like a cycle. At 2%, with 10 rings left off,
+all 100,000 were. None got a wrong clear date. That remedy needs years that differ by about 0.5% or more.
 
 ## Setbacks
 
