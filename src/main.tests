@@ -1521,7 +1521,8 @@ test "missing rings on a beam that isn't settled leave the latest felling exact"
   }
 }
 
-test "a copy from the pith is dated if its years differ enough, or its oldest rings are left off" with scenarios {
+test "a copy from the pith is dated if its years differ enough, or its oldest rings are left off"
+    with scenarios {
   timbers = """
     beam calm, without its oldest 10
     outer bark
