@@ -1,34 +1,29 @@
 # Notes
 
-## Open questions
-1. Is it acceptable that rule 2's limits for a steep trend fail a few times in 100,000? A copy of 60 rings
-   whose years differ by 10% can seem to share a cycle with its chronology, and is then NO CONVINCING
-   MATCH, with its true year. Allowing less for cycles would date more unrelated beams, so for now rule 4 wins.
-
 ## Rules that must always hold
 1. Every listed score is, within rounding, the one that I'd get by trying one year at a time. Every
    position with enough overlap is tried, and none that deserves a place in the list is passed over.
 2. A long, clean sample copied from a chronology is a clear match, with its true date, under a gentle
    growth trend or none. Under a steep trend from the pith, that holds for a copy of 60 rings or more
    whose years differ by 10% or more, or whose oldest 10 rings are left off. A copy with a sudden jump
-   in growth isn't a clean one. Where this clashes with rule 7, the recount wins.
+   in growth isn't a clean one. Rules 3, 4 and 7 outrank this one. So it's acceptable that a few copies
+   in 100,000 seem to share a cycle with their chronology, and are NO CONVINCING MATCH with their true year.
 3. When the top years are too close to call, the report says so, and gives no felling year as settled.
    A beam and its group are each judged by their own top years.
-4. A beam that belongs to none of my chronologies hardly ever gets a settled year, alone or from a
-   group. In wood with sharp setbacks, that's about 2 in 100 at most.
-5. A beam that has lost its outer rings gets only an earliest felling year, and that is never later
-   than the tree could have been cut.
+4. An unrelated beam hardly ever gets a settled year, whether from chronologies that it doesn't belong
+   to or from a group of other beams. In wood with sharp setbacks, that's about 2 in 100 at most.
+5. A beam that has lost its outer rings gets only an earliest felling year, and "Latest felling" is never
+   exact while such a beam is settled. An earliest year is never later than the tree could have been
+   cut, apart from the causes of a wrong year that README.md lists.
 6. A mistake in my file is pointed out by its line. It's never skipped, since one lost ring would
    shift the date.
 7. A beam is never called a clear match when moving a stretch by a year raises its t-value by 1 or more.
-8. A beam that's sent for a recount has no felling year given as settled.
-9. No beam is ever given two different settled dates.
-10. A group settles felling years only if it's a clear match, and each goes by that beam's own last
-    ring and outer rings. It never settles the year of a beam that shares too few rings with the
-    chronology in its best row.
-11. A beam that's unrelated to the others hardly ever gets a clear date from their group.
-12. Every beam is in the list exactly once, and the years are in order.
-13. "Latest felling" is never exact while a settled beam has missing rings.
+   One that's sent for a recount has no felling year given as settled.
+8. No beam is ever given two different settled dates.
+9. A group settles felling years only if it's a clear match, and each goes by that beam's own last
+   ring and outer rings. It never settles the year of a beam that shares too few rings with the
+   chronology in its best row.
+10. Every beam is in the list exactly once, and the years are in order.
 
 ## Other rules
 - A wrong date costs more than a missing one. So a few extreme years aren't enough for a clear date,
