@@ -1,10 +1,12 @@
-// Made-up findings, for tests of what's done with them.
+// Made-up findings and dates, for tests of what's done with them.
 import ./confidence { Verdict }
 import ./dating { Dating, Finding }
+import ./felling { Outer }
 import ./grouping { Group }
 import ./lineup { Lineup }
 import ./miscount { Miscount }
 import ./ranking { Candidate }
+import ./settling { Date, Doubt }
 import ./together { Barn, DatedGroup }
 
 pub const recount = Verdict.recount(Miscount { slip: :overlooked, ring: 9 })
@@ -21,4 +23,23 @@ pub fn barn_of(finding: Finding, own: [Finding], beyond: [Size] = []) -> Barn {
   lineup.add(beams, 1, 13)
   lineup.add(beams, 2, 12)
   Barn { own, groups: [DatedGroup { group: Group { lineup, left_out: [] }, finding, beyond }] }
+}
+
+pub fn settled(last_ring: Int, outer: Outer = :bark) -> Date? {
+  Date { last_ring, outer, doubt: none }
+}
+
+pub fn doubted(last_ring: Int, doubt: Doubt) -> Date? { Date { last_ring, outer: :bark, doubt } }
+
+// What each group says of each of its beams. Here and below, every beam has its bark.
+pub fn dates_from_groups(barn: Barn) -> List<Date?> {
+  barn.groups.flat_map(dated => {
+    dated.group.lineup.members.map(
+      member => settling.date_from_group(dated, member, barn.own, :bark)
+    )
+  })
+}
+
+pub fn clear_count(barn: Barn) -> Int {
+  settling.settled_count(settling.final_dates(barn, List.filled(barn.own.size, Outer.bark)))
 }

@@ -10,7 +10,8 @@ pub fn Reporter.groups(self, barn: Barn, beams: [PackedBeam]) -> List<u8> {
   var out: List<u8> = ['\n']
   for at, dated in barn.groups { @add_group(edit out, at + 1, dated, barn.own, beams) }
   if barn.groups.is_empty() { out.extend("No group was found.\n\n") }
-  clear = barn.clear_count().with_commas()
+  dates = settling.final_dates(barn, beams.map(beam => beam.outer))
+  clear = settling.settled_count(dates).with_commas()
   out.extend("Clearly dated, alone or in a group: {clear} of {beams.size.with_noun("beam")}.\n")
   out
 }
@@ -25,7 +26,7 @@ fn Reporter.add_group(
 ) {
   lineup = dated.group.lineup
   out.extend("Group {number} ({lineup.members.size} beams, {lineup.rings().with_commas()} rings): ")
-  if dated.dissenters(own).first() is some(beam) {
+  if settling.dissenters(dated, own).first() is some(beam) {
     out.extend("BEAMS DISAGREE. On its own, ")
     add_name(edit out, beams[beam].name)
     out.extend(" has another clear date.\n")
@@ -69,13 +70,8 @@ fn add_member(
   out.extend("  ")
   add_name(edit out, beam.name)
   out.extend(", rings {member.first_ring.with_commas()} to {member.last_ring.with_commas()}.")
-  match dated.date_of(member, own) {
-    :settled(year) => add_felling_line(edit out, " Last ring ", year, beam.outer)
-    :beyond(year) => {
-      out.extend(" {doubt_words(:beyond)}")
-      add_felling_line(edit out, " Only if the last ring is ", year, beam.outer)
-    }
-    :only_if(year) => add_felling_line(edit out, " Only if the last ring is ", year, beam.outer)
-    :not_dated => out.push('\n')
-  }
+  date = settling.date_from_group(dated, member, own, beam.outer) else return out.push('\n')
+  if date.doubt is some(:beyond) { out.extend(" {doubt_words(:beyond)}") }
+  opening = if date.doubt is none { " Last ring " } else { " Only if the last ring is " }
+  add_felling_line(edit out, opening, date.last_ring, date.outer)
 }

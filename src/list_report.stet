@@ -1,7 +1,8 @@
 // Words the short list of felling years.
 part of report
 
-import ./listing { Date, Doubt }
+import ./listing
+import ./settling { Date, Doubt }
 
 // The whole list, as UTF-8. Each beam has its date at the same position.
 pub fn list(beams: [PackedBeam], dates: [Date?]) -> List<u8> {

@@ -11,6 +11,7 @@ import ./report { Part, Reporter }
 import ./rough { team_size }
 import ./sample { BeamCount, ChronologyCount, YearCount }
 import ./screen { Survey }
+import ./settling
 import ./timbers { Timbers }
 import ./together { max_beams }
 import ./turns { Job, Turns }
@@ -120,7 +121,7 @@ fn list_fellings(all: Timbers, archive: Archive, options: DateOptions) -> List<u
   var survey = Survey()
   own = archive.date(beams, edit survey)
   barn = together.date(beams, own, all.chronologies, options.min_overlap)
-  report.list(beams, listing.dates_together(barn, beams.map(beam => beam.outer)))
+  report.list(beams, settling.final_dates(barn, beams.map(beam => beam.outer)))
 }
 
 locked port Jobs = Turns

@@ -1,4 +1,5 @@
-// Dates a barn's beams in groups, and decides which dates that settles.
+// Dates a barn's beams in groups. The spec functions here say which years that may settle, and
+// `settling` works them out.
 import parallel
 import ./calendar { Span }
 import ./dating { Archive, Finding, MinOverlap }
@@ -150,57 +151,4 @@ fn beams_beyond(
   lineup.members
     .filter(member => min(member.last_ring, last) - max(member.first_ring, first) + 1 < min_overlap)
     .map(member => member.beam)
-}
-
-// The year of a member's last ring, if the group's is this one.
-fn DatedGroup.year_of(self, member: Member, last_ring: Int) -> Int {
-  last_ring - (@group.lineup.rings() - member.last_ring)
-}
-
-// The beams whose own clear dates keep this group from being clear, as they were given.
-pub fn DatedGroup.dissenters(self, own: [Finding]) -> List<Size> {
-  claim @is_clear(own) == (@finding.clear_year() is not none and result.is_empty())
-
-  last_ring = @finding.clear_year() else return []
-  @group.lineup.members
-    .filter(member => {
-      own[member.beam].clear_year() is some(year) and year != @year_of(member, last_ring)
-    })
-    .map(member => member.beam)
-}
-
-// What a group says about the year of a member's last ring.
-pub type MemberDate =
-  | settled(Int)
-  | beyond(Int)   // The group is clear, but the beam shares too few rings with its chronology.
-  | only_if(Int)  // The group isn't clear.
-  | not_dated
-
-pub fn DatedGroup.date_of(self, member: Member, own: [Finding]) -> MemberDate {
-  claim match result {
-    :settled(year) => @puts(member, year) and @is_clear(own) and not @only_links(member, own)
-    :beyond(year) => @puts(member, year) and @only_links(member, own)
-    :only_if(year) => @puts(member, year) and not @is_clear(own)
-    :not_dated => @finding is not :scored(_)
-  }
-
-  :scored(dating) = @finding else return :not_dated
-  year = @year_of(member, dating.best.last_ring)
-  if dating.verdict is not :clear or not @dissenters(own).is_empty() { return :only_if(year) }
-  if @beyond.has(member.beam) and own[member.beam].clear_year() is none { return :beyond(year) }
-  :settled(year)
-}
-
-// How many beams are clearly dated, alone or in a group.
-pub fn Barn.clear_count(self) -> Int {
-  var is_clear = @own.map(finding => finding.clear_year() is not none)
-  for dated in @groups {
-    for member in dated.group.lineup.members {
-      if dated.date_of(member, @own) is :settled(_) { is_clear[member.beam] = true }
-    }
-
-    for beam in dated.dissenters(@own) { is_clear[beam] = false }
-  }
-
-  is_clear.count(each => each)
 }

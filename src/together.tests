@@ -1,50 +1,9 @@
 import ./confidence { Verdict }
-import ./findings { barn_of, recount, scored }
+import ./findings { clear_count, dates_from_groups, doubted, recount, scored, settled }
 import ./packing { PackedBeams }
 import ./sample
 import ./screen { Survey }
 import ./series { Width }
-
-fn Barn.dates(self) -> List<MemberDate> {
-  @groups.flat_map(dated => dated.group.lineup.members.map(member => dated.date_of(member, @own)))
-}
-
-test "a clear group settles each beam's own last ring, and each is counted once" {
-  own = [scored(:clear, 1747), scored(:weak, 900), scored(:too_close, 901), scored(:clear, 5)]
-  barn = barn_of(scored(:clear, 1750), own)
-  expect barn.dates() == [:settled(1747), :settled(1750), :settled(1749)]
-  expect barn.clear_count() == 4
-}
-
-test "a group that isn't clear settles nothing, and takes no beam's own date away" {
-  verdict = each(Verdict.too_close, Verdict.weak, Verdict.weak_and_close, recount)
-  barn = barn_of(scored(verdict, 1750), [scored(:clear, 1600), scored(:weak, 1), scored(:weak, 1)])
-  expect barn.dates() == [:only_if(1747), :only_if(1750), :only_if(1749)]
-  expect barn.groups[0].dissenters(barn.own).is_empty()
-  expect barn.clear_count() == 1
-}
-
-test "a beam with another clear date unsettles its group, and isn't counted" {
-  (first, count) = each((scored(:clear, 1747), 1), (scored(:weak, 1747), 0))
-  barn = barn_of(scored(:clear, 1750), [first, scored(:clear, 1751), scored(:clear, 1748)])
-  expect barn.dates() == [:only_if(1747), :only_if(1750), :only_if(1749)]
-  expect barn.groups[0].dissenters(barn.own) == [1, 2]
-  expect barn.clear_count() == count
-}
-
-test "a beam beyond the chronology is settled only by its own clear date" {
-  own = [scored(:clear, 1747), scored(:weak, 900), scored(:weak, 901)]
-  barn = barn_of(scored(:clear, 1750), own, beyond: [0, 1])
-  expect barn.dates() == [:settled(1747), :beyond(1750), :settled(1749)]
-  expect barn.clear_count() == 2
-}
-
-test "a group that isn't clear treats a beam beyond the chronology as it does any other" {
-  (verdict, first) = each((Verdict.too_close, 1747), (Verdict.clear, 1600))
-  own = [scored(:clear, first), scored(:weak, 900), scored(:weak, 901)]
-  barn = barn_of(scored(verdict, 1750), own, beyond: [0, 1])
-  expect barn.dates() == [:only_if(1747), :only_if(1750), :only_if(1749)]
-}
 
 test "only beams that are too short, have no pattern or were sent for a recount aren't free" {
   expect [Finding.too_few_rings, :no_pattern, scored(recount, 1)].all(own => not is_free(own))
@@ -67,8 +26,8 @@ test "pieces of a chronology get their true dates from their group" (
   beams = packed.range(0, packed.count)
   barn = date(beams, Archive([home], [100], 50).date(beams, edit survey), [home], 50)
   expect barn.groups.size == 1
-  expect barn.dates() == starts.map(start => MemberDate.settled(Int(first_year) + start + 99))
-  expect barn.clear_count() == starts.size
+  expect dates_from_groups(barn) == starts.map(start => settled(Int(first_year) + start + 99))
+  expect clear_count(barn) == starts.size
 }
 
 type Place = Int where 0 <= it <= 180
@@ -91,8 +50,8 @@ test "a group settles just the pieces that have enough years in the chronology" 
   barn = date(beams, List.filled(beams.size, scored(:weak, 0)), [home], min_overlap)
   expected = places.map(start => {
     shared = List.filled_by(70, age => start + age).count(year => 80 <= year < 170)
-    if shared >= min_overlap { MemberDate.settled(start + 69) } else { :beyond(start + 69) }
+    if shared >= min_overlap { settled(start + 69) } else { doubted(start + 69, :beyond) }
   })
 
-  expect barn.dates() == expected + [:settled(249)]
+  expect dates_from_groups(barn) == expected + [settled(249)]
 }
