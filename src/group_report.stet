@@ -60,9 +60,9 @@ fn add_member(
       and dated.puts(member, year)
       and opening
         == if dated.is_clear(own) and not dated.only_links(member, own) {
-          " Last ring "
+          "Last ring "
         } else {
-          " Only if the last ring is "
+          "Only if the last ring is "
         }
   }
 
@@ -72,6 +72,6 @@ fn add_member(
   out.extend(", rings {member.first_ring.with_commas()} to {member.last_ring.with_commas()}.")
   date = settling.date_from_group(dated, member, own, beam.outer) else return out.push('\n')
   if date.doubt is some(:beyond) { out.extend(" {doubt_words(:beyond)}") }
-  opening = if date.doubt is none { " Last ring " } else { " Only if the last ring is " }
-  add_felling_line(edit out, opening, date.last_ring, date.outer)
+  out.push(' ')
+  add_date(edit out, date)
 }

@@ -2,7 +2,6 @@
 part of report
 
 import ./listing
-import ./settling { Date, Doubt }
 
 // The whole list, as UTF-8. Each beam has its date at the same position.
 pub fn list(beams: [PackedBeam], dates: [Date?]) -> List<u8> {
@@ -29,19 +28,11 @@ fn add_list_line(edit out: List<u8>, name: [u8], date: Date?) {
   known = date else return out.extend("no date.\n")
   if known.doubt is some(doubt) {
     out.extend(doubt_words(doubt))
-    add_felling_line(edit out, " Only if the last ring is ", known.last_ring, known.outer)
+    out.push(' ')
+    add_date(edit out, known)
   } else {
     add_felling(edit out, known.felled())
   }
-}
-
-table doubt_words(doubt: Doubt) -> Str {
-  :recount        => "CHECK THE COUNT."
-  :too_close      => "TOO CLOSE TO CALL."
-  :weak           => "NO CONVINCING MATCH."
-  :weak_and_close => "NO CONVINCING MATCH, and too close to call."
-  :disagreement   => "BEAMS DISAGREE."
-  :beyond         => "BEYOND THE CHRONOLOGY."
 }
 
 fn latest_words(latest: Felling?) -> Text {

@@ -8,6 +8,7 @@ import ./dating { Dating, Finding }
 import ./felling { Felling, Outer, felling }
 import ./miscount { Miscount, Slip }
 import ./ranking { Candidate }
+import ./settling { Date, Doubt }
 import ./timbers { Chronology }
 import ./years
 
@@ -84,17 +85,33 @@ table headline(verdict: Verdict) -> Str {
   :weak_and_close => "NO CONVINCING MATCH. The top years are too close to call, and could be luck."
 }
 
+// The short form, which goes before a year on the same line.
+table doubt_words(doubt: Doubt) -> Str {
+  :recount        => "CHECK THE COUNT."
+  :too_close      => "TOO CLOSE TO CALL."
+  :weak           => "NO CONVINCING MATCH."
+  :weak_and_close => "NO CONVINCING MATCH, and too close to call."
+  :disagreement   => "BEAMS DISAGREE."
+  :beyond         => "BEYOND THE CHRONOLOGY."
+}
+
+// A recount gives two years, and any other verdict one.
 fn add_felling_lines(edit out: List<u8>, dating: Dating, outer: Outer) {
-  last_ring = dating.best.last_ring
-  match dating.verdict {
-    :clear => add_felling_line(edit out, "  Last ring ", last_ring, outer)
-    :recount(found) => {
-      add_felling_line(edit out, "  If so, the last ring is ", last_ring + found.slip.years, outer)
-      add_felling_line(edit out, "  If not, the last ring is ", last_ring, outer)
-    }
-    :too_close | :weak | :weak_and_close =>
-      add_felling_line(edit out, "  Only if the last ring is ", last_ring, outer)
+  date = settling.date_for(dating, outer)
+  if dating.verdict is :recount(found) {
+    moved = date.last_ring + found.slip.years
+    add_felling_line(edit out, "  If so, the last ring is ", moved, outer)
+    add_felling_line(edit out, "  If not, the last ring is ", date.last_ring, outer)
+  } else {
+    out.extend("  ")
+    add_date(edit out, date)
   }
+}
+
+// Writes the rest of a line.
+fn add_date(edit out: List<u8>, date: Date) {
+  opening = if date.doubt is none { "Last ring " } else { "Only if the last ring is " }
+  add_felling_line(edit out, opening, date.last_ring, date.outer)
 }
 
 fn Reporter.add_evidence(self, edit out: List<u8>, dating: Dating) {

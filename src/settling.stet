@@ -1,7 +1,7 @@
 // Decides which year each beam is given, and whether it's settled. The report's lines on groups,
 // the count that follows them and the list all come from here, so they can't disagree.
 import ./confidence { Verdict }
-import ./dating { Finding }
+import ./dating { Dating, Finding }
 import ./felling { Felling, Outer, felling }
 import ./lineup { Member }
 import ./together { Barn, DatedGroup }
@@ -38,6 +38,10 @@ pub fn date_alone(finding: Finding, outer: Outer) -> Date? {
   }
 
   :scored(dating) = finding else return none
+  date_for(dating, outer)
+}
+
+pub fn date_for(dating: Dating, outer: Outer) -> Date {
   Date { last_ring: dating.best.last_ring, outer, doubt: doubt_of(dating.verdict) }
 }
 
