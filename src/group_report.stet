@@ -5,12 +5,11 @@ import ./lineup { Member }
 import ./packing { PackedBeam }
 import ./together { Barn, DatedGroup }
 
-// All that follows the usual report, as UTF-8.
-pub fn Reporter.groups(self, barn: Barn, beams: [PackedBeam]) -> List<u8> {
+// All that follows the usual report, as UTF-8. `dates` has each beam's final date.
+pub fn Reporter.groups(self, barn: Barn, beams: [PackedBeam], dates: [Date?]) -> List<u8> {
   var out: List<u8> = ['\n']
   for at, dated in barn.groups { @add_group(edit out, at + 1, dated, barn.own, beams) }
   if barn.groups.is_empty() { out.extend("No group was found.\n\n") }
-  dates = settling.final_dates(barn, beams.map(beam => beam.outer))
   clear = settling.settled_count(dates).with_commas()
   out.extend("Clearly dated, alone or in a group: {clear} of {beams.size.with_noun("beam")}.\n")
   out

@@ -1,24 +1,6 @@
 // Puts the list of felling years in order.
-import parallel
-import ./dating { Archive }
 import ./felling { Felling }
-import ./packing { PackedBeam }
-import ./rough { team_size }
-import ./screen { Survey }
-import ./settling { Date, date_alone }
-
-// Dates each beam. Large batches make better teams, but there have to be enough for every core.
-pub fn dates_alone(beams: [PackedBeam], archive: Archive) -> List<Date?> {
-  size = (beams.size / 32).clamp(1, 256).round_up(team_size)
-  batches = parallel.filled_by(beams.size.ceil_div(size), number => {
-    batch = beams[number * size..].first_items(size)
-    var survey = Survey()
-    found = archive.date(batch, edit survey)
-    List.filled_by(batch.size, at => date_alone(found[at], batch[at].outer))
-  })
-
-  batches.flat_map(dates => dates)
-}
+import ./settling { Date }
 
 spec fn felling_year(date: Date) -> Int {
   if date.outer is :missing(lost) { date.last_ring + lost } else { date.last_ring }

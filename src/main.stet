@@ -4,17 +4,16 @@ import cores
 import io
 import system
 import ./dating { Archive, Finding, MinOverlap }
-import ./listing
 import ./packing { PackedBeams }
 import ./pieces { Cutter, Piece, Reading }
-import ./report { Part, Reporter }
+import ./report { Reporter }
 import ./rough { team_size }
 import ./sample { BeamCount, ChronologyCount, YearCount }
 import ./screen { Survey }
-import ./settling
+import ./settling { Date }
 import ./timbers { Timbers }
 import ./together { max_beams }
-import ./turns { Job, Turns }
+import ./turns { Job, Kept, Turns }
 
 // Dates old timbers by matching their ring widths against regional chronologies.
 type Command =
@@ -78,8 +77,23 @@ fn read_timbers(file: cli.FileOrDash) -> Timbers {
   }
 }
 
+// Each of the two ways of dating prints its own report, unless the list replaces them.
 fn date(files: Files, options: DateOptions) {
-  min_overlap = options.min_overlap
+  all = read_all(files, options)
+  reporter = Reporter(all.chronologies, options.min_overlap)
+  Kept { findings, dates } = date_alone(all, reporter, options)
+  final_dates = if options.together {
+    date_together(all, findings, reporter, options)
+  } else {
+    dates
+  }
+
+  if options.list {
+    print(report.list(all.beams.range(0, all.beams.count), final_dates))
+  }
+}
+
+fn read_all(files: Files, options: DateOptions) -> Timbers {
   var all = Timbers {}
   for file in files { all.append(read_timbers(file)) }
   if all.beams.count == 0 { fail Failure.bad_input("the files hold no beam to date") }
@@ -90,70 +104,49 @@ fn date(files: Files, options: DateOptions) {
     )
   }
 
-  archive = Archive(all.chronologies, all.beams.ring_counts.keys(), min_overlap)
-  if options.list { return print(list_fellings(all, archive, options)) }
-  reporter = Reporter(all.chronologies, min_overlap)
-  if options.together { return date_together(all, archive, reporter, min_overlap) }
-  with Jobs = Turns(all.beams.count) {
-    workers = min(cores.count(), all.beams.count.ceil_div(team_size)).clamp(1, cores.most_threads)
-    cores.each(workers, _ => work(all.beams, archive, reporter))
-    print(report.last_line(Jobs.clear_count(), all.beams.count))
-  }
-}
-
-// The beams are one batch, so that the groups go by the very findings that were printed.
-fn date_together(all: Timbers, archive: Archive, reporter: Reporter, min_overlap: MinOverlap) {
-  count = all.beams.count
-  var job = Job { from: 0, to: count, part: Part {} }, survey = Survey()
-  own = write_reports(all.beams, archive, reporter, edit survey, edit job)
-  print(concat([job.part.bytes, report.last_line(job.part.clear, count)]))
-
-  beams = all.beams.range(0, count)
-  print(reporter.groups(together.date(beams, own, all.chronologies, min_overlap), beams))
-}
-
-fn list_fellings(all: Timbers, archive: Archive, options: DateOptions) -> List<u8> {
-  beams = all.beams.range(0, all.beams.count)
-  if not options.together {
-    return report.list(beams, listing.dates_alone(beams, archive))
-  }
-
-  var survey = Survey()
-  own = archive.date(beams, edit survey)
-  barn = together.date(beams, own, all.chronologies, options.min_overlap)
-  report.list(beams, settling.final_dates(barn, beams.map(beam => beam.outer)))
+  all
 }
 
 locked port Jobs = Turns
 
-const usual_report_bytes = 600
+// Dates each beam on its own, on all the cores.
+fn date_alone(all: Timbers, reporter: Reporter, options: DateOptions) -> Kept {
+  archive = Archive(all.chronologies, all.beams.ring_counts.keys(), options.min_overlap)
+  with Jobs = Turns(all.beams.count) {
+    workers = min(cores.count(), all.beams.count.ceil_div(team_size)).clamp(1, cores.most_threads)
+    cores.each(workers, _ => work(all.beams, archive, reporter, options))
+    if not options.list { print(report.last_line(Jobs.clear_count(), all.beams.count)) }
+    Jobs.take_kept()
+  }
+}
 
-// Dates beams and prints their reports, until none are left.
-fn work(all: PackedBeams, archive: Archive, reporter: Reporter) {
+// Does jobs and prints their reports, until none are left.
+fn work(all: PackedBeams, archive: Archive, reporter: Reporter, options: DateOptions) {
   var survey = Survey()
   loop {
     var job = Jobs.deal() else return
-    _ = write_reports(all, archive, reporter, edit survey, edit job)
+    do_job(all, archive, reporter, options, edit survey, edit job)
     var due = Jobs.hand_in(job)
     while due.take() is some(next) {
-      print(next.part.bytes)
+      if not options.list { print(next.part.bytes) }
       due = Jobs.printed(next)
     }
   }
 }
 
-// Returns the findings that it reported.
-fn write_reports(
+const usual_report_bytes = 600
+
+fn do_job(
   all: PackedBeams,
   archive: Archive,
   reporter: Reporter,
+  options: DateOptions,
   edit survey: Survey,
   edit job: Job,
-) -> List<Finding> {
+) {
   // Each of the job's beams is reported once, in order, with its own name, outer rings and finding.
-  claim Reporter.add_beam.calls.size == job.to - job.from
-    and job.from == old job.from
-    and job.to == old job.to
+  claim Reporter.add_beam.calls.size == if options.list { 0 } else { job.to - job.from }
+  claim job.from == old job.from and job.to == old job.to
   claim before Reporter.add_beam(_, _, name, rings, outer, finding) {
     at = Reporter.add_beam.calls.size
     all.originals.get(old job.from + at) is some(beam)
@@ -168,13 +161,32 @@ fn write_reports(
   }
 
   beams = all.range(job.from, job.to)
-  job.part.bytes.reserve(usual_report_bytes * beams.size)
   found = archive.date(beams, edit survey)
-  for at, finding in found {
-    reporter.add_beam(edit job.part, beams[at].name, beams[at].rings, beams[at].outer, finding)
+  if options.list {
+    job.kept.dates =
+      List.filled_by(found.size, at => settling.date_alone(found[at], beams[at].outer))
+  } else {
+    job.part.bytes.reserve(usual_report_bytes * beams.size)
+    for at, finding in found {
+      reporter.add_beam(edit job.part, beams[at].name, beams[at].rings, beams[at].outer, finding)
+    }
   }
 
-  found
+  if options.together { job.kept.findings = found }
+}
+
+// Dates the beams in groups, and returns each one's final date. `own` has what each got alone.
+fn date_together(
+  all: Timbers,
+  take own: List<Finding>,
+  reporter: Reporter,
+  options: DateOptions,
+) -> List<Date?> {
+  beams = all.beams.range(0, all.beams.count)
+  barn = together.date(beams, own, all.chronologies, options.min_overlap)
+  dates = settling.final_dates(barn, beams.map(beam => beam.outer))
+  if not options.list { print(reporter.groups(barn, beams, dates)) }
+  dates
 }
 
 fn print(output: [u8]) {

@@ -1,12 +1,22 @@
-// Deals out batches of beams to the cores, and puts their reports back in order. No core ever waits
-// for another: a report that's early is left here for whichever core prints the one before it.
+// Deals out batches of beams to the cores, and puts what comes of them back in order. No
+// core ever waits for another: a job that's early is left here for whichever prints the one before.
+import ./dating { Finding }
 import ./report { Part }
 import ./rough { team_size }
+import ./settling { Date }
 
+// This many beams have enough of each size to make good teams, and their report is still small.
 const largest_batch = 256
 
-// A range of beams, and the report on them.
-pub data Job { from: Size, to: Size, part: Part }
+// What later steps need to know about some beams, in their order. Each list is left empty unless an
+// option needs it, so that a long report takes little memory.
+pub data Kept {
+  findings: List<Finding> = [],  // For `--together`.
+  dates: List<Date?> = [],       // For `--list`.
+}
+
+// A range of beams, and the report on them, which is empty if a list replaces it.
+pub data Job { from: Size, to: Size, part: Part, kept: Kept = Kept {} }
 
 pub port type Turns {
   beams: Size,
@@ -15,6 +25,7 @@ pub port type Turns {
   early: Map<Size, Job> = Map(),  // By their first beams.
   spare: List<List<u8>> = [],     // Printed buffers. Using them again keeps the heap small.
   clear: Int = 0,
+  kept: Kept = Kept {},  // From the jobs that have been printed.
 }
   claim @dealt <= @beams
   // No report is left waiting when its turn has come.
@@ -23,7 +34,7 @@ pub port type Turns {
 pub fn Turns.new(beams: Size) -> Turns { Turns { beams } }
 
 // Returns a job whose report is still empty. Large batches make better teams, and
-// small ones at the end keep every core busy.
+// small ones at the end keep every core busy, so each takes an eighth of the beams that are left.
 pub fn Turns.deal(edit self) -> Job? {
   // The jobs follow one another with no gap or overlap, until every beam has been dealt.
   claim if result is some(job) {
@@ -65,10 +76,14 @@ pub fn Turns.hand_in(edit self, take job: Job) -> Job? {
 pub fn Turns.printed(edit self, take job: Job) -> Job? {
   require job.from == @done
   claim @done == old job.to and @dealt == old @dealt
+  claim identical(@kept.findings, old @kept.findings + old job.kept.findings)
+  claim @kept.dates == old @kept.dates + old job.kept.dates
   claim result == (old @early).get(@done) and if result is some(due) { due.from == @done }
   claim every from: Size { from == @done or @early.get(from) == (old @early).get(from) }
 
-  Job { to, part, .. } = take job
+  Job { to, part, kept, .. } = take job
+  @kept.findings.append(take kept.findings)
+  @kept.dates.append(take kept.dates)
   @clear += part.clear
   var bytes = take part.bytes
   bytes.clear()
@@ -83,4 +98,10 @@ pub fn Turns.clear_count(self) -> Int {
   require @done == @beams
 
   @clear
+}
+
+pub fn Turns.take_kept(edit self) -> Kept {
+  require @done == @beams
+
+  replace(edit @kept, Kept {})
 }

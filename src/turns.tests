@@ -1,5 +1,14 @@
+import ./findings { scored, settled }
+
 type Worker = Int where 0 <= it < 4
 type State = idle | dating(Job) | printing(Job)
+
+fn kept_for(from: Int, to: Int) -> Kept {
+  Kept {
+    findings: List.filled_by(to - from, at => scored(:clear, from + at)),
+    dates: List.filled_by(to - from, at => settled(from + at)),
+  }
+}
 
 // Takes a worker's next step, as main does.
 fn step(edit turns: Turns, take state: State, edit printed: List<Int>) -> State {
@@ -8,6 +17,7 @@ fn step(edit turns: Turns, take state: State, edit printed: List<Int>) -> State 
       var job = turns.deal() else return :idle
       expect job.part.bytes.is_empty()
       job.part = Part { bytes: [1], clear: job.to - job.from }
+      job.kept = kept_for(job.from, job.to)
       return :dating(job)
     }
     :dating(job) => turns.hand_in(job)
@@ -20,7 +30,7 @@ fn step(edit turns: Turns, take state: State, edit printed: List<Int>) -> State 
   if take due is some(job) { :printing(job) } else { :idle }
 }
 
-test "however the cores interleave, each beam is printed once and in order" (
+test "however the cores interleave, each beam is printed and kept once and in order" (
   size: u16,
   order: List<Worker>,
 ) {
@@ -34,4 +44,5 @@ test "however the cores interleave, each beam is printed once and in order" (
   expect states.all(state => state is :idle)
   expect printed == List.filled_by(beams, at => at)
   expect turns.clear_count() == beams
+  expect turns.take_kept() == kept_for(0, beams)
 }
