@@ -1,7 +1,8 @@
 // Dates beams against chronologies.
+import ./alignment { Alignment }
 import ./calendar { Span }
 import ./confidence { Rhythm, Verdict }
-import ./miscount { Alignment }
+import ./miscount
 import ./packing { PackedBeam }
 import ./ranking { Candidate, Shortlist, TValue }
 import ./ranks
@@ -74,9 +75,9 @@ spec fn Archive.has_checked(self, indexes: [F64], finding: Finding) -> Bool {
   :scored(dating) = finding else return true
   best = dating.best
   match dating.verdict {
-    :clear => @search.compared(indexes, best).shows_no_slip(best.t_value)
+    :clear => miscount.shows_no_slip(@search.compared(indexes, best), best.t_value)
       and not setbacks.could_explain(@search.compared(indexes, best))
-    :recount(found) => @search.compared(indexes, best).points_to(found, best.t_value)
+    :recount(found) => miscount.points_to(@search.compared(indexes, best), found, best.t_value)
     :too_close | :weak | :weak_and_close => true
   }
 }
@@ -286,8 +287,8 @@ proof fn lower_is_further_behind(best: TValue, next: TValue, lower: TValue) {
 
 // A correlation can rest on a few extreme years, so the match has to beat luck by its ranks too.
 fn Archive.luck(self, indexes: [F64], alignment: Alignment, best: Candidate, tries: Int) -> F64 {
-  Alignment { rings, years, .. } = alignment
-  by_rank = ranks.agreement(rings, years[..rings.size])
-  worth = confidence.independent_pairs(rings.size, Rhythm(indexes), @rhythms[best.chronology])
+  by_rank = ranks.agreement(alignment.beam, alignment.chronology)
+  pairs = alignment.beam.size
+  worth = confidence.independent_pairs(pairs, Rhythm(indexes), @rhythms[best.chronology])
   confidence.luck(min(best.correlation, by_rank), worth, tries)
 }

@@ -2,6 +2,7 @@
 // slip lie a year out, so they fit better if they're moved while the older ones stay put.
 part proofs/miscount
 
+import ./alignment { Alignment }
 import ./ranking { TValue }
 import ./series { edge_rings }
 import ./sliding { spread_of }
@@ -23,41 +24,34 @@ pub data Miscount {
   ring: Size,  // The stretch's oldest, counting the beam's first ring as 1.
 }
 
-// A beam's indexes, laid beside a chronology's.
-pub data Alignment {
-  skipped: Size,  // How many of the beam's indexes are older than all of the chronology's.
-  rings: [F64],   // Those that are compared.
-  years: [F32],   // Those that they're compared with, and the next one if there is one.
-} where rings.size <= years.size
-
 // Whether no move of any stretch raises this t-value by 1 or more.
-pub spec fn Alignment.shows_no_slip(self, t_value: F64) -> Bool {
+pub spec fn shows_no_slip(alignment: Alignment, t_value: F64) -> Bool {
   every oldest: Int, slip: Slip {
-    if is_stretch(@rings.size, oldest) {
-      moved_t_value(@whole_rings(), @whole_years(), oldest, slip) - t_value < 1.0
+    if is_stretch(alignment.beam.size, oldest) {
+      moved_t_value(whole_rings(alignment), whole_years(alignment), oldest, slip) - t_value < 1.0
     }
   }
 }
 
 // Whether this is the best of all the moves, and raises the t-value by 1 or more.
-pub spec fn Alignment.points_to(self, found: Miscount, t_value: F64) -> Bool {
+pub spec fn points_to(alignment: Alignment, found: Miscount, t_value: F64) -> Bool {
   any move: Move {
-    move.is_best(@whole_rings(), @whole_years())
+    move.is_best(whole_rings(alignment), whole_years(alignment))
       and move.t_value - t_value >= 1.0
       and found.slip == move.slip
-      and found.ring == @skipped + move.oldest + 3
+      and found.ring == alignment.skipped + move.oldest + 3
   }
 }
 
 // `t_value` is the beam's with nothing moved.
 pub fn find(alignment: Alignment, t_value: TValue) -> Miscount? {
   claim if result is some(found) {
-    alignment.points_to(found, t_value)
+    points_to(alignment, found, t_value)
   } else {
-    alignment.shows_no_slip(t_value)
+    shows_no_slip(alignment, t_value)
   }
 
-  (rings, years) = (alignment.whole_rings(), alignment.whole_years())
+  (rings, years) = (whole_rings(alignment), whole_years(alignment))
   best = try best_move(rings, years)
   prove every oldest: Int, slip: Slip {
     if is_stretch(rings.size, oldest) {
@@ -71,9 +65,17 @@ pub fn find(alignment: Alignment, t_value: TValue) -> Miscount? {
   Miscount { slip: best.slip, ring: alignment.skipped + best.oldest + edge_rings + 1 }
 }
 
-fn Alignment.whole_rings(self) -> List<i32> { @rings.map(index => whole(index)) }
+// The index of each ring that's compared.
+fn whole_rings(alignment: Alignment) -> List<i32> { alignment.beam.map(index => whole(index)) }
 
-fn Alignment.whole_years(self) -> List<i32> { @years.map(index => whole(F64(index))) }
+// The chronology's index for each year that one of those rings could be moved to.
+fn whole_years(alignment: Alignment) -> List<i32> {
+  var indexes = List<i32>()
+  indexes.reserve(alignment.chronology.size + 1)
+  for index in alignment.chronology { indexes.push(whole(F64(index))) }
+  if alignment.following is some(index) { indexes.push(whole(F64(index))) }
+  indexes
+}
 
 fn whole(index: F64) -> i32 {
   i32(index.to_int(-32_768, 32_768) else panic("indexes are small whole numbers"))

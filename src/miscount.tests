@@ -1,7 +1,12 @@
 import ./plain
 import ./shapes { Shape }
 
-fn narrowed(indexes: [F64]) -> List<F32> { indexes.map(index => F32(index)) }
+// The chronology has one more index than the beam, or just as many.
+fn slip_in(beam: [F64], chronology: [F64], t_value: TValue, skipped: Size = 0) -> Miscount? {
+  narrow = chronology.map(index => F32(index))
+  following = narrow.get(beam.size)
+  find(Alignment { skipped, beam, chronology: narrow[..beam.size], following }, t_value)
+}
 
 type PairCount = Int where 3 <= it <= 90
 
@@ -28,22 +33,19 @@ test "among equal t-values, the shorter stretch wins" {
   // Three rings lie on a run of equal years, so moving them too changes nothing.
   years = varied[..4] + [5.0, 5.0, 5.0, 5.0] + varied[4..]
   rings = years[..4] + years[5..]
-  expect find(Alignment { skipped: 0, rings: rings[..], years: narrowed(years)[..] }, 0.0)
-    == Miscount { slip: :overlooked, ring: 10 }
+  expect slip_in(rings, years, 0.0) == Miscount { slip: :overlooked, ring: 10 }
 }
 
 test "among equal t-values and stretches, the move later wins" {
   // The years alternate, so a move either way meets the same ones.
   years = List.filled_by(21, at => F64(at % 2))
   rings = years[..12] + years[13..]
-  expect find(Alignment { skipped: 100, rings: rings[..], years: narrowed(years)[..] }, 0.0)
-    == Miscount { slip: :overlooked, ring: 115 }
+  expect slip_in(rings, years, 0.0, skipped: 100) == Miscount { slip: :overlooked, ring: 115 }
 }
 
 test "a gain of exactly 1 is enough" {
   // These years are flat, so every move has a t-value of 0.
-  years = [F32(3); 12]
-  alignment = Alignment { skipped: 0, rings: varied[..], years: years[..] }
-  expect find(alignment, -1.0) is not none
-  expect find(alignment, -0.999_999_999) is none
+  years = [3.0; 12]
+  expect slip_in(varied, years, -1.0) is not none
+  expect slip_in(varied, years, -0.999_999_999) is none
 }

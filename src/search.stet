@@ -3,8 +3,8 @@ part proofs/search
 
 import masks
 import parallel
+import ./alignment { Alignment }
 import ./calendar { Span }
-import ./miscount { Alignment }
 import ./pattern { Overlap, Pattern }
 import ./ranking { Candidate, Shortlist, TValue }
 import ./reference { Reference, SizeRange }
@@ -152,12 +152,13 @@ pub fn Search.compared(self, beam: [F64], candidate: Candidate) -> Alignment {
     at = shelf.sources.find_where(source => source.chronology == candidate.chronology) else continue
     shift = candidate.last_ring - shelf.sources[at].last_ring(0, beam.size)
     pairs = candidate.shared_rings - 2 * edge_rings
-    years = shelf.screen.references[at].narrow_indexes()
+    indexes = shelf.screen.references[at].narrow_indexes()[max(shift, 0)..]
     skipped = max(-shift, 0)
     return Alignment {
       skipped,
-      rings: beam[skipped..][..pairs],
-      years: years[max(shift, 0)..].first_items(pairs + 1),
+      beam: beam[skipped..][..pairs],
+      chronology: indexes[..pairs],
+      following: indexes.get(pairs),
     }
   }
 

@@ -43,13 +43,15 @@ fn expect_agreement(
       expect (found[member].candidates, search.tries(beam.size()))
         == plain_best_years(beam, masters, min_pairs)
       for candidate in found[member].candidates {
-        Alignment { skipped, rings, years } = search.compared(beam.indexes(), candidate)
-        correlation = plain.pearson(rings, years[..rings.size].map(index => F64(index)))
+        laid = search.compared(beam.indexes(), candidate)
+        correlation = plain.pearson(laid.beam, laid.chronology.map(index => F64(index)))
         master = masters[candidate.chronology]
         has_next_year = candidate.last_ring < master.first_year + master.indexes.size + 3
-        expect (rings.size + 4, years.size + 4)
-          == (candidate.shared_rings, candidate.shared_rings + Int(has_next_year))
-        expect rings == beam.indexes()[skipped..][..rings.size]
+        expect laid.beam.size + 4 == candidate.shared_rings
+        expect laid.following.map(index => F64(index))
+          == master.indexes.get(candidate.last_ring - master.first_year - 3)
+        expect (laid.following is not none) == has_next_year
+        expect laid.beam == beam.indexes()[laid.skipped..][..laid.beam.size]
         expect (correlation - candidate.correlation).abs() <= 1e-12
       }
     }

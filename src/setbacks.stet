@@ -3,8 +3,8 @@
 // Pollarding or insects narrow several rings in a row. Unrelated wood will line up a few such
 // setbacks somewhere, and each sways so many indexes that even their ranks agree. But only wood of
 // the right years also matches in between.
+import ./alignment { Alignment }
 import ./confidence
-import ./miscount { Alignment }
 import ./series { edge_rings }
 import ./sliding { spread_of }
 
@@ -18,12 +18,12 @@ const least_left = 12
 // Whether luck could explain how well the two agree away from their jumps, at this one position.
 // It's false if there's too little left to tell by.
 pub fn could_explain(alignment: Alignment) -> Bool {
-  Alignment { rings, years, .. } = alignment
+  Alignment { beam, chronology, .. } = alignment
   var count = 0, ring_sum = 0.0, ring_squares = 0.0
   var year_sum = 0.0, year_squares = 0.0, products = 0.0
-  for at, is_near in near_jumps(rings, years) {
+  for at, is_near in near_jumps(beam, chronology) {
     if is_near { continue }
-    (ring, year) = (rings[at], F64(years[at]))
+    (ring, year) = (beam[at], F64(chronology[at]))
     count += 1
     ring_sum += ring
     ring_squares += ring * ring
@@ -42,13 +42,13 @@ pub fn could_explain(alignment: Alignment) -> Bool {
 
 // For each year, whether its index was worked out across a jump. The two series are added, so that
 // a jump which they share stands out most.
-fn near_jumps(rings: [F64], years: [F32]) -> List<Bool> {
-  changes = List.filled_by(rings.size - 1, at => {
-    (rings[at + 1] + F64(years[at + 1]) - (rings[at] + F64(years[at]))).abs()
+fn near_jumps(beam: [F64], chronology: [F32]) -> List<Bool> {
+  changes = List.filled_by(beam.size - 1, at => {
+    (beam[at + 1] + F64(chronology[at + 1]) - (beam[at] + F64(chronology[at]))).abs()
   })
 
   limit = jump_ratio * changes.sum() / F64(changes.size)
-  var is_near = List.filled(rings.size, false)
+  var is_near = List.filled(beam.size, false)
 
   // Growth can fall as steeply from the pith as it does in a setback.
   is_near.first_items(edge_rings).fill(true)

@@ -4,7 +4,8 @@ import ./series { Width }
 import ./shapes { Shape }
 
 fn explains(beam: [F64], chronology: [F64]) -> Bool {
-  could_explain(Alignment { skipped: 0, rings: beam, years: chronology.map(index => F32(index)) })
+  narrow = chronology.map(index => F32(index))
+  could_explain(Alignment { skipped: 0, beam, chronology: narrow[..], following: none })
 }
 
 // Four of every 20 rings are narrow. Each seed has its own weather.
