@@ -3,6 +3,7 @@
 part proofs/miscount
 
 import ./alignment { Alignment }
+import ./correlation { PairSums, whole }
 import ./ranking { TValue }
 import ./series { edge_rings }
 import ./sliding { spread_of }
@@ -77,10 +78,6 @@ fn whole_years(alignment: Alignment) -> List<i32> {
   indexes
 }
 
-fn whole(index: F64) -> i32 {
-  i32(index.to_int(-32_768, 32_768) else panic("indexes are small whole numbers"))
-}
-
 // The rings from `oldest` on, moved to undo a slip.
 data Move { oldest: Size, slip: Slip, t_value: TValue }
 
@@ -94,7 +91,7 @@ fn best_move(rings: [i32], years: [i32]) -> Move? {
   if (earlier.t_value, earlier.oldest) > (later.t_value, later.oldest) { earlier } else { later }
 }
 
-// The stretch grows by a ring at a time, so each score only takes a change to the totals.
+// The stretch grows by a ring at a time, so each score only takes a change to the sums.
 fn best_move_for(slip: Slip, rings: [i32], years: [i32]) -> Move? {
   require rings.size <= years.size
   claim if result is some(best) { best.is_real(rings, years) and best.slip == slip }
@@ -108,15 +105,15 @@ fn best_move_for(slip: Slip, rings: [i32], years: [i32]) -> Move? {
 
   // A ring that would move past the chronology's end is left out.
   count = min(rings.size, years.size - slip.years)
-  var totals = Totals {}, best: Move? = none
+  var sums = PairSums {}, best: Move? = none
   for at in 0..count {
-    invariant totals.are(moved_sums(rings, years, count, slip, at))
+    invariant sums.pairs == at and are_equal(sums, moved_sums(rings, years, count, slip, at))
 
-    totals.add(rings[at], years[at])
+    sums.add(rings[at], years[at])
   }
 
   for oldest in reverse 1..count {
-    invariant totals.are(moved_sums(rings, years, oldest, slip, count))
+    invariant sums.pairs == count and are_equal(sums, moved_sums(rings, years, oldest, slip, count))
     invariant if best is some(move) {
       move.is_real(rings, years) and move.slip == slip and move.oldest >= oldest
     }
@@ -128,40 +125,12 @@ fn best_move_for(slip: Slip, rings: [i32], years: [i32]) -> Move? {
     }
 
     proof move_one_more(rings, years, oldest, slip, count)
-    totals.change_year(rings[oldest], years[oldest], years[oldest + slip.years])
+    sums.change_year(rings[oldest], years[oldest], years[oldest + slip.years])
     if rings.size - oldest < min_stretch { continue }
-    t_value = TValue(totals.t_value(count))
+    t_value = TValue(sums.measures().1)
     if best is some(shorter) and shorter.t_value >= t_value { continue }
     best = Move { oldest, slip, t_value }
   }
 
   best
-}
-
-// Sums over the pairs that are compared. They're exact, so that equal scores really do tie.
-data Totals {
-  rings: Int = 0,
-  ring_squares: Int = 0,
-  years: Int = 0,
-  year_squares: Int = 0,
-  products: Int = 0,
-}
-
-inline fn Totals.add(edit self, ring: Int, year: Int) {
-  @rings += ring
-  @ring_squares += ring * ring
-  @change_year(ring, 0, year)
-}
-
-inline fn Totals.change_year(edit self, ring: Int, from: Int, to: Int) {
-  @years += to - from
-  @year_squares += to * to - from * from
-  @products += ring * to - ring * from
-}
-
-inline fn Totals.t_value(self, count: Int) -> F64 {
-  (pairs, rings, years) = (F64(count), F64(@rings), F64(@years))
-  spreads =
-    spread_of(pairs, rings, F64(@ring_squares)) * spread_of(pairs, years, F64(@year_squares))
-  sliding.measures(pairs, F64(@products), rings * years, spreads).1
 }

@@ -5,8 +5,8 @@
 // the right years also matches in between.
 import ./alignment { Alignment }
 import ./confidence
+import ./correlation { PairSums, whole }
 import ./series { edge_rings }
-import ./sliding { spread_of }
 
 // A jump is a change from one year to the next of over this many times the mean change. A lower
 // limit costs ordinary wood its dates, and a higher one misses setbacks: see test/setbacks.py.
@@ -19,25 +19,13 @@ const least_left = 12
 // It's false if there's too little left to tell by.
 pub fn could_explain(alignment: Alignment) -> Bool {
   Alignment { beam, chronology, .. } = alignment
-  var count = 0, ring_sum = 0.0, ring_squares = 0.0
-  var year_sum = 0.0, year_squares = 0.0, products = 0.0
+  var sums = PairSums {}
   for at, is_near in near_jumps(beam, chronology) {
-    if is_near { continue }
-    (ring, year) = (beam[at], F64(chronology[at]))
-    count += 1
-    ring_sum += ring
-    ring_squares += ring * ring
-    year_sum += year
-    year_squares += year * year
-    products += ring * year
+    if not is_near { sums.add(whole(beam[at]), whole(F64(chronology[at]))) }
   }
 
-  pairs = F64(count)
-  year_spread = spread_of(pairs, year_sum, year_squares)
-  if count < least_left or year_spread == 0.0 { return false }
-  spreads = spread_of(pairs, ring_sum, ring_squares) * year_spread
-  (correlation, _) = sliding.measures(pairs, products, ring_sum * year_sum, spreads)
-  not confidence.beats_luck(confidence.luck(correlation, pairs, 1))
+  if sums.pairs < least_left or sums.year_spread() == 0.0 { return false }
+  not confidence.beats_luck(confidence.luck(sums.measures().0, F64(sums.pairs), 1))
 }
 
 // For each year, whether its index was worked out across a jump. The two series are added, so that

@@ -72,12 +72,12 @@ proof fn lower_gains_less(unmoved: TValue, higher: TValue, lower: F64) {
   claim lower - unmoved <= higher - unmoved
 }
 
-spec fn Totals.are(self, sums: Sums) -> Bool {
-  @rings == sums.rings
-    and @ring_squares == sums.ring_squares
-    and @years == sums.years
-    and @year_squares == sums.year_squares
-    and @products == sums.products
+spec fn are_equal(kept: PairSums, afresh: Sums) -> Bool {
+  kept.rings == afresh.rings
+    and kept.ring_squares == afresh.ring_squares
+    and kept.years == afresh.years
+    and kept.year_squares == afresh.year_squares
+    and kept.products == afresh.products
 }
 
 // Adding a ring to the stretch changes only that ring's year.
