@@ -37,8 +37,9 @@ spec fn is_close_behind(other: Candidate, best: Candidate) -> Bool {
   lead < 1.0 or lead < 0.2 * best.t_value
 }
 
-// This is README.md's table of verdicts.
-spec fn Dating.follows_the_table(self) -> Bool {
+// Whether the verdict is one that its lead and its chance of luck allow. That's half of README.md's
+// table of verdicts, and `Archive.has_checked` is the other half.
+spec fn Dating.follows_lead_and_luck(self) -> Bool {
   is_close = @runners_up.first() is some(next) and is_close_behind(next, @best)
   (@verdict is :too_close | :weak_and_close) == is_close
     and (@verdict is :clear | :recount(_) | :too_close) == (@luck <= 0.01)
@@ -48,6 +49,13 @@ spec fn Dating.stands_out(self) -> Bool {
   @luck <= 0.01 and every other in @runners_up {
     other.t_value < @best.t_value and not is_close_behind(other, @best)
   }
+}
+
+// Whether the verdict goes with the figures. So a date is never called clear while any runner-up is
+// close behind it, or if it could be luck.
+spec fn Finding.is_sound(self) -> Bool {
+  :scored(dating) = self else return true
+  dating.follows_lead_and_luck() and if dating.verdict is :clear { dating.stands_out() }
 }
 
 // What all the beams are dated against.
@@ -153,15 +161,7 @@ pub fn Archive.date(self, beams: [PackedBeam], edit survey: Survey) -> List<Find
   // explain its match.
   claim result.size == beams.size
   claim every at, beam in beams { @is_for(beam, result[at]) }
-
-  claim every finding in result {
-    if finding is :scored(dating) { dating.follows_the_table() }
-  }
-
-  // A date is never called clear while any runner-up is close behind it, or if it could be luck.
-  claim every finding in result {
-    if finding is :scored(dating) and dating.verdict is :clear { dating.stands_out() }
-  }
+  claim every finding in result { finding.is_sound() }
 
   var findings = List.filled(beams.size, Finding.too_few_rings)
   var order = List.filled_by(beams.size, at => at).filter(at => beams[at].rings >= @min_overlap)
@@ -186,11 +186,6 @@ pub fn Archive.date(self, beams: [PackedBeam], edit survey: Survey) -> List<Find
   }
 
   findings
-}
-
-spec fn Finding.is_sound(self) -> Bool {
-  :scored(dating) = self else return true
-  dating.follows_the_table() and if dating.verdict is :clear { dating.stands_out() }
 }
 
 // Fills in the findings of the beams whose positions are in `team`.
@@ -250,9 +245,7 @@ fn Archive.judge(self, indexes: [F64], shortlist: Shortlist) -> Finding {
   proved require indexes.size + 2 * edge_rings >= @min_overlap
   proved require @search.lists_positions(indexes.size, shortlist)
   claim @fits(indexes.size + 2 * edge_rings, result)
-  claim @has_checked(indexes, result)
-  claim if result is :scored(dating) { dating.follows_the_table() }
-  claim if result is :scored(dating) and dating.verdict is :clear { dating.stands_out() }
+  claim result.is_sound() and @has_checked(indexes, result)
 
   best = shortlist.candidates.first() else return :chronologies_too_short
   runners_up = shortlist.candidates[1..]
@@ -266,17 +259,28 @@ fn Archive.judge(self, indexes: [F64], shortlist: Shortlist) -> Finding {
     lower_is_further_behind(best.t_value, runners_up[0].t_value, other.t_value)
   }
 
-  var verdict = confidence.verdict(best.t_value, runners_up.first()?.t_value, luck)
-  if verdict is :clear and miscount.find(alignment, best.t_value) is some(found) {
-    verdict = :recount(found)
+  verdict = confidence.verdict(best.t_value, runners_up.first()?.t_value, luck)
+  :scored(after_checks(Dating { best, runners_up, tries, luck, verdict }, alignment))
+}
+
+// There's no estimate of how often unrelated wood would match as well by lining up its setbacks.
+// The usual one is at most 1% here, which would contradict the verdict, and the check's own is only
+// for a single try. So this stands in, and the report words it as "high".
+const luck_with_setbacks = 1.0
+
+// Only a match that would be clear is checked. The count goes first, since a miscount also spoils
+// the match between the jumps.
+fn after_checks(take dating: Dating, alignment: Alignment) -> Dating {
+  if dating.verdict is :clear {
+    if miscount.find(alignment, dating.best.t_value) is some(found) {
+      dating.verdict = :recount(found)
+    } else if setbacks.could_explain(alignment) {
+      dating.verdict = :weak
+      dating.luck = luck_with_setbacks
+    }
   }
 
-  // This comes last, since a miscount also spoils the match between the jumps.
-  if verdict is :clear and setbacks.could_explain(alignment) {
-    return :scored(Dating { best, runners_up, tries, luck: 1.0, verdict: :weak })
-  }
-
-  :scored(Dating { best, runners_up, tries, luck, verdict })
+  dating
 }
 
 // This holds even though the subtractions round.
