@@ -160,6 +160,11 @@ fn do_job(
       }
   }
 
+  // The groups go by the very findings that were reported.
+  claim if options.together {
+    any Archive.date(_, _, _) returned findings { identical(job.kept.findings, findings) }
+  }
+
   beams = all.range(job.from, job.to)
   found = archive.date(beams, edit survey)
   if options.list {

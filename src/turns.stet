@@ -56,13 +56,13 @@ pub fn Turns.deal(edit self) -> Job? {
 pub fn Turns.hand_in(edit self, take job: Job) -> Job? {
   // A report is returned only if it's the next to print, and otherwise it's kept with the others.
   claim if result is some(due) {
-    due == old job and due.from == @done
+    identical(due, old job) and due.from == @done
   } else {
-    @early.get(old job.from) == old job
+    @early.get(old job.from) is some(waiting) and identical(waiting, old job)
   }
 
   claim every from: Size {
-    from == old job.from or @early.get(from) == (old @early).get(from)
+    from == old job.from or identical(@early.get(from), (old @early).get(from))
   }
 
   claim @done == old @done and @dealt == old @dealt
@@ -78,8 +78,10 @@ pub fn Turns.printed(edit self, take job: Job) -> Job? {
   claim @done == old job.to and @dealt == old @dealt
   claim identical(@kept.findings, old @kept.findings + old job.kept.findings)
   claim @kept.dates == old @kept.dates + old job.kept.dates
-  claim result == (old @early).get(@done) and if result is some(due) { due.from == @done }
-  claim every from: Size { from == @done or @early.get(from) == (old @early).get(from) }
+  claim identical(result, (old @early).get(@done)) and if result is some(due) { due.from == @done }
+  claim every from: Size {
+    from == @done or identical(@early.get(from), (old @early).get(from))
+  }
 
   Job { to, part, kept, .. } = take job
   @kept.findings.append(take kept.findings)
