@@ -1,0 +1,3 @@
+beam a
+outer bark
+1 2,5
