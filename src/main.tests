@@ -95,3 +95,39 @@ test "beams that share a run get the reports that they get alone, in order" with
   expect beam_dater("date -", input: region + beams.join("")).stdout
     == alone.join("") + "Clearly dated: 15 of 21 beams.\n"
 }
+
+test "a file can have a byte-order mark, CR LF, decimals and an absent ring" with scenarios {
+  expect beam_dater("date -", input: timbers("windows_file.txt")) == success("""
+    north sill (50 rings): CLEAR MATCH.
+      Last ring 1750: outer rings missing, so felled in 1751 at the earliest.
+      No other year has enough overlap to compare.
+      Chance of unrelated wood matching this well in 1 try: under 0.01%.
+            last ring  t-value  correlation  overlap  chronology
+      best       1750     9.08        0.807       50  Vale oak
+
+    shim (50 rings): NOT DATED. Its widths have no pattern apart from their trend.
+
+    peg (1 ring): NOT DATED. A match takes at least 50 rings.
+
+    Clearly dated: 1 of 3 beams.
+
+    """)
+}
+
+test "a seed always gives the same sample" with scenarios {
+  expected = timbers("sample_of_seed_7.txt").utf8_lossy()
+  expect beam_dater("sample --beams 2 --chronologies 1 --years 250 --seed 7") == success(expected)
+}
+
+test "a lone CR can't hide widths in a comment" with scenarios {
+  expect beam_dater("date lone_cr.txt") == failure(
+    1,
+    "lone_cr.txt:4: a line here doesn't end with LF or CR LF, so save the file with one of those",
+  )
+}
+
+test "an overlap of under 7 rings is refused by the option's name" with scenarios {
+  refused = beam_dater("date --min-overlap 6 sill.txt vale.txt")
+  expect (refused.exit_code, refused.stdout) == (2, "")
+  expect refused.stderr.contains("--min-overlap")
+}

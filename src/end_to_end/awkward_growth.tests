@@ -41,3 +41,31 @@ test "a copy from the pith is dated if its years differ enough, or its oldest ri
 
     """)
 }
+
+test "a match that rests on setbacks keeps its scores, and its chance of luck is high"
+    with scenarios {
+  expect beam_dater("date pollarded_pair.txt") == success("""
+    stranger (80 rings): NO CONVINCING MATCH. The best year could be luck.
+      Only if the last ring is 1696: felled in 1696 or the winter after.
+      Its t-value leads that of 1720 by 4.52.
+      Chance of unrelated wood matching this well in 81 tries: high.
+                 last ring  t-value  correlation  overlap  chronology
+      best            1696     9.34        0.736       80  Pollard oak
+      runner-up       1720     4.82        0.549       60  Pollard oak
+      runner-up       1671     4.40        0.479       71  Pollard oak
+      runner-up       1721     1.84        0.245       59  Pollard oak
+
+    sill (70 rings): CLEAR MATCH.
+      Last ring 1690: outer rings missing, so felled in 1693 at the earliest.
+      Its t-value leads that of 1665 by 17.81.
+      Chance of unrelated wood matching this well in 71 tries: under 0.01%.
+                 last ring  t-value  correlation  overlap  chronology
+      best            1690    20.64        0.932       70  Pollard oak
+      runner-up       1665     2.83        0.346       65  Pollard oak
+      runner-up       1714     2.48        0.332       56  Pollard oak
+      runner-up       1715     2.02        0.277       55  Pollard oak
+
+    Clearly dated: 1 of 2 beams.
+
+    """)
+}

@@ -207,3 +207,62 @@ test "--together takes 200 beams, and refuses any more" with scenarios {
   expect beam_dater("date --together - sill.txt vale.txt", input: peg.repeat(200)) == refusal
   expect beam_dater("date - vale.txt", input: peg.repeat(201)).exit_code == 0
 }
+
+test "the report, its last line and the list agree about beams that disagree" with scenarios {
+  expect beam_dater("date --together dissenting_post.txt") == success("""
+    sill (180 rings): CLEAR MATCH.
+      Last ring 1710: felled in 1710 or the winter after.
+      Its t-value leads that of 1725 by 20.70.
+      Chance of unrelated wood matching this well in 337 tries: under 0.01%.
+                 last ring  t-value  correlation  overlap  chronology
+      best            1710    23.84        0.919      110  Upland oak
+      runner-up       1725     3.14        0.282      120  Upland oak
+      runner-up       1830     3.02        0.353       70  Upland oak
+      runner-up       1538     3.01        0.395       55  Vale oak
+
+    post (115 rings): CLEAR MATCH.
+      Last ring 1454: felled in 1454 or the winter after.
+      Its t-value leads that of 1770 by 7.48.
+      Chance of unrelated wood matching this well in 207 tries: under 0.01%.
+                 last ring  t-value  correlation  overlap  chronology
+      best            1454    19.91        0.943       55  Vale oak
+      runner-up       1770    12.43        0.851       65  Upland oak
+      runner-up       1664     2.83        0.349       64  Upland oak
+      runner-up       1780     2.82        0.373       55  Upland oak
+
+    old tie (70 rings): NO CONVINCING MATCH. The top years are too close to call, and could be luck.
+      Only if the last ring is 1734: outer rings missing, so felled in 1738 at the earliest.
+      Its t-value leads that of 1694 by 0.58.
+      Chance of unrelated wood matching this well in 117 tries: high.
+                 last ring  t-value  correlation  overlap  chronology
+      best            1734     2.96        0.386       56  Upland oak
+      runner-up       1694     2.38        0.285       70  Upland oak
+      runner-up       1739     2.31        0.325       51  Upland oak
+      runner-up       1683     2.26        0.272       70  Upland oak
+
+    Clearly dated: 2 of 3 beams.
+
+    Group 1 (3 beams, 240 rings): BEAMS DISAGREE. On its own, post has another clear date.
+      sill, rings 1 to 180. Only if the last ring is 1710: felled in 1710 or the winter after.
+      post, rings 126 to 240. Only if the last ring is 1770: felled in 1770 or the winter after.
+      old tie, rings 1 to 70. Only if the last ring is 1600: outer rings missing, so felled in 1604 at the earliest.
+      Its t-value leads that of 1454 by 5.08.
+      Chance of unrelated wood matching this well in 457 tries: under 0.01%.
+                 last ring  t-value  correlation  overlap  chronology
+      best            1770    24.99        0.920      120  Upland oak
+      runner-up       1454    19.91        0.943       55  Vale oak
+      runner-up       1904     3.03        0.394       56  Upland oak
+      runner-up       1598     2.97        0.390       55  Vale oak
+
+    Clearly dated, alone or in a group: 1 of 3 beams.
+
+    """)
+
+  expect beam_dater("date --list --together dissenting_post.txt") == success("""
+    post: BEAMS DISAGREE. Only if the last ring is 1454: felled in 1454 or the winter after.
+    old tie: BEAMS DISAGREE. Only if the last ring is 1600: outer rings missing, so felled in 1604 at the earliest.
+    sill: felled in 1710 or the winter after.
+    Latest felling: 1710.
+
+    """)
+}

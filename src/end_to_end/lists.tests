@@ -105,3 +105,14 @@ test "a mistake stops the run with no list" with scenarios {
     "letter_for_zero.txt:3: '2O4' isn't a ring width, which is a number that isn't negative",
   )
 }
+
+test "with --together, a year that isn't settled has its own verdict or its group's"
+    with scenarios {
+  expect beam_dater("date --list --together close_group.txt") == success("""
+    post: TOO CLOSE TO CALL. Only if the last ring is 1489: outer rings missing, so felled in 1491 at the earliest.
+    brace: CHECK THE COUNT. Only if the last ring is 1699: felled in 1699 or the winter after.
+    sill: felled in 1750 or the winter after.
+    Latest felling: 1750.
+
+    """)
+}
