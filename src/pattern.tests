@@ -1,14 +1,9 @@
-import random
 import ./plain
+import ./shapes
 import ./sliding { Track }
 
-fn noise(seed: Int, size: Size) -> List<F64> {
-  var rng = random.new(seed)
-  List.filled_by(size, _ => F64(rng.below(65_537) - 32_768))
-}
-
 // The reach that a score really has.
-fn reach_of(pattern: Pattern, score: plain.Score) -> F64 {
+pub fn reach_of(pattern: Pattern, score: plain.Score) -> F64 {
   part = pattern.track.indexes()[max(0, -score.shift)..][..score.pairs]
   mean = part.sum() / F64(part.size)
   score.correlation * part.sum(index => (index - mean).powi(2)).sqrt() * F64(pattern.rounded.scale)
@@ -22,8 +17,8 @@ test "a score is never above the limit for its reach" (
   years: u8,
   min_pairs: SmallCount,
 ) {
-  beam = noise(seed, min_pairs + rings / 4)
-  chronology = noise(Int(seed) + 1, min_pairs + years / 4)
+  beam = shapes.indexes(:noise, seed, min_pairs + rings / 4)
+  chronology = shapes.indexes(:noise, Int(seed) + 1, min_pairs + years / 4)
   track = Track(beam)
   pattern = Pattern(track)
   for score in plain.scores(beam, chronology, min_pairs) {
@@ -41,10 +36,11 @@ test "a score is never above the limit for its reach" (
 }
 
 test "the limits are close for a beam that lies within the chronology" {
-  beam = noise(1, 100)
+  beam = shapes.indexes(:noise, 1, 100)
   track = Track(beam)
   pattern = Pattern(track)
-  for score in plain.scores(beam, noise(2, 140), 100).filter(score => score.t_value > 0.0) {
+  for score in plain.scores(beam, shapes.indexes(:noise, 2, 140), 100)
+      .filter(score => score.t_value > 0.0) {
     reach = reach_of(pattern, score)
     expect pattern.whole().t_limit(reach) < 1.001 * score.t_value
     expect pattern.whole().reach_for(score.t_value) > 0.999 * reach

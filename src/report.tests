@@ -180,7 +180,7 @@ test "a list has a line for each beam, and only a settled year stands alone" {
   ]
 }
 
-test "the last line of a list is no surer than the beam that it comes from" {
+test "the latest felling is worded as exact, as an earliest year or as not known" {
   (date, words) = each(
     (Date { last_ring: -3, outer: :bark, doubt: none }, "4 BC"),
     (Date { last_ring: -3, outer: :missing(4), doubt: none }, "1 at the earliest"),

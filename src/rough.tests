@@ -1,19 +1,17 @@
-import random
-
-fn noise(seed: Int, size: Size) -> List<F32> {
-  var rng = random.new(seed)
-  List.filled_by(size, _ => F32(rng.below(65_537) - 32_768))
-}
+import ./shapes
 
 fn zeros(size: Size) -> List<F32> { List.filled(size, F32(0)) }
 
+fn narrowed(indexes: [F64]) -> List<F32> { indexes.map(index => F32(index)) }
+
 // Slides the beams as one team, and compares each group with sums that are added up one by one.
-fn expect_exact_sums(beams: [List<F32>], chronology: [F32], first: Size, count: Size) {
+fn expect_exact_sums(beams: [List<F64>], chronology: [F64], first: Size, count: Size) {
   longest = beams.map(beam => beam.size).max() else 0
   room = first + count * row_size + longest + 2 * step_size
-  years = round_chronology(zeros(3) + chronology.list() + zeros(room)).items
-  rings =
-    beams.map(beam => round_beam(beam + zeros(beam.size.round_up(row_size) - beam.size)).items)
+  years = round_chronology(zeros(3) + narrowed(chronology) + zeros(room)).items
+  rings = beams.map(
+    beam => round_beam(narrowed(beam) + zeros(beam.size.round_up(row_size) - beam.size)).items
+  )
   var team = Team(longest), scores = Scores()
   for member, items in rings { team.set(member, items, i32(member)) }
   weights = List.filled_by(count * lanes, group => F32(1 << (group % 3)))
@@ -49,18 +47,19 @@ test "a team's sums are those of its rounded series" (
   first: u8,
   count: RowCount,
 ) {
-  beams = sizes.first_items(team_size).map(size => noise(Int(seed) + size, size / 2))
-  expect_exact_sums(beams, noise(seed, 300), first / 4 * 4, count)
+  beams =
+    sizes.first_items(team_size).map(size => shapes.indexes(:noise, Int(seed) + size, size / 2))
+  expect_exact_sums(beams, shapes.indexes(:noise, seed, 300), first / 4 * 4, count)
 }
 
 test "a full team, of sizes on either side of a step's and a row's" {
-  beams = [1, 3, 15, 16, 17, 63, 64, 65].map(size => noise(size, size))
-  expect_exact_sums(beams, noise(0, 300), 0, each(3, 4, 5))
+  beams = [1, 3, 15, 16, 17, 63, 64, 65].map(size => shapes.indexes(:noise, size, size))
+  expect_exact_sums(beams, shapes.indexes(:noise, 0, 300), 0, each(3, 4, 5))
 }
 
 test "the longest beam and the most extreme terms don't overflow" {
   rhythm = each([1, 1, 1, 1], [-1, -1, -1, -1], [1, -1, 1, -1], [1, -1, -1, 1], [0, 0, 0, 1])
-  series = List.filled_by(max_beam_size, at => F32(32_768 * rhythm[at % 4]))
+  series = List.filled_by(max_beam_size, at => F64(32_768 * rhythm[at % 4]))
   expect_exact_sums([series], series, 0, 1)
 }
 

@@ -1,13 +1,7 @@
+import ./pattern { reach_of }
 import ./plain
 import ./shapes { Shape }
 import ./sliding { Track }
-
-// The reach that a score really has.
-fn reach_of(beam: Pattern, score: plain.Score) -> F64 {
-  part = beam.track.indexes()[max(0, -score.shift)..][..score.pairs]
-  mean = part.sum() / F64(part.size)
-  score.correlation * part.sum(index => (index - mean).powi(2)).sqrt() * F64(beam.rounded.scale)
-}
 
 // Asks for each position's own t-value, which is the closest that the screen can come to missing
 // it.

@@ -1,5 +1,5 @@
-import random
 import ./plain
+import ./shapes
 
 fn scores(beam: [F64], chronology: [F64], min_pairs: PairCount) -> List<Score> {
   var found = List<Score>()
@@ -16,11 +16,6 @@ fn expect_agreement(beam: [F64], chronology: [F64], min_pairs: PairCount) {
     expect (score.correlation - slow[at].correlation).abs() <= 1e-12
     expect (score.t_value - slow[at].t_value).abs() <= 1e-9
   }
-}
-
-fn noise(seed: Int, size: Size) -> List<F64> {
-  var rng = random.new(seed)
-  List.filled_by(size, _ => F64(rng.below(65_537) - 32_768))
 }
 
 test "a case that was worked out by hand" {
@@ -45,28 +40,36 @@ test "series of several blocks agree with the plain version" (
   chronology_size: u8,
   min_pairs: SmallCount,
 ) {
-  expect_agreement(noise(seed, beam_size / 2), noise(Int(seed) + 1, chronology_size), min_pairs)
+  expect_agreement(
+    shapes.indexes(:noise, seed, beam_size / 2),
+    shapes.indexes(:noise, Int(seed) + 1, chronology_size),
+    min_pairs,
+  )
 }
 
 test "sizes on either side of a block's agree with the plain version" {
-  beam = noise(1, each(2, 3, 4, 31, 32, 33, 70))
-  expect_agreement(beam, noise(2, each(2, 3, 31, 32, 33, 34, 62, 63, 64, 65, 101)), 3)
+  beam = shapes.indexes(:noise, 1, each(2, 3, 4, 31, 32, 33, 70))
+  expect_agreement(
+    beam,
+    shapes.indexes(:noise, 2, each(2, 3, 31, 32, 33, 34, 62, 63, 64, 65, 101)),
+    3,
+  )
 }
 
 test "a beam and a chronology of real size agree with the plain version" {
-  expect_agreement(noise(1, 150), noise(2, 2000), 46)
+  expect_agreement(shapes.indexes(:noise, 1, 150), shapes.indexes(:noise, 2, 2000), 46)
 }
 
 // Subtracting running totals would lose these small differences if the totals weren't exact.
 test "flat and nearly flat stretches after loud ones agree with the plain version" {
   nearly_flat = List.filled_by(60, at => if at % 17 == 0 { 32_767.0 } else { 32_768.0 })
-  chronology = noise(1, 500) + List.filled(60, 32_768.0) + nearly_flat
-  expect_agreement(noise(2, 20), chronology, 10)
+  chronology = shapes.indexes(:noise, 1, 500) + List.filled(60, 32_768.0) + nearly_flat
+  expect_agreement(shapes.indexes(:noise, 2, 20), chronology, 10)
   expect_agreement(nearly_flat, chronology, 10)
 }
 
 test "a flat beam scores 0 everywhere" {
-  found = scores(List.filled(20, 7.0), noise(1, 100), 20)
+  found = scores(List.filled(20, 7.0), shapes.indexes(:noise, 1, 100), 20)
   expect found.size == 81
   expect found.all(score => score.correlation == 0.0 and score.t_value == 0.0)
 }
