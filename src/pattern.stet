@@ -3,7 +3,7 @@
 // A *reach* is the covariance of the overlapping items divided by the chronology's norm there. In
 // other words, it's the correlation times the norm of the beam's overlapping part. It's in the
 // units of the rounded beam, and every norm is taken about the mean.
-import ./rough { Rounded, group_size, lanes, row_size }
+import ./rough { Rounded, quad_size, lanes, row_size }
 import ./sliding { PairCount, Track, least_unexplained }
 
 // Limits are worked out in floats, and widened by this factor to cover their own rounding.
@@ -94,7 +94,7 @@ pub inline fn Pattern.allowance_for(self, means: Means) -> F64 {
   max(@total * means.anywhere, @drift * means.at_ends)
 }
 
-// What the overlaps at a group's shifts have in common.
+// What the overlaps at a quad's shifts have in common.
 pub data Overlap {
   most_pairs: F64,
   least_squares: F64,  // The square of a norm that the beam's part has at least.
@@ -104,12 +104,12 @@ pub inline fn Pattern.whole(self) -> Overlap {
   Overlap { most_pairs: F64(@size()), least_squares: @squares(0, @size()) }
 }
 
-// For the shifts with enough overlap in the group that begins at `shift`, in a chronology of
+// For the shifts with enough overlap in the quad that begins at `shift`, in a chronology of
 // `years` items.
 pub inline fn Pattern.overlap(self, shift: Int, years: Size, min_pairs: PairCount) -> Overlap {
   require min_pairs <= @size(), min_pairs <= years
 
-  last = shift + group_size - 1
+  last = shift + quad_size - 1
   most_pairs = min(@size(), years - shift) - max(0, -last)
 
   // Every overlap that's long enough has these items, and a part never has more norm than a whole.

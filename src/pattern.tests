@@ -23,7 +23,7 @@ test "a score is never above the limit for its reach" (
   pattern = Pattern(track)
   for score in plain.scores(beam, chronology, min_pairs) {
     reach = reach_of(pattern, score)
-    for first in score.shift - group_size + 1..=score.shift {
+    for first in score.shift - quad_size + 1..=score.shift {
       overlap = pattern.overlap(first, chronology.size, min_pairs)
       expect score.t_value <= overlap.t_limit(reach)
       expect score.t_value <= 0.0 or overlap.allows(reach, score.t_value)

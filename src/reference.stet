@@ -1,6 +1,6 @@
 // A chronology that's ready for beams to be screened against it.
 import ./pattern { Means, Pattern, margin }
-import ./rough { Strip, group_size, lanes, row_size, step_size }
+import ./rough { Strip, quad_size, lanes, row_size, step_size }
 import ./sliding { PairCount, Score }
 
 // Beams of similar size share a table of norms, which is right for the whole range.
@@ -19,7 +19,7 @@ pub type Reference {
   padded: List<F32>,
   pub readonly scale: F32,
   pub readonly strip: Strip,
-  // For each range of sizes and each group of shifts, at least 1 / the norm of the scaled overlap.
+  // For each range of sizes and each quad of shifts, at least 1 / the norm of the scaled overlap.
   inverse_norms: List<List<F32>>,
   // For each range of sizes, the most that rounding changed any overlap by, as a norm.
   pub readonly rounding: List<F64>,
@@ -32,10 +32,9 @@ pub fn Reference.new(indexes: [F64], ranges: [SizeRange], min_pairs: PairCount) 
   claim result.size == indexes.size
 
   longest = ranges.map(range => range.most).max() else 0
-  lead = max(longest - min_pairs, group_size).round_up(step_size)
-  groups = (lead + indexes.size + row_size) / group_size
-  var padded =
-    List.filled(group_size * groups + longest.round_up(step_size) + 2 * step_size, F32(0))
+  lead = max(longest - min_pairs, quad_size).round_up(step_size)
+  quads = (lead + indexes.size + row_size) / quad_size
+  var padded = List.filled(quad_size * quads + longest.round_up(step_size) + 2 * step_size, F32(0))
   for at, index in indexes { padded[lead + at] = F32(index) }
 
   rounded = rough.round_chronology(padded)
@@ -46,7 +45,7 @@ pub fn Reference.new(indexes: [F64], ranges: [SizeRange], min_pairs: PairCount) 
     scale: rounded.scale,
     strip: Strip(rounded.items),
     inverse_norms: ranges.map(
-      range => totals.inverse_norms(range, lead, groups, min_pairs, F64(rounded.scale))
+      range => totals.inverse_norms(range, lead, quads, min_pairs, F64(rounded.scale))
     ),
     rounding: ranges.map(range => totals.most_rounding(range.most)),
     means: Means {
@@ -98,15 +97,15 @@ fn Totals.inverse_norms(
   self,
   range: SizeRange,
   lead: Size,
-  groups: Size,
+  quads: Size,
   min_pairs: PairCount,
   scale: F64,
 ) -> List<F32> {
   size = @size()
   unit = F32(margin / scale)
-  List.filled_by(groups, group => {
-    first = group_size * group - lead
-    last = first + group_size - 1
+  List.filled_by(quads, quad => {
+    first = quad_size * quad - lead
+    last = first + quad_size - 1
 
     // Every overlap that's long enough has these items, and a part never has more norm than a
     // whole.
@@ -158,19 +157,19 @@ pub fn Reference.narrow_indexes(self) -> [F32] { @padded[@lead..][..@size] }
 
 pub fn Reference.indexes(self) -> List<F64> { @narrow_indexes().map(index => F64(index)) }
 
-// The table for one range of sizes, from the group that begins at `shift` on.
+// The table for one range of sizes, from the quad that begins at `shift` on.
 pub inline fn Reference.inverse_norms_from(self, range: Size, shift: Int) -> [F32] {
-  @inverse_norms[range][(@lead + shift) / group_size..]
+  @inverse_norms[range][(@lead + shift) / quad_size..]
 }
 
-// The sums of products of the centered beam and the indexes, for the group that begins at `shift`.
+// The sums of products of the centered beam and the indexes, for the quad that begins at `shift`.
 // They're much closer than `rough`'s. Call it from a `simd fn`.
-pub inline fn Reference.close_products(self, beam: Pattern, shift: Int) -> [F32; group_size] {
+pub inline fn Reference.close_products(self, beam: Pattern, shift: Int) -> [F32; quad_size] {
   rings = beam.centered[..beam.size().round_up(lanes)]
-  years = @padded[@lead + shift..][..rings.size + group_size - 1]
-  var sums = [[F32(0); lanes]; group_size]
+  years = @padded[@lead + shift..][..rings.size + quad_size - 1]
+  var sums = [[F32(0); lanes]; quad_size]
   for start in 0..rings.size - lanes + 1 by lanes {
-    for at in 0..group_size {
+    for at in 0..quad_size {
       for lane in 0..lanes {
         sums[at][lane] = rings[start + lane].mul_add(years[start + at + lane], sums[at][lane])
       }

@@ -40,7 +40,7 @@ test "exact scores are those of sliding, and the tables hold for each overlap" (
   })
 }
 
-test "close products are a group's sums of products" {
+test "close products are a quad's sums of products" {
   track = Track([-1.0, 0.0, 2.0, -1.0])
   beam = Pattern(track)
   reference = Reference([5.0, 1.0, 4.0, 2.0, 8.0], [SizeRange.around(4)], 3)

@@ -13,10 +13,10 @@
 // beam's rings, so neither is worked out while sliding.
 part proofs/rough
 
-// A lane covers a *group* of neighboring shifts, and the lanes of a *row* cover neighboring groups.
-pub const group_size = 4
+// A lane covers a *quad* of four neighboring shifts, and a *row*'s lanes cover neighboring quads.
+pub const quad_size = 4
 pub const lanes = 16
-pub const row_size = group_size * lanes
+pub const row_size = quad_size * lanes
 
 // This many beams share each load of a chronology.
 pub const team_size = 8
@@ -95,10 +95,10 @@ pub simd fn round_beam(series: [F32]) -> Rounded {
 }
 
 // A chronology's terms, one kind after another. Within a kind, the four bytes at 4g are for the
-// groups from g on, so that 64 bytes from there are one step's operand for a whole row.
+// quads from g on, so that 64 bytes from there are one step's operand for a whole row.
 pub type Strip { bytes: List<u8>, stride: Size, items: ProofOnly<List<i32>> }
   claim every term in 0..terms {
-    every group in 0..@stride / 4 { has_year_terms(@bytes, @stride, @items, term, group) }
+    every quad in 0..@stride / 4 { has_year_terms(@bytes, @stride, @items, term, quad) }
   }
 
 // `items` come from `round_chronology`. A row can be slid if a beam's steps fit in them at each of
@@ -106,14 +106,14 @@ pub type Strip { bytes: List<u8>, stride: Size, items: ProofOnly<List<i32>> }
 pub fn Strip.new(items: [i32]) -> Strip {
   claim result.items == items
 
-  groups = max(items.size / group_size - 1, 0)
-  stride = group_size * groups
+  quads = max(items.size / quad_size - 1, 0)
+  stride = quad_size * quads
   var bytes = List.filled(terms * stride, u8(0)), recent = [u32(0); terms]
-  for group in reverse 0..groups {
-    // Going backward, each term's word already has the bytes of the groups that follow.
-    invariant every term in 0..terms { is_word_for(recent[term], stride, items, term, group) }
+  for quad in reverse 0..quads {
+    // Going backward, each term's word already has the bytes of the quads that follow.
+    invariant every term in 0..terms { is_word_for(recent[term], stride, items, term, quad) }
 
-    x = items[group_size * group..][..7]
+    x = items[quad_size * quad..][..7]
     sums = [
       x[3],
       x[1] + x[3],
@@ -125,17 +125,17 @@ pub fn Strip.new(items: [i32]) -> Strip {
       x[1] + x[2] + x[3] + x[4],
       x[3] + x[4] + x[5] + x[6],
     ]
-    prove every term in 0..terms { sums[term] + bias == year_term(items, term, group) }
+    prove every term in 0..terms { sums[term] + bias == year_term(items, term, quad) }
 
     for term in 0..terms {
       invariant every each in 0..terms {
-        from = if each < term { group } else { group + 1 }
+        from = if each < term { quad } else { quad + 1 }
         is_word_for(recent[each], stride, items, each, from)
-          and every done in from..groups { has_year_terms(bytes, stride, items, each, done) }
+          and every done in from..quads { has_year_terms(bytes, stride, items, each, done) }
       }
 
       recent[term] = shift_in(u8(sums[term] + bias), recent[term])
-      bytes.store_le32(term * stride + group_size * group, recent[term])
+      bytes.store_le32(term * stride + quad_size * quad, recent[term])
     }
   }
 
@@ -159,12 +159,12 @@ pub type Team {
   pub readonly members: ProofOnly<List<Member>> = proof_only([]),
   steps_each: Size,
   steps: List<Step>,  // All of one term's, and then the next's.
-  // What to add to the sum at each shift of a group. It takes away what `bias` put in.
-  offsets: [[i32; group_size]; team_size] = [[0; group_size]; team_size],
+  // What to add to the sum at each shift of a quad. It takes away what `bias` put in.
+  offsets: [[i32; quad_size]; team_size] = [[0; quad_size]; team_size],
 }
   claim @steps_each <= max_beam_size / step_size and @steps.size == terms * @steps_each
   claim every member in 0..team_size {
-    every shift in 0..group_size { Int(@offsets[member][shift]).abs() <= largest_offset }
+    every shift in 0..quad_size { Int(@offsets[member][shift]).abs() <= largest_offset }
   }
   claim @members.size <= team_size
   claim every member in 0..team_size {
@@ -175,7 +175,7 @@ pub type Team {
     }
   }
   claim every member, each in @members {
-    every shift in 0..group_size {
+    every shift in 0..quad_size {
       @offsets[member][shift]
         == each.extra - bias * column_total(each.items, 3 - shift, 4 * @steps_each)
     }
@@ -207,14 +207,14 @@ pub simd fn Team.set(edit self, member: Size, items: [i32], extra: i32) {
   proved require every at in @length()..items.size { items[at] == 0 }
   claim @members == old @members + [Member { items, extra }] and @length() == (old self).length()
 
-  var totals = [[i32(0); lanes]; group_size]
+  var totals = [[i32(0); lanes]; quad_size]
   for number in 0..items.size / row_size {
-    invariant every ring in 0..group_size {
+    invariant every ring in 0..quad_size {
       totals[ring].sum() == column_total(items, ring, lanes * number)
     }
 
     rings = columns(items, number)
-    for ring in 0..group_size {
+    for ring in 0..quad_size {
       proof column_grows(items, ring, lanes * number, rings[ring])
       add_lanes(edit totals[ring], rings[ring])
     }
@@ -239,7 +239,7 @@ pub simd fn Team.set(edit self, member: Size, items: [i32], extra: i32) {
     }
   }
 
-  prove every shift in 0..group_size {
+  prove every shift in 0..quad_size {
     column_total(items, 3 - shift, items.size / 4)
       == column_total(items, 3 - shift, 4 * @steps_each)
   } by {
@@ -251,9 +251,9 @@ pub simd fn Team.set(edit self, member: Size, items: [i32], extra: i32) {
     )
   }
 
-  var offsets = [i32(0); group_size]
-  for shift in 0..group_size {
-    offsets[shift] = i32(Offset(extra - bias * totals[group_size - 1 - shift].sum()))
+  var offsets = [i32(0); quad_size]
+  for shift in 0..quad_size {
+    offsets[shift] = i32(Offset(extra - bias * totals[quad_size - 1 - shift].sum()))
   }
 
   prove every term in 0..terms {
@@ -267,17 +267,17 @@ pub simd fn Team.set(edit self, member: Size, items: [i32], extra: i32) {
 }
 
 // Splits a row of items into the first of each four, the second, and so on.
-inline fn columns(items: [i32], number: Int) -> [Sums; group_size] {
-  claim every ring in 0..group_size {
+inline fn columns(items: [i32], number: Int) -> [Sums; quad_size] {
+  claim every ring in 0..quad_size {
     every lane in 0..lanes {
-      result[ring][lane] == item_at(items, row_size * number + group_size * lane + ring)
+      result[ring][lane] == item_at(items, row_size * number + quad_size * lane + ring)
     }
   }
 
   row = items[row_size * number..][..row_size]
-  var rings = [[i32(0); lanes]; group_size]
-  for ring in 0..group_size {
-    for lane in 0..lanes { rings[ring][lane] = row[group_size * lane + ring] }
+  var rings = [[i32(0); lanes]; quad_size]
+  for ring in 0..quad_size {
+    for lane in 0..lanes { rings[ring][lane] = row[quad_size * lane + ring] }
   }
 
   rings
@@ -290,11 +290,11 @@ inline fn add_lanes(edit totals: Sums, more: Sums) {
 }
 
 inline fn narrow_terms(
-  rings: [Sums; group_size],
+  rings: [Sums; quad_size],
   items: ProofOnly<List<i32>>,
   first: ProofOnly<Int>,
 ) -> [[i8; lanes]; terms] {
-  proved require every ring in 0..group_size {
+  proved require every ring in 0..quad_size {
     every lane in 0..lanes {
       rings[ring][lane] == item_at(items, 4 * (first + lane) + ring)
     }
@@ -340,12 +340,12 @@ const tile_rows = 3
 type Sums = [i32; lanes]
 type Tile<rows> = [[Sums; rows]; team_size]
 
-// A part's sums for a group's first two shifts, and the negated ones for its last two.
+// A part's sums for a quad's first two shifts, and the negated ones for its last two.
 type Part { early: Tile<tile_rows>, late: Tile<tile_rows> }
 
 pub type Row = [F32; lanes]
 
-// For each member, the highest weighted sum of products in each group.
+// For each member, the highest weighted sum of products in each quad.
 pub type Scores {
   pub readonly rows_each: Size,
   rows: List<Row>,
@@ -423,22 +423,22 @@ pub spec fn Team.gives(
   opaque
 
   every lane in 0..lanes {
-    @scores_group(scores[lane], member, strip, first, lanes * row + lane, weights)
+    @scores_quad(scores[lane], member, strip, first, lanes * row + lane, weights)
   }
 }
 
-spec fn Team.scores_group(
+spec fn Team.scores_quad(
   self,
   score: F32,
   member: Int,
   strip: Strip,
   first: Int,
-  group: Int,
+  quad: Int,
   weights: [F32],
 ) -> Bool {
-  sum = @highest_sum(member, strip, first + group_size * group)
+  sum = @highest_sum(member, strip, first + quad_size * quad)
   sum.abs() < 1 << 31
-    and weights.get(group) is some(weight)
+    and weights.get(quad) is some(weight)
     and identical(score, F32(i32(sum)) * weight)
 }
 
@@ -446,15 +446,15 @@ pub spec fn Scores.row(self, member: Int, row: Int) -> Row {
   row_of(@rows, @rows_each, member, row)
 }
 
-// `weights` has a list for each member, with a factor for each group of the stretch.
+// `weights` has a list for each member, with a factor for each quad of the stretch.
 pub simd fn Scores.slide(edit self, team: Team, strip: Strip, stretch: Stretch, weights: [[F32]]) {
-  require stretch.first % group_size == 0, weights.size <= team_size
+  require stretch.first % quad_size == 0, weights.size <= team_size
   require stretch.into + stretch.count <= @rows_each
   require stretch.first + stretch.count * row_size + step_size * team.steps_each
-    <= strip.stride + group_size
+    <= strip.stride + quad_size
   proved require weights.size <= team.members.size
 
-  // Each group gets the highest of its four plain sums, times its weight.
+  // Each quad gets the highest of its four plain sums, times its weight.
   claim every member in 0..weights.size {
     every row in 0..stretch.count {
       team.gives(
@@ -539,10 +539,10 @@ inline fn save<rows>(edit into: Tile<tile_rows>, sums: Tile<rows>) {
   }
 }
 
-// The highest of the sums at a group's four shifts.
-inline fn highest_in_group(
+// The highest of the sums at a quad's four shifts.
+inline fn highest_in_quad(
   parts: [Part],
-  offsets: [i32; group_size],
+  offsets: [i32; quad_size],
   member: Int,
   row: Int,
   lane: Int,
@@ -597,7 +597,7 @@ inline fn Scores.slide_tile<rows>(
       var scores = [F32(0); lanes]
       for lane in 0..lanes {
         invariant every done in 0..lane {
-          team.scores_group(
+          team.scores_quad(
             scores[done],
             member,
             strip,
@@ -609,7 +609,7 @@ inline fn Scores.slide_tile<rows>(
 
         proof parts_are_plain(parts, rows, team, strip, stretch.first, first_row, member, row, lane)
         scores[lane] =
-          F32(highest_in_group(parts, offsets, member, row, lane)) * factors[lanes * row + lane]
+          F32(highest_in_quad(parts, offsets, member, row, lane)) * factors[lanes * row + lane]
       }
 
       for lane in 0..lanes {
@@ -640,7 +640,7 @@ inline fn add_term<rows>(edit sums: Tile<rows>, team: Team, strip: Strip, first:
       every row in 0..rows {
         every lane in 0..lanes {
           dot_of_four(years[row], 4 * lane, step[member])
-            == step_sum(team, strip, term, member, first + row_size * row + group_size * lane, at)
+            == step_sum(team, strip, term, member, first + row_size * row + quad_size * lane, at)
         }
       }
     }

@@ -4,7 +4,7 @@ fn zeros(size: Size) -> List<F32> { List.filled(size, F32(0)) }
 
 fn narrowed(indexes: [F64]) -> List<F32> { indexes.map(index => F32(index)) }
 
-// Slides the beams as one team, and compares each group with sums that are added up one by one.
+// Slides the beams as one team, and compares each quad with sums that are added up one by one.
 fn expect_exact_sums(beams: [List<F64>], chronology: [F64], first: Size, count: Size) {
   longest = beams.map(beam => beam.size).max() else 0
   room = first + count * row_size + longest + 2 * step_size
@@ -14,25 +14,25 @@ fn expect_exact_sums(beams: [List<F64>], chronology: [F64], first: Size, count: 
   )
   var team = Team(longest), scores = Scores()
   for member, items in rings { team.set(member, items, i32(member)) }
-  weights = List.filled_by(count * lanes, group => F32(1 << (group % 3)))
+  weights = List.filled_by(count * lanes, quad => F32(1 << (quad % 3)))
   scores.reset(beams.size, count + 1)
   scores.slide(team, Strip(years), Stretch { first, count, into: 1 }, beams.map(_ => weights[..]))
 
   for member, beam in beams {
     var highest = [F32(0); lanes]
-    for group in 0..count * lanes {
-      sums = List.filled_by(group_size, at => {
+    for quad in 0..count * lanes {
+      sums = List.filled_by(quad_size, at => {
         var sum = member
         for ring in 0..beam.size {
-          sum += rings[member][ring] * years[first + group * group_size + at + ring]
+          sum += rings[member][ring] * years[first + quad * quad_size + at + ring]
         }
 
-        F32(sum) * weights[group]
+        F32(sum) * weights[quad]
       })
 
-      score = scores.of(member)[1 + group / lanes][group % lanes]
+      score = scores.of(member)[1 + quad / lanes][quad % lanes]
       expect sums.max() == score
-      highest[group % lanes] = max(highest[group % lanes], score)
+      highest[quad % lanes] = max(highest[quad % lanes], score)
     }
 
     expect scores.highest[member] == highest

@@ -7,7 +7,7 @@ part proofs/screen
 import masks
 import ./pattern { Means, Overlap, Pattern, margin }
 import ./reference { Reference, SizeRange }
-import ./rough { Row, Scores, Stretch, Team, group_size, lanes, row_size, step_size, team_size }
+import ./rough { Row, Scores, Stretch, Team, quad_size, lanes, row_size, step_size, team_size }
 import ./sliding { PairCount }
 
 // Chronologies that are screened in one go.
@@ -42,15 +42,15 @@ type Place { reference: Size, shift: Int }
 // A row in which some member may hang over an end of its chronology, which has this many items.
 type Edge { row: Size, years: Size }
 
-// The groups from the start of a row on that are leads, as a bit for each.
-type Mark { row: Size = 0, groups: u64 = 0 }
+// The quads from the start of a row on that are leads, as a bit for each.
+type Mark { row: Size = 0, quads: u64 = 0 }
 
 // Rows are searched this many at a time, which fills a mark.
 const rows_per_mark = 4
 
 // A team's rough scores. It can be used again, to save allocating its rows.
 pub type Survey {
-  // A score is the highest reach in a group, apart from the beam's own rounding.
+  // A score is the highest reach in a quad, apart from the beam's own rounding.
   scores: Scores = Scores(),
   places: List<Place> = [],
   edges: List<Edge> = [],
@@ -65,7 +65,7 @@ pub spec fn Survey.contents(self) -> Survey { Survey { ..self, marks: [] } }
 
 pub inline fn Survey.range(self, member: Size) -> Size { @ranges[member] }
 
-pub fn Survey.groups(self) -> Int { lanes * @places.size }
+pub fn Survey.quads(self) -> Int { lanes * @places.size }
 
 pub fn Screen.survey(self, beams: [Pattern], edit survey: Survey) {
   require 1 <= beams.size <= team_size
@@ -177,39 +177,39 @@ pub inline fn Survey.guess(self, member: Size, beam: Pattern, count: Int) -> F64
   F64(reach) + beam.rounding
 }
 
-// A group of shifts that's worth a closer look, and a limit on its reaches.
+// A quad of shifts that's worth a closer look, and a limit on its reaches.
 pub data Lead { reference: Size, shift: Int, reach: F64 }
 
 // A lane of a survey's row, with a member's score there, and the lead that it would make.
-pub data Group { row: Size, lane: masks.Lane16, score: F32, lead: Lead }
+pub data Quad { row: Size, lane: masks.Lane16, score: F32, lead: Lead }
 
-pub spec fn Survey.has(self, member: Int, beam: Pattern, group: Group) -> Bool {
-  place = @places.get(group.row) else return false
-  group.row < @scores.rows_each
-    and identical(group.score, @scores.row(member, group.row)[group.lane])
-    and group.lead.reference == place.reference
-    and group.lead.shift == place.shift + group_size * group.lane
+pub spec fn Survey.has(self, member: Int, beam: Pattern, quad: Quad) -> Bool {
+  place = @places.get(quad.row) else return false
+  quad.row < @scores.rows_each
+    and identical(quad.score, @scores.row(member, quad.row)[quad.lane])
+    and quad.lead.reference == place.reference
+    and quad.lead.shift == place.shift + quad_size * quad.lane
     and identical(
-      group.lead.reach,
-      F64(if group.score > 0.0 { group.score } else { F32(0) }) + beam.rounding,
+      quad.lead.reach,
+      F64(if quad.score > 0.0 { quad.score } else { F32(0) }) + beam.rounding,
     )
 }
 
-// Finds the group that a position is in, so that tests can try what the search's claim supposes.
-pub fn Survey.group_of(self, member: Size, beam: Pattern, reference: Size, shift: Int) -> Group? {
-  claim if result is some(group) { @has(member, beam, group) }
+// Finds the quad that a position is in, so that tests can try what the search's claim supposes.
+pub fn Survey.quad_of(self, member: Size, beam: Pattern, reference: Size, shift: Int) -> Quad? {
+  claim if result is some(quad) { @has(member, beam, quad) }
 
   row = try @places.find_where(
     place => place.reference == reference and 0 <= shift - place.shift < row_size
   )
-  lane = masks.Lane16((shift - @places[row].shift) / group_size)
+  lane = masks.Lane16((shift - @places[row].shift) / quad_size)
   score = @scores.of(member)[row][lane]
-  Group { row, lane, score, lead: @places[row].lead(lane, score, beam) }
+  Quad { row, lane, score, lead: @places[row].lead(lane, score, beam) }
 }
 
-pub fn Survey.passes_at_ends(self, beam: Pattern, group: Group, least: F32) -> Bool {
+pub fn Survey.passes_at_ends(self, beam: Pattern, quad: Quad, least: F32) -> Bool {
   @edges.any(edge => {
-    edge.row == group.row and (group.score >= least or beam.size() > edge.years)
+    edge.row == quad.row and (quad.score >= least or beam.size() > edge.years)
   })
 }
 
@@ -217,7 +217,7 @@ pub spec fn includes<T: Exact>(items: [T], item: T) -> Bool {
   any each in items { identical(each, item) }
 }
 
-// Returns groups that include every position with at least this t-value at which the beam lies
+// Returns quads that include every position with at least this t-value at which the beam lies
 // within its chronology. Call it from a `simd fn`.
 pub inline fn Survey.leads_within(
   edit self,
@@ -226,9 +226,9 @@ pub inline fn Survey.leads_within(
   t_value: F64,
 ) -> List<Lead> {
   claim identical(@contents(), (old self).contents())
-  claim every group: Group {
-    if @contents().has(member, beam, group) and group.score >= least_within(beam, t_value) {
-      includes(result, group.lead)
+  claim every quad: Quad {
+    if @contents().has(member, beam, quad) and quad.score >= least_within(beam, t_value) {
+      includes(result, quad.lead)
     }
   }
 
@@ -248,19 +248,19 @@ inline fn mark_rows(rows: [Row], least: F32, edit marks: [Mark]) -> Size {
       and are_marked(rows, least, marks[..count], row)
 
     four = rows[row..][..rows_per_mark]
-    groups = side_by_side(
+    quads = side_by_side(
       reaching(four[0], least),
       reaching(four[1], least),
       reaching(four[2], least),
       reaching(four[3], least),
     )
-    marks[count] = Mark { row, groups }
-    count += Int(groups != 0)
+    marks[count] = Mark { row, quads }
+    count += Int(quads != 0)
     row += rows_per_mark
   }
 
   for last in row..rows.size {
-    marks[count] = Mark { row: last, groups: reaching(rows[last], least) }
+    marks[count] = Mark { row: last, quads: reaching(rows[last], least) }
     count += 1
   }
 
@@ -285,10 +285,10 @@ pub inline fn Survey.leads_at_ends(
   min_pairs: PairCount,
 ) -> List<Lead> {
   claim identical(@contents(), (old self).contents())
-  claim every group: Group {
-    if @contents().has(member, beam, group)
-        and @contents().passes_at_ends(beam, group, least_at_ends(beam, t_value, min_pairs)) {
-      includes(result, group.lead)
+  claim every quad: Quad {
+    if @contents().has(member, beam, quad)
+        and @contents().passes_at_ends(beam, quad, least_at_ends(beam, t_value, min_pairs)) {
+      includes(result, quad.lead)
     }
   }
 
@@ -302,9 +302,9 @@ pub inline fn Survey.leads_at_ends(
     }
 
     // That limit doesn't hold for a beam that hangs over both ends.
-    groups: u64 = if beam.size() <= edge.years { reaching(rows[edge.row], least) } else { 0xffff }
-    marks[count] = Mark { row: edge.row, groups }
-    count += Int(groups != 0)
+    quads: u64 = if beam.size() <= edge.years { reaching(rows[edge.row], least) } else { 0xffff }
+    marks[count] = Mark { row: edge.row, quads }
+    count += Int(quads != 0)
   }
 
   @marked_leads(member, beam, count)
@@ -330,9 +330,9 @@ inline fn reaching(row: Row, least: F32) -> u16 {
 }
 
 inline fn Survey.marked_leads(self, member: Size, beam: Pattern, count: Size) -> List<Lead> {
-  claim every group: Group {
-    if @has(member, beam, group) and is_marked(@marks.first_items(count), group.row, group.lane) {
-      includes(result, group.lead)
+  claim every quad: Quad {
+    if @has(member, beam, quad) and is_marked(@marks.first_items(count), quad.row, quad.lane) {
+      includes(result, quad.lead)
     }
   }
 
@@ -340,18 +340,18 @@ inline fn Survey.marked_leads(self, member: Size, beam: Pattern, count: Size) ->
   var leads = List<Lead>()
   leads.reserve(2 * count)
   for at, mark in @marks[..count] {
-    var groups = mark.groups
-    while groups != 0 {
-      invariant every each: Group {
+    var quads = mark.quads
+    while quads != 0 {
+      invariant every each: Quad {
         bit = lanes * (each.row - mark.row) + each.lane
         is_done = is_marked(@marks[..at], each.row, each.lane)
-          or (has_bit(mark.groups, bit) and not has_bit(groups, bit))
+          or (has_bit(mark.quads, bit) and not has_bit(quads, bit))
         if @has(member, beam, each) and is_done { includes(leads, each.lead) }
       }
 
-      group = masks.first_set_bit(groups)
-      groups = masks.clear_first_set_bit(groups)
-      (row, lane) = (mark.row + group / lanes, group % lanes)
+      quad = masks.first_set_bit(quads)
+      quads = masks.clear_first_set_bit(quads)
+      (row, lane) = (mark.row + quad / lanes, quad % lanes)
       leads.push(@places[row].lead(lane, rows[row][lane], beam))
     }
   }
@@ -362,13 +362,13 @@ inline fn Survey.marked_leads(self, member: Size, beam: Pattern, count: Size) ->
 inline fn Place.lead(self, lane: Int, score: F32, beam: Pattern) -> Lead {
   Lead {
     reference: @reference,
-    shift: @shift + group_size * lane,
+    shift: @shift + quad_size * lane,
     reach: F64(if score > 0.0 { score } else { F32(0) }) + beam.rounding,
   }
 }
 
 // A lead with a closer limit on the reach at each of its shifts.
-pub data Contender { reference: Size, shift: Int, overlap: Overlap, reaches: [F64; group_size] }
+pub data Contender { reference: Size, shift: Int, overlap: Overlap, reaches: [F64; quad_size] }
 
 pub inline fn Contender.reach(self) -> F64 {
   higher(higher(@reaches[0], @reaches[1]), higher(@reaches[2], @reaches[3]))
@@ -398,8 +398,8 @@ pub inline fn Screen.look_closer(
   // An F32 sum is off by far less than this share of its terms' sizes, which scaling puts in bytes.
   float_error = (margin - 1.0) * F64(beam.size()) * 128.0 * 128.0
   allowance = float_error + beam.allowance_for(@means)
-  var reaches = [0.0; group_size]
-  for at in 0..group_size {
+  var reaches = [0.0; quad_size]
+  for at in 0..quad_size {
     reaches[at] = (F64(products[at]) * scale + allowance) * inverse_norm
   }
 

@@ -20,7 +20,7 @@ fn expect_none_is_missed(indexes: [F64], chronology: [F64], min_pairs: PairCount
       survey.leads_at_ends(0, beam, score.t_value, min_pairs)
     }
 
-    lead = leads.first_where(each => 0 <= score.shift - each.shift < group_size)
+    lead = leads.first_where(each => 0 <= score.shift - each.shift < quad_size)
       else panic("shift {score.shift} was missed")
     closer = screen.look_closer(survey.range(0), beam, lead, beam.whole())
     expect reach_of(beam, score) <= lead.reach
@@ -95,10 +95,10 @@ fn expect_allowances(
 
   for_means = beam.allowance_for(screen.means)
   weight = reference.inverse_norms_from(range, shift)[0]
-  group = survey.group_of(member, beam, at, shift) else panic("it has no row")
-  expect group.score >= F32(products + beam.norm * screen.rounding[range] + for_means) * weight
-  closer = screen.look_closer(range, beam, group.lead, beam.whole())
-  expect closer.reaches[shift - group.lead.shift] >= (unrounded + for_means) * F64(weight)
+  quad = survey.quad_of(member, beam, at, shift) else panic("it has no row")
+  expect quad.score >= F32(products + beam.norm * screen.rounding[range] + for_means) * weight
+  closer = screen.look_closer(range, beam, quad.lead, beam.whole())
+  expect closer.reaches[shift - quad.lead.shift] >= (unrounded + for_means) * F64(weight)
 }
 
 test "each member's scores are raised by all that they could have lost, in each chronology" (

@@ -8,8 +8,8 @@ import ./calendar { Span }
 import ./pattern { Overlap, Pattern }
 import ./ranking { Candidate, Shortlist, TValue }
 import ./reference { Reference, SizeRange }
-import ./rough { group_size, team_size }
-import ./screen { Contender, Group, Lead, Screen, Survey, includes }
+import ./rough { quad_size, team_size }
+import ./screen { Contender, Quad, Lead, Screen, Survey, includes }
 import ./series { edge_rings }
 import ./sliding { PairCount, Score, Track }
 
@@ -203,27 +203,27 @@ pub fn Search.best_years(self, beams: [Track], edit survey: Survey) -> List<Shor
 
 // One position of a survey, with all that the search would work out about it.
 data Position {
-  group: Group,
-  at: Offset,       // Which of the group's shifts it is.
+  quad: Quad,
+  at: Offset,       // Which of the quad's shifts it is.
   is_within: Bool,  // Whether the whole beam lies on the chronology.
   contender: Contender,
   candidate: Candidate,
 }
 
-type Offset = Int where 0 <= it < group_size
+type Offset = Int where 0 <= it < quad_size
 
 // Whether the position gets past every limit for this t-value. That it does for any up to its own
 // is a matter of floats and norms, and is only tested.
 fn Shelf.passes_limits(self, survey: Survey, beam: Pattern, position: Position, bar: F64) -> Bool {
-  Position { group, at, is_within, contender, .. } = position
+  Position { quad, at, is_within, contender, .. } = position
   is_lead = if is_within {
-    group.score >= screen.least_within(beam, bar)
+    quad.score >= screen.least_within(beam, bar)
   } else {
-    survey.passes_at_ends(beam, group, screen.least_at_ends(beam, bar, @screen.min_pairs))
+    survey.passes_at_ends(beam, quad, screen.least_at_ends(beam, bar, @screen.min_pairs))
   }
 
   is_lead
-    and contender.overlap.allows(group.lead.reach, bar)
+    and contender.overlap.allows(quad.lead.reach, bar)
     and passes_closer_look(contender, at, bar)
 }
 
@@ -242,8 +242,8 @@ spec fn Shelf.limits_hold(
 ) -> Bool {
   opaque
 
-  survey.has(member, beam, position.group)
-    and @position(survey, member, beam, position.group, position.at) is some(real)
+  survey.has(member, beam, position.quad)
+    and @position(survey, member, beam, position.quad, position.at) is some(real)
     and identical(position, real)
     and every bar: F64 {
       if least_screened <= bar <= position.candidate.t_value {
@@ -258,14 +258,14 @@ fn Shelf.position(
   survey: Survey,
   member: Size,
   beam: Pattern,
-  group: Group,
+  quad: Quad,
   at: Offset,
 ) -> Position? {
-  lead = group.lead
+  lead = quad.lead
   candidate = try @candidate_at(beam, lead.reference, lead.shift + at)
   is_within = candidate.shared_rings == beam.size() + 2 * edge_rings
   contender = @contender(survey.range(member), beam, lead, is_within, beam.whole())
-  Position { group, at, is_within, contender, candidate }
+  Position { quad, at, is_within, contender, candidate }
 }
 
 // The likeliest leads go first, so that their scores rule out most of the others. Those that hang
@@ -295,12 +295,12 @@ simd fn Shelf.follow_leads(
   var bar = max(0.82 * whole.t_limit(likely), shortlist.bar())
 
   // Following more leads than this would take longer than scoring every position in full.
-  var budget = 32 + survey.groups() / 4
+  var budget = 32 + survey.quads() / 4
   spec surveyed = survey.contents()
   while bar >= least_screened {
     prove every position: Position {
       if @is_owed(surveyed, member, beam, position, bar, shortlist) {
-        surveyed.has(member, beam, position.group) and @passes_limits(surveyed, beam, position, bar)
+        surveyed.has(member, beam, position.quad) and @passes_limits(surveyed, beam, position, bar)
       }
     } by {
       what_limits_give(self, surveyed, member, beam, position, bar)
@@ -314,7 +314,7 @@ simd fn Shelf.follow_leads(
       invariant every position: Position {
         if @is_owed(surveyed, member, beam, position, bar, shortlist) {
           if position.is_within {
-            done < 2 and includes(leads[end..], position.group.lead)
+            done < 2 and includes(leads[end..], position.quad.lead)
           } else {
             done < 3
           }
@@ -348,8 +348,8 @@ simd fn Shelf.follow_leads(
       prove every position: Position {
         if @is_owed(surveyed, member, beam, position, bar, shortlist)
             and position.is_within == (stage is not :at_ends) {
-          includes(leads[start..end], position.group.lead)
-            or (stage is :likeliest and includes(leads[end..], position.group.lead))
+          includes(leads[start..end], position.quad.lead)
+            or (stage is :likeliest and includes(leads[end..], position.quad.lead))
         }
       }
 
@@ -490,12 +490,12 @@ inline fn Shelf.offer_shifts(
 }
 
 inline fn allowed_shifts(contender: Contender, bar: F64) -> u64 {
-  claim every at in 0..group_size {
+  claim every at in 0..quad_size {
     has_bit(result, at) == contender.overlap.allows(contender.reaches[at], bar)
   }
 
   var shifts = u64(0)
-  for at in 0..group_size {
+  for at in 0..quad_size {
     shifts |= u64(contender.overlap.allows(contender.reaches[at], bar)) << at
   }
 

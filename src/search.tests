@@ -114,8 +114,8 @@ fn expect_limits_hold(beams: [List<F64>], chronologies: [List<F64>], min_pairs: 
   for member, beam in patterns {
     for reference, indexes in chronologies {
       for shift in min_pairs - beam.size()..=indexes.size - min_pairs {
-        group = survey.group_of(member, beam, reference, shift) else panic("it has no row")
-        position = shelf.position(survey, member, beam, group, Offset(shift - group.lead.shift))
+        quad = survey.quad_of(member, beam, reference, shift) else panic("it has no row")
+        position = shelf.position(survey, member, beam, quad, Offset(shift - quad.lead.shift))
           else panic("it wasn't scored")
         t_value = position.candidate.t_value
         if t_value < least_screened { continue }

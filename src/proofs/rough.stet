@@ -1,7 +1,7 @@
 // What the 8-bit sums hold at each stage, in exact arithmetic.
 part of rough
 
-// The sum of one term's products over this many steps, for the group that begins at `shift`.
+// The sum of one term's products over this many steps, for the quad that begins at `shift`.
 spec fn term_sum(team: Team, strip: Strip, term: Int, member: Int, shift: Int, steps: Int) -> Int {
   claim result.abs() <= max(steps, 0) * largest_step
 
@@ -71,7 +71,7 @@ spec fn has_added<rows>(
   every member in 0..team_size {
     every row in 0..rows {
       every lane in 0..lanes {
-        shift = first + row_size * row + group_size * lane
+        shift = first + row_size * row + quad_size * lane
         now[member][row][lane]
           == before[member][row][lane] + term_sum(team, strip, term, member, shift, steps)
       }
@@ -92,7 +92,7 @@ spec fn holds_terms(
   rows <= tile_rows and every member in 0..team_size {
     every row in 0..rows {
       every lane in 0..lanes {
-        shift = first + row_size * row + group_size * lane
+        shift = first + row_size * row + quad_size * lane
         tile[member][row][lane]
           == term_sum(team, strip, one, member, shift, team.steps_each)
             + term_sum(team, strip, other, member, shift, team.steps_each)
@@ -107,7 +107,7 @@ spec fn is_begun(part: Part, number: Int, rows: Int, team: Team, strip: Strip, f
     and every member in 0..team_size {
       every row in 0..rows {
         every lane in 0..lanes {
-          shift = first + row_size * row + group_size * lane
+          shift = first + row_size * row + quad_size * lane
           part.late[member][row][lane]
             == term_sum(team, strip, 3 * number, member, shift, team.steps_each)
         }
@@ -129,9 +129,9 @@ spec fn are_small(parts: [Part], member: Int, row: Int, lane: Int) -> Bool {
   }
 }
 
-// The sum at one shift of the group that begins at `shift`, by Karatsuba's identity.
+// The sum at one shift of the quad that begins at `shift`, by Karatsuba's identity.
 spec fn combined(team: Team, strip: Strip, member: Int, shift: Int, at: Int) -> Int {
-  require 0 <= member < team_size, 0 <= at < group_size
+  require 0 <= member < team_size, 0 <= at < quad_size
 
   team.offsets[member][at] + match at {
     0 => two_terms(team, strip, member, shift, 0, 1) + two_terms(team, strip, member, shift, 3, 4)
@@ -166,11 +166,11 @@ spec fn beam_term(rings: [i32], term: Int, four: Int) -> Int {
   }
 }
 
-// A chronology's term for its seven items from `4 * group` on.
-spec fn year_term(years: [i32], term: Int, group: Int) -> Int {
+// A chronology's term for its seven items from `4 * quad` on.
+spec fn year_term(years: [i32], term: Int, quad: Int) -> Int {
   opaque
 
-  at = 4 * group
+  at = 4 * quad
   bias + item_at(years, at + 3) + match term {
     0 => 0
     1 => item_at(years, at + 1)
@@ -184,20 +184,20 @@ spec fn year_term(years: [i32], term: Int, group: Int) -> Int {
   }
 }
 
-// Whether a strip's four bytes for this term and group hold the terms of the groups from it on.
-spec fn has_year_terms(bytes: [u8], stride: Int, years: [i32], term: Int, group: Int) -> Bool {
+// Whether a strip's four bytes for this term and quad hold the terms of the quads from it on.
+spec fn has_year_terms(bytes: [u8], stride: Int, years: [i32], term: Int, quad: Int) -> Bool {
   every k in 0..4 {
-    if 4 * (group + k) < stride {
-      bytes.get(term * stride + 4 * group + k) is some(byte)
-        and byte == year_term(years, term, group + k)
+    if 4 * (quad + k) < stride {
+      bytes.get(term * stride + 4 * quad + k) is some(byte)
+        and byte == year_term(years, term, quad + k)
     }
   }
 }
 
 // The same for a word that's about to be stored there.
-spec fn is_word_for(word: u32, stride: Int, years: [i32], term: Int, group: Int) -> Bool {
+spec fn is_word_for(word: u32, stride: Int, years: [i32], term: Int, quad: Int) -> Bool {
   every k in 0..4 {
-    if 4 * (group + k) < stride { word.le_bytes()[k] == year_term(years, term, group + k) }
+    if 4 * (quad + k) < stride { word.le_bytes()[k] == year_term(years, term, quad + k) }
   }
 }
 
@@ -223,16 +223,16 @@ spec fn column_total(rings: [i32], first: Int, count: Int) -> Int {
 }
 
 // The sum of one term's products, over this many fours of the beam's items.
-spec fn term_products(rings: [i32], years: [i32], term: Int, group: Int, fours: Int) -> Int {
+spec fn term_products(rings: [i32], years: [i32], term: Int, quad: Int, fours: Int) -> Int {
   if fours <= 0 { return 0 }
-  term_products(rings, years, term, group, fours - 1)
-    + term_product(rings, years, term, group, fours - 1)
+  term_products(rings, years, term, quad, fours - 1)
+    + term_product(rings, years, term, quad, fours - 1)
 }
 
-spec fn term_product(rings: [i32], years: [i32], term: Int, group: Int, four: Int) -> Int {
+spec fn term_product(rings: [i32], years: [i32], term: Int, quad: Int, four: Int) -> Int {
   opaque
 
-  beam_term(rings, term, four) * year_term(years, term, group + four)
+  beam_term(rings, term, four) * year_term(years, term, quad + four)
 }
 
 proof fn term_sum_is_products(
@@ -240,19 +240,19 @@ proof fn term_sum_is_products(
   strip: Strip,
   term: Int,
   member: Int,
-  group: Int,
+  quad: Int,
   steps: Int,
 ) {
   require 0 <= term < terms, 0 <= member < team.members.size, 0 <= steps <= team.steps_each
-  require group >= 0, 4 * group + step_size * steps <= strip.stride
+  require quad >= 0, 4 * quad + step_size * steps <= strip.stride
 
   spec rings = team.members[member].items
-  claim term_sum(team, strip, term, member, 4 * group, steps)
-    == term_products(rings, strip.items, term, group, 4 * steps)
+  claim term_sum(team, strip, term, member, 4 * quad, steps)
+    == term_products(rings, strip.items, term, quad, 4 * steps)
 
   if steps > 0 {
-    term_sum_is_products(team, strip, term, member, group, steps - 1)
-    step_sum_is_products(team, strip, term, member, group, steps - 1)
+    term_sum_is_products(team, strip, term, member, quad, steps - 1)
+    step_sum_is_products(team, strip, term, member, quad, steps - 1)
   }
 }
 
@@ -261,25 +261,25 @@ proof fn step_sum_is_products(
   strip: Strip,
   term: Int,
   member: Int,
-  group: Int,
+  quad: Int,
   step: Int,
 ) {
   require 0 <= term < terms, 0 <= member < team.members.size, 0 <= step < team.steps_each
-  require group >= 0, 4 * group + step_size * (step + 1) <= strip.stride
+  require quad >= 0, 4 * quad + step_size * (step + 1) <= strip.stride
 
   spec rings = team.members[member].items
-  claim step_sum(team, strip, term, member, 4 * group, step)
-    == term_product(rings, strip.items, term, group, 4 * step)
-      + term_product(rings, strip.items, term, group, 4 * step + 1)
-      + term_product(rings, strip.items, term, group, 4 * step + 2)
-      + term_product(rings, strip.items, term, group, 4 * step + 3)
+  claim step_sum(team, strip, term, member, 4 * quad, step)
+    == term_product(rings, strip.items, term, quad, 4 * step)
+      + term_product(rings, strip.items, term, quad, 4 * step + 1)
+      + term_product(rings, strip.items, term, quad, 4 * step + 2)
+      + term_product(rings, strip.items, term, quad, 4 * step + 3)
 
   prove has_beam_terms(team.steps, team.steps_each, member, rings, term, step)
-  prove has_year_terms(strip.bytes, strip.stride, strip.items, term, group + 4 * step)
-  unfold step_sum(team, strip, term, member, 4 * group, step)
+  prove has_year_terms(strip.bytes, strip.stride, strip.items, term, quad + 4 * step)
+  unfold step_sum(team, strip, term, member, 4 * quad, step)
 }
 
-// How the nine terms' sums make up the sum at one of a group's shifts.
+// How the nine terms' sums make up the sum at one of a quad's shifts.
 spec fn karatsuba(at: Int, sum: fn(Int) -> Int) -> Int {
   match at {
     0 => sum(0) + sum(1) + sum(3) + sum(4)
@@ -289,12 +289,12 @@ spec fn karatsuba(at: Int, sum: fn(Int) -> Int) -> Int {
   }
 }
 
-proof fn karatsuba_for_four(rings: [i32], years: [i32], group: Int, four: Int, at: Int) {
-  require 0 <= at < group_size
+proof fn karatsuba_for_four(rings: [i32], years: [i32], quad: Int, four: Int, at: Int) {
+  require 0 <= at < quad_size
 
   spec ring = 4 * four
-  spec shift = 4 * group + at
-  claim karatsuba(at, term => term_product(rings, years, term, group, four))
+  spec shift = 4 * quad + at
+  claim karatsuba(at, term => term_product(rings, years, term, quad, four))
     == bias * item_at(rings, ring + 3 - at)
       + product(rings, years, shift, ring)
       + product(rings, years, shift, ring + 1)
@@ -302,32 +302,31 @@ proof fn karatsuba_for_four(rings: [i32], years: [i32], group: Int, four: Int, a
       + product(rings, years, shift, ring + 3)
 }
 
-proof fn karatsuba_for_all(rings: [i32], years: [i32], group: Int, fours: Int, at: Int) {
-  require 0 <= at < group_size, fours >= 0
-  claim karatsuba(at, term => term_products(rings, years, term, group, fours))
-    == bias * column_total(rings, 3 - at, fours) + products(rings, years, 4 * group + at, 4 * fours)
+proof fn karatsuba_for_all(rings: [i32], years: [i32], quad: Int, fours: Int, at: Int) {
+  require 0 <= at < quad_size, fours >= 0
+  claim karatsuba(at, term => term_products(rings, years, term, quad, fours))
+    == bias * column_total(rings, 3 - at, fours) + products(rings, years, 4 * quad + at, 4 * fours)
 
   if fours > 0 {
-    karatsuba_for_all(rings, years, group, fours - 1, at)
-    karatsuba_for_four(rings, years, group, fours - 1, at)
+    karatsuba_for_all(rings, years, quad, fours - 1, at)
+    karatsuba_for_four(rings, years, quad, fours - 1, at)
   }
 }
 
-proof fn combined_is_plain(team: Team, strip: Strip, member: Int, group: Int, at: Int) {
-  require 0 <= member < team.members.size, 0 <= at < group_size
-  require group >= 0, 4 * group + step_size * team.steps_each <= strip.stride
-  claim combined(team, strip, member, 4 * group, at)
-    == team.plain_sum(member, strip, 4 * group + at)
+proof fn combined_is_plain(team: Team, strip: Strip, member: Int, quad: Int, at: Int) {
+  require 0 <= member < team.members.size, 0 <= at < quad_size
+  require quad >= 0, 4 * quad + step_size * team.steps_each <= strip.stride
+  claim combined(team, strip, member, 4 * quad, at) == team.plain_sum(member, strip, 4 * quad + at)
 
   spec rings = team.members[member].items
   prove every term in 0..terms {
-    term_sum(team, strip, term, member, 4 * group, team.steps_each)
-      == term_products(rings, strip.items, term, group, 4 * team.steps_each)
+    term_sum(team, strip, term, member, 4 * quad, team.steps_each)
+      == term_products(rings, strip.items, term, quad, 4 * team.steps_each)
   } by {
-    term_sum_is_products(team, strip, term, member, group, team.steps_each)
+    term_sum_is_products(team, strip, term, member, quad, team.steps_each)
   }
 
-  karatsuba_for_all(rings, strip.items, group, 4 * team.steps_each, at)
+  karatsuba_for_all(rings, strip.items, quad, 4 * team.steps_each, at)
 }
 
 // Whether just these steps of this member have changed, to hold `narrow`.
@@ -434,7 +433,7 @@ proof fn zeros_add_nothing(rings: [i32], first: Int, fewer: Int, more: Int) {
 
 spec fn exact_highest(
   parts: [Part],
-  offsets: [i32; group_size],
+  offsets: [i32; quad_size],
   member: Int,
   row: Int,
   lane: Int,
@@ -456,8 +455,8 @@ spec fn exact_highest(
 // Whether the strip is long enough to slide this many rows from `first` on.
 spec fn fits(team: Team, strip: Strip, first: Int, rows: Int) -> Bool {
   first >= 0
-    and first % group_size == 0
-    and first + rows * row_size + team.length() <= strip.stride + group_size
+    and first % quad_size == 0
+    and first + rows * row_size + team.length() <= strip.stride + quad_size
 }
 
 proof fn parts_are_plain(
@@ -476,13 +475,13 @@ proof fn parts_are_plain(
   require 0 <= member < team.members.size, 0 <= row < rows <= tile_rows, 0 <= lane < lanes
   claim are_small(parts, member, row, lane)
   claim exact_highest(parts, team.offsets[member], member, row, lane)
-    == team.highest_sum(member, strip, first + group_size * (lanes * (first_row + row) + lane))
+    == team.highest_sum(member, strip, first + quad_size * (lanes * (first_row + row) + lane))
 
-  spec group = first / 4 + lanes * (first_row + row) + lane
-  combined_is_plain(team, strip, member, group, 0)
-  combined_is_plain(team, strip, member, group, 1)
-  combined_is_plain(team, strip, member, group, 2)
-  combined_is_plain(team, strip, member, group, 3)
+  spec quad = first / 4 + lanes * (first_row + row) + lane
+  combined_is_plain(team, strip, member, quad, 0)
+  combined_is_plain(team, strip, member, quad, 1)
+  combined_is_plain(team, strip, member, quad, 2)
+  combined_is_plain(team, strip, member, quad, 3)
 }
 
 spec fn row_of(rows: [Row], rows_each: Int, member: Int, row: Int) -> Row {

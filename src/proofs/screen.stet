@@ -17,7 +17,7 @@ spec fn Screen.has_laid_out(
 }
 
 spec fn is_marked(marks: [Mark], row: Int, lane: Int) -> Bool {
-  any mark in marks { has_bit(mark.groups, lanes * (row - mark.row) + lane) }
+  any mark in marks { has_bit(mark.quads, lanes * (row - mark.row) + lane) }
 }
 
 spec fn are_marked(rows: [Row], least: F32, marks: [Mark], count: Int) -> Bool {

@@ -48,15 +48,15 @@ spec fn Shelf.is_looked_at(
   beam: Pattern,
   position: Position,
 ) -> Bool {
-  Position { group, is_within, contender, .. } = position
-  survey.has(member, beam, group)
+  Position { quad, is_within, contender, .. } = position
+  survey.has(member, beam, quad)
     and identical(
       contender,
-      @contender(survey.range(member), beam, group.lead, is_within, beam.whole()),
+      @contender(survey.range(member), beam, quad.lead, is_within, beam.whole()),
     )
     and identical(
       contender.overlap,
-      if is_within { beam.whole() } else { @overlap(beam, group.lead) },
+      if is_within { beam.whole() } else { @overlap(beam, quad.lead) },
     )
 }
 
