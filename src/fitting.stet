@@ -11,10 +11,10 @@ pub data Rules {
 }
 
 // Where a beam fits. Rings are those of its target, whose oldest is 1.
-pub data Position { last_ring: Int, t_value: TValue }
+pub data Placement { last_ring: Int, t_value: TValue }
 
 pub type Fit =
-  | fits(Position)
+  | fits(Placement)
   | count_differs(ring: Size)  // It would fit, but for a slip near this ring of the beam.
   | no_fit
 
@@ -36,12 +36,12 @@ pub fn Target.fit(self, beam: [F64]) -> Fit { fit_for(@archive.date_indexes(beam
 fn fit_for(finding: Finding, beam_count: Size) -> Fit {
   claim (result is :fits(_))
     == (beats_luck(finding, beam_count) and finding.clear_year() is not none)
-  claim if result is :fits(position) { finding.clear_year() == position.last_ring }
+  claim if result is :fits(placement) { finding.clear_year() == placement.last_ring }
 
   :scored(dating) = finding else return :no_fit
   if not confidence.beats_luck(F64(beam_count) * dating.luck) { return :no_fit }
   match dating.verdict {
-    :clear => :fits(Position { last_ring: dating.best.last_ring, t_value: dating.best.t_value })
+    :clear => :fits(Placement { last_ring: dating.best.last_ring, t_value: dating.best.t_value })
     :recount(found) => :count_differs(found.ring)
     :too_close | :weak | :weak_and_close => :no_fit
   }

@@ -11,8 +11,8 @@ fn fit_of(beam: [F64], target: [F64], min_overlap: MinOverlap = 50) -> Fit {
 
 test "a beam fits where it was cut from, counting the target's oldest ring as 1" {
   (from, to, last_ring) = each((50, 150, 104), (60, 120, 74), (0, 100, 54), (90, 200, 154))
-  expect fit_of(wood[from..to], wood[50..150]) is :fits(position)
-    and position.last_ring == last_ring
+  expect fit_of(wood[from..to], wood[50..150]) is :fits(placement)
+    and placement.last_ring == last_ring
 }
 
 test "a fit takes the least overlap" {
@@ -40,7 +40,7 @@ test "the chance of luck is multiplied by the number of beams" {
   }
 
   (verdict, fit) = each(
-    (confidence.Verdict.clear, Fit.fits(Position { last_ring: 90, t_value: 6.0 })),
+    (confidence.Verdict.clear, Fit.fits(Placement { last_ring: 90, t_value: 6.0 })),
     (confidence.Verdict.recount(Miscount { slip: :overlooked, ring: 40 }), Fit.count_differs(40)),
   )
   finding = Finding.scored(Dating { best, runners_up: [], tries: 9, luck: 0.0025, verdict })

@@ -1,6 +1,6 @@
 // Sorts beams into groups that fit one another. The chronologies play no part in it.
 import parallel
-import ./fitting { Position, Rules, Target, ring_count }
+import ./fitting { Placement, Rules, Target, ring_count }
 import ./lineup { Lineup }
 
 // A beam that only the check of the count kept out of a group, and its own ring that's in doubt.
@@ -45,7 +45,7 @@ pub fn make_groups(beams: [List<F64>], take free: List<Size>, rules: Rules) -> L
   groups
 }
 
-data Joiner { beam: Size, position: Position }
+data Joiner { beam: Size, placement: Placement }
 data Pair { earlier: Size, later: Joiner } where earlier < later.beam
 
 // The best come first. The sort is stable, so ties go by the earlier beam and then the later.
@@ -55,7 +55,7 @@ fn fitting_pairs(beams: [List<F64>], free: [Size], rules: Rules) -> List<Pair> {
     joiners.map(later => Pair { earlier: free[at], later })
   })
 
-  by_earlier.flat_map(pairs => pairs).sorted_by(pair => -pair.later.position.t_value)
+  by_earlier.flat_map(pairs => pairs).sorted_by(pair => -pair.later.placement.t_value)
 }
 
 // Takes the pair out of `free`, and then each beam that joins them.
@@ -71,12 +71,12 @@ fn grow(beams: [List<F64>], pair: Pair, edit free: List<Size>, rules: Rules) -> 
     invariant every beam in free { (old free).has(beam) and not lineup.has(beam) }
     invariant every member in lineup.members { (old free).has(member.beam) }
 
-    lineup.add(beams, next.beam, next.position.last_ring)
+    lineup.add(beams, next.beam, next.placement.last_ring)
     free.retain(beam => beam != next.beam)
     Trials { joiners, left_out } = try_beams(lineup.mean, beams, free, rules)
 
     // Among equal t-values, this is the first.
-    next = joiners.max_by(joiner => joiner.position.t_value) else return Group { lineup, left_out }
+    next = joiners.max_by(joiner => joiner.placement.t_value) else return Group { lineup, left_out }
   }
 }
 
@@ -91,7 +91,7 @@ fn try_beams(indexes: [F64], beams: [List<F64>], tried: [Size], rules: Rules) ->
   var trials = Trials {}
   for at, beam in tried {
     match fits[at] {
-      :fits(position) => trials.joiners.push(Joiner { beam, position })
+      :fits(placement) => trials.joiners.push(Joiner { beam, placement })
       :count_differs(ring) => trials.left_out.push(LeftOut { beam, ring })
       :no_fit => {}
     }

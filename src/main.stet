@@ -128,7 +128,7 @@ fn work(all: PackedBeams, archive: Archive, reporter: Reporter, options: DateOpt
     do_job(all, archive, reporter, options, edit survey, edit job)
     var due = Jobs.hand_in(job)
     while due.take() is some(next) {
-      if not options.list { print(next.part.bytes) }
+      if not options.list { print(next.excerpt.bytes) }
       due = Jobs.printed(next)
     }
   }
@@ -171,9 +171,9 @@ fn do_job(
     job.kept.dates =
       List.filled_by(found.size, at => settling.date_alone(found[at], beams[at].outer))
   } else {
-    job.part.bytes.reserve(usual_report_bytes * beams.size)
+    job.excerpt.bytes.reserve(usual_report_bytes * beams.size)
     for at, finding in found {
-      reporter.add_beam(edit job.part, beams[at].name, beams[at].rings, beams[at].outer, finding)
+      reporter.add_beam(edit job.excerpt, beams[at].name, beams[at].rings, beams[at].outer, finding)
     }
   }
 

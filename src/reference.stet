@@ -38,7 +38,7 @@ pub fn Reference.new(indexes: [F64], ranges: [SizeRange], min_pairs: PairCount) 
   for at, index in indexes { padded[lead + at] = F32(index) }
 
   rounded = rough.round_chronology(padded)
-  totals = Totals(indexes, F64(rounded.scale), rounded.items[lead..][..indexes.size])
+  totals = RunningTotals(indexes, F64(rounded.scale), rounded.items[lead..][..indexes.size])
   Reference {
     size: indexes.size,
     lead,
@@ -57,11 +57,11 @@ pub fn Reference.new(indexes: [F64], ranges: [SizeRange], min_pairs: PairCount) 
 }
 
 // Item i of each list covers the first i indexes.
-type Totals { sums: List<Int>, squares: List<Int>, squared_errors: List<F64> }
+type RunningTotals { sums: List<Int>, squares: List<Int>, squared_errors: List<F64> }
 
-fn Totals.new(indexes: [F64], scale: F64, rounded: [i32]) -> Totals {
+fn RunningTotals.new(indexes: [F64], scale: F64, rounded: [i32]) -> RunningTotals {
   size = indexes.size + 1
-  var totals = Totals {
+  var totals = RunningTotals {
     sums: List.filled(size, 0),
     squares: List.filled(size, 0),
     squared_errors: List.filled(size, 0.0),
@@ -82,10 +82,10 @@ fn Totals.new(indexes: [F64], scale: F64, rounded: [i32]) -> Totals {
   totals
 }
 
-fn Totals.size(self) -> Int { @sums.size - 1 }
+fn RunningTotals.size(self) -> Int { @sums.size - 1 }
 
 // The squared norm of these items, times their count.
-inline fn Totals.spread(self, from: Int, to: Int) -> Int {
+inline fn RunningTotals.spread(self, from: Int, to: Int) -> Int {
   sum = @sums[to] - @sums[from]
   (to - from) * (@squares[to] - @squares[from]) - sum * sum
 }
@@ -93,7 +93,7 @@ inline fn Totals.spread(self, from: Int, to: Int) -> Int {
 // This stands in for 1 / 0, and can be multiplied by any sum of products.
 const huge = F32(1e25)
 
-fn Totals.inverse_norms(
+fn RunningTotals.inverse_norms(
   self,
   range: SizeRange,
   lead: Size,
@@ -120,7 +120,7 @@ fn Totals.inverse_norms(
   })
 }
 
-fn Totals.most_rounding(self, pairs: Size) -> F64 {
+fn RunningTotals.most_rounding(self, pairs: Size) -> F64 {
   width = min(pairs, @size())
   var most = 0.0
   for at, later in @squared_errors[width..] {
@@ -133,7 +133,7 @@ fn Totals.most_rounding(self, pairs: Size) -> F64 {
 
 // Any overlap can be cut into pieces of `min_pairs` items up to twice that, and its mean lies among
 // theirs. Each such piece is inside one of the windows that are tried here.
-fn Totals.largest_mean(self, min_pairs: PairCount) -> F64 {
+fn RunningTotals.largest_mean(self, min_pairs: PairCount) -> F64 {
   var widest = 0
   for start in 0..@sums.size by min_pairs {
     window = @sums[start..].first_items(3 * min_pairs)
@@ -143,7 +143,7 @@ fn Totals.largest_mean(self, min_pairs: PairCount) -> F64 {
   F64(widest) / F64(min_pairs)
 }
 
-fn Totals.largest_mean_at_ends(self, min_pairs: PairCount, longest: Size) -> F64 {
+fn RunningTotals.largest_mean_at_ends(self, min_pairs: PairCount, longest: Size) -> F64 {
   var largest = 0.0
   for pairs in min_pairs..=min(longest, @size()) {
     last = @sums[@size()] - @sums[@size() - pairs]

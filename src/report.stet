@@ -26,17 +26,17 @@ pub fn Reporter.new(chronologies: [Chronology], min_overlap: Int) -> Reporter {
 }
 
 // The report on some of the beams, as UTF-8.
-pub data Part { bytes: List<u8> = [], clear: Int = 0 }
+pub data Excerpt { bytes: List<u8> = [], clear: Int = 0 }
 
 pub fn Reporter.add_beam(
   self,
-  edit part: Part,
+  edit excerpt: Excerpt,
   name: [u8],
   rings: Int,
   outer: Outer,
   finding: Finding,
 ) {
-  edit out = part.bytes
+  edit out = excerpt.bytes
   add_name(edit out, name)
   out.extend(" (")
   add_count(edit out, rings)
@@ -48,7 +48,7 @@ pub fn Reporter.add_beam(
   }
 
   out.push('\n')
-  part.clear += Int(finding is :scored(dating) and dating.verdict is :clear)
+  excerpt.clear += Int(finding is :scored(dating) and dating.verdict is :clear)
 }
 
 pub fn last_line(clear: Int, beams: Int) -> Text {

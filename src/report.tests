@@ -25,9 +25,9 @@ fn named(names: [Str]) -> List<Chronology> {
 }
 
 fn report_on(finding: Finding, outer: Outer = :bark, name: Str = "sill") -> Text {
-  var part = Part {}
-  Reporter(named(["Vale", "Upland oak"]), 50).add_beam(edit part, name, 2, outer, finding)
-  part.bytes.utf8_lossy() + last_line(part.clear, 1)
+  var excerpt = Excerpt {}
+  Reporter(named(["Vale", "Upland oak"]), 50).add_beam(edit excerpt, name, 2, outer, finding)
+  excerpt.bytes.utf8_lossy() + last_line(excerpt.clear, 1)
 }
 
 fn chance_text(chance: F64) -> Text {
@@ -101,9 +101,9 @@ test chance_text {
 }
 
 fn expect_plain_wording(name: Str, rings: Int, outer: Outer, dating: Dating, names: [Str]) {
-  var part = Part {}
-  Reporter(named(names), 50).add_beam(edit part, name, rings, outer, :scored(dating))
-  expect part.bytes.utf8_lossy() == plain_report.text(name, rings, outer, dating, named(names))
+  var excerpt = Excerpt {}
+  Reporter(named(names), 50).add_beam(edit excerpt, name, rings, outer, :scored(dating))
+  expect excerpt.bytes.utf8_lossy() == plain_report.text(name, rings, outer, dating, named(names))
 }
 
 // Sixteenths and thousandths give exact ties and near ones.

@@ -153,10 +153,10 @@ inline fn shift_in(byte: u8, word: u32) -> u32 {
 type Step = [[i8; 4]; team_size]
 
 // What `Team.set` was given.
-pub spec data Member { items: List<i32>, extra: Int }
+pub spec data Teammate { items: List<i32>, extra: Int }
 
 pub type Team {
-  pub readonly members: ProofOnly<List<Member>> = proof_only([]),
+  pub readonly members: ProofOnly<List<Teammate>> = proof_only([]),
   steps_each: Size,
   steps: List<Step>,  // All of one term's, and then the next's.
   // What to add to the sum at each shift of a quad. It takes away what `bias` put in.
@@ -181,7 +181,7 @@ pub type Team {
     }
   }
 
-spec fn items_of(members: [Member], member: Int) -> [i32] {
+spec fn items_of(members: [Teammate], member: Int) -> [i32] {
   if 0 <= member < members.size { members[member].items } else { [] }
 }
 
@@ -190,7 +190,7 @@ pub spec fn Team.length(self) -> Int { step_size * @steps_each }
 
 const largest_offset = 1 << 30
 
-type Offset = Int where -largest_offset <= it <= largest_offset
+type SumOffset = Int where -largest_offset <= it <= largest_offset
 
 pub fn Team.new(longest: Size) -> Team {
   require longest <= max_beam_size
@@ -205,7 +205,7 @@ pub simd fn Team.set(edit self, member: Size, items: [i32], extra: i32) {
   require member < team_size, items.size % row_size == 0
   proved require member == @members.size
   proved require every at in @length()..items.size { items[at] == 0 }
-  claim @members == old @members + [Member { items, extra }] and @length() == (old self).length()
+  claim @members == old @members + [Teammate { items, extra }] and @length() == (old self).length()
 
   var totals = [[i32(0); lanes]; quad_size]
   for number in 0..items.size / row_size {
@@ -253,7 +253,7 @@ pub simd fn Team.set(edit self, member: Size, items: [i32], extra: i32) {
 
   var offsets = [i32(0); quad_size]
   for shift in 0..quad_size {
-    offsets[shift] = i32(Offset(extra - bias * totals[quad_size - 1 - shift].sum()))
+    offsets[shift] = i32(SumOffset(extra - bias * totals[quad_size - 1 - shift].sum()))
   }
 
   prove every term in 0..terms {
@@ -263,7 +263,7 @@ pub simd fn Team.set(edit self, member: Size, items: [i32], extra: i32) {
   }
 
   @offsets[member] = offsets
-  @members = proof_only(@members + [Member { items, extra }])
+  @members = proof_only(@members + [Teammate { items, extra }])
 }
 
 // Splits a row of items into the first of each four, the second, and so on.

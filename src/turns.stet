@@ -1,7 +1,7 @@
 // Deals out batches of beams to the cores, and puts what comes of them back in order. No
 // core ever waits for another: a job that's early is left here for whichever prints the one before.
 import ./dating { Finding }
-import ./report { Part }
+import ./report { Excerpt }
 import ./rough { team_size }
 import ./settling { Date }
 
@@ -16,7 +16,7 @@ pub data Kept {
 }
 
 // A range of beams, and the report on them, which is empty if a list replaces it.
-pub data Job { from: Size, to: Size, part: Part, kept: Kept = Kept {} }
+pub data Job { from: Size, to: Size, excerpt: Excerpt, kept: Kept = Kept {} }
 
 pub port type Turns {
   beams: Size,
@@ -49,7 +49,7 @@ pub fn Turns.deal(edit self) -> Job? {
   if left == 0 { return none }
   from = @dealt
   @dealt += min((left / 8).clamp(1, largest_batch).round_up(team_size), left)
-  Job { from, to: @dealt, part: Part { bytes: @spare.pop() else [] } }
+  Job { from, to: @dealt, excerpt: Excerpt { bytes: @spare.pop() else [] } }
 }
 
 // If this returns a report, the caller has to print it, and then pass it to `printed`.
@@ -83,11 +83,11 @@ pub fn Turns.printed(edit self, take job: Job) -> Job? {
     from == @done or identical(@early.get(from), (old @early).get(from))
   }
 
-  Job { to, part, kept, .. } = take job
+  Job { to, excerpt, kept, .. } = take job
   @kept.findings.append(take kept.findings)
   @kept.dates.append(take kept.dates)
-  @clear += part.clear
-  var bytes = take part.bytes
+  @clear += excerpt.clear
+  var bytes = take excerpt.bytes
   bytes.clear()
   @spare.push(bytes)
 

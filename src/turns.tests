@@ -15,8 +15,8 @@ fn step(edit turns: Turns, take state: State, edit printed: List<Int>) -> State 
   due = match take state {
     :idle => {
       var job = turns.deal() else return :idle
-      expect job.part.bytes.is_empty()
-      job.part = Part { bytes: [1], clear: job.to - job.from }
+      expect job.excerpt.bytes.is_empty()
+      job.excerpt = Excerpt { bytes: [1], clear: job.to - job.from }
       job.kept = kept_for(job.from, job.to)
       return :dating(job)
     }

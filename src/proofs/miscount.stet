@@ -8,19 +8,19 @@ spec fn years_later(slip: Slip) -> Int {
   if slip is :overlooked { 1 } else { -1 }
 }
 
-spec data Sums { rings: Int, ring_squares: Int, years: Int, year_squares: Int, products: Int }
+spec data MovedSums { rings: Int, ring_squares: Int, years: Int, year_squares: Int, products: Int }
 
 // Adds up the first `count` pairs, with the rings from `oldest` on moved.
-spec fn moved_sums(rings: [i32], years: [i32], oldest: Int, slip: Slip, count: Int) -> Sums {
+spec fn moved_sums(rings: [i32], years: [i32], oldest: Int, slip: Slip, count: Int) -> MovedSums {
   if count <= 0 {
-    return Sums { rings: 0, ring_squares: 0, years: 0, year_squares: 0, products: 0 }
+    return MovedSums { rings: 0, ring_squares: 0, years: 0, year_squares: 0, products: 0 }
   }
 
   at = count - 1
   ring = Int(rings.get(at) else 0)
   year = Int(years.get(if at >= oldest { at + years_later(slip) } else { at }) else 0)
   older = moved_sums(rings, years, oldest, slip, at)
-  Sums {
+  MovedSums {
     rings: older.rings + ring,
     ring_squares: older.ring_squares + ring * ring,
     years: older.years + year,
@@ -72,7 +72,7 @@ proof fn lower_gains_less(unmoved: TValue, higher: TValue, lower: F64) {
   claim lower - unmoved <= higher - unmoved
 }
 
-spec fn are_equal(kept: PairSums, afresh: Sums) -> Bool {
+spec fn are_equal(kept: PairSums, afresh: MovedSums) -> Bool {
   kept.rings == afresh.rings
     and kept.ring_squares == afresh.ring_squares
     and kept.years == afresh.years
@@ -93,7 +93,7 @@ proof fn move_one_more(rings: [i32], years: [i32], oldest: Int, slip: Slip, coun
     == if count <= oldest {
       before
     } else {
-      Sums {
+      MovedSums {
         ..before,
         years: before.years + to - from,
         year_squares: before.year_squares + to * to - from * from,
