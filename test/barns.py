@@ -5,16 +5,13 @@ It fails if the figures in README.md's section on groups get much worse. Those c
 `test/barns.py 5`, which tries five times as many barns.
 """
 import math
-import os
 import random
 import re
-import subprocess
-import sys
 import time
-from collections import Counter
+
+from helpers import SCALE, beam_text, chronology_text, counted_twice, overlooked, percentages, run
 
 YEARS = 600
-SCALE = int(sys.argv[1]) if sys.argv[1:] else 1
 
 
 def weather(years, cycle=()):
@@ -48,9 +45,8 @@ def make_barn(count, cycle=(), rings=(60, 120), years=YEARS):
 
 def settled_years(chronology, beams, first_year=1):
     """Returns each beam's settled last ring alone, and alone or in a group. It's None if it has none."""
-    text = "".join(f"beam b{at}\nouter bark\n{' '.join(map(str, widths))}\n" for at, (_, widths) in enumerate(beams))
-    text += f"chronology c\nfirst-year {first_year}\n{' '.join(map(str, chronology))}\n"
-    report = subprocess.check_output([os.environ["PROGRAM"], "date", "--together", "-"], input=text, text=True)
+    text = "".join(beam_text(widths, f"b{at}") for at, (_, widths) in enumerate(beams))
+    report = run("date", "--together", "-", text=text + chronology_text(chronology, first_year=first_year))
     alone = dict(re.findall(r"^b(\d+) .*\n  Last ring (\d+(?: BC)?):", report, re.M))
     grouped = re.findall(r"^  b(\d+), rings .*\. Last ring (\d+(?: BC)?):", report, re.M)
 
@@ -62,22 +58,21 @@ def settled_years(chronology, beams, first_year=1):
     return [(alone.get(str(at)), either.get(str(at))) for at in range(len(beams))]
 
 
-def percentages(title, trials):
+def shares_dated(title, trials):
     """Each trial is a beam's true last ring, and its two settled years."""
-    counts = Counter()
-    for (truth, _), years in trials:
-        for way, year in zip(["alone", "together"], years):
-            if year is not None:
-                counts[f"{'right' if year == str(truth) else 'wrong'} {way}"] += 1
-    shares = Counter({name: 100 * count / len(trials) for name, count in sorted(counts.items())})
-    print(f"{title}: " + ", ".join(f"{name} {share:.1f}%" for name, share in shares.items()))
-    return shares
+    outcomes = [
+        f"{'right' if year == str(truth) else 'wrong'} {way}"
+        for (truth, _), years in trials
+        for way, year in zip(["alone", "together"], years)
+        if year is not None
+    ]
+    return percentages(title, outcomes, len(trials))
 
 
 def check_groups_date_more_beams(count, least):
     barns = [make_barn(count) for _ in range(SCALE * 400 // count)]
     trials = [trial for barn in barns for trial in zip(barn[1], settled_years(*barn))]
-    shares = percentages(f"barns of {count}", trials)
+    shares = shares_dated(f"barns of {count}", trials)
     assert shares["right together"] >= least and shares["wrong together"] < 1
 
 
@@ -88,16 +83,8 @@ def check_strangers_are_seldom_dated(natives, strangers, barns, cycle=()):
         beams += [(None, widths_of(weather(random.randint(60, 120), cycle))) for _ in range(strangers)]
         random.shuffle(beams)
         trials += [trial for trial in zip(beams, settled_years(chronology, beams)) if trial[0][0] is None]
-    shares = percentages(f"{strangers} strangers among {natives} natives, cycle {cycle}", trials)
+    shares = shares_dated(f"{strangers} strangers among {natives} natives, cycle {cycle}", trials)
     assert shares["wrong together"] - shares["wrong alone"] < 1
-
-
-def overlooked(widths, at):
-    return widths[:at] + widths[at + 1 :]
-
-
-def counted_twice(widths, at):
-    return widths[:at] + [widths[at] / 2] * 2 + widths[at + 1 :]
 
 
 def check_miscounts(slip, nearest, furthest, most, slipped=1, count=8):
@@ -112,8 +99,8 @@ def check_miscounts(slip, nearest, furthest, most, slipped=1, count=8):
         for trial in zip(beams, settled_years(chronology, beams)):
             (miscounted if trial[0] in chosen else sound).append(trial)
     title = f"{slip.__name__} in {slipped} of {count}, {nearest} to {furthest or 'all'} from the end"
-    assert percentages(title, miscounted)["wrong together"] <= most
-    assert not sound or percentages("  the other beams", sound)["wrong together"] < (1 if count > 2 else 5)
+    assert shares_dated(title, miscounted)["wrong together"] <= most
+    assert not sound or shares_dated("  the other beams", sound)["wrong together"] < (1 if count > 2 else 5)
 
 
 def check_a_slip_seldom_moves_other_beams(first_year, last_year, most, least):
@@ -129,7 +116,7 @@ def check_a_slip_seldom_moves_other_beams(first_year, last_year, most, least):
         sound = list(zip(beams, settled_years(chronology, beams + [link], first_year)))
         barns_harmed += any(year not in (None, str(end)) for (end, _), (_, year) in sound)
         trials += sound
-    assert percentages(f"two phases, chronology from {first_year} to {last_year}", trials)["right together"] >= least
+    assert shares_dated(f"two phases, chronology from {first_year} to {last_year}", trials)["right together"] >= least
     share = 100 * barns_harmed / (SCALE * 200)
     print(f"  barns in which a sound beam has a wrong year: {share:.1f}%")
     assert share <= most
@@ -140,7 +127,7 @@ def check_the_most_beams_take_seconds():
     started = time.monotonic()
     results = settled_years(chronology, beams)
     assert time.monotonic() - started < 10
-    assert percentages("a barn of 200", list(zip(beams, results)))["right together"] > 85
+    assert shares_dated("a barn of 200", list(zip(beams, results)))["right together"] > 85
 
 
 random.seed(1)

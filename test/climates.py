@@ -1,11 +1,11 @@
 #!/usr/bin/env python3
 """Dates made-up beams from harsher climates than `sample`'s, with the built program, $PROGRAM."""
 import math
-import os
 import random
 import re
-import subprocess
 from dataclasses import dataclass
+
+from helpers import beam_text, chronology_text, reports_on, run
 
 
 @dataclass
@@ -34,15 +34,19 @@ class Climate:
         return factors
 
     def chronology(self, weather):
-        widths = [round(factor * (2 if self.is_coarse else 100)) for factor in weather]
-        return f"chronology c\nfirst-year 1\n{' '.join(map(str, widths))}\n"
+        return chronology_text(round(factor * (2 if self.is_coarse else 100)) for factor in weather)
 
     def beam(self, growth, absent_at):
         widths = [
             0 if age in absent_at else round(factor * (2 if self.is_coarse else 80 + 250 * math.exp(-age / 40)))
             for age, factor in enumerate(growth)
         ]
-        return f"beam b\nouter bark\n{' '.join(map(str, widths))}\n"
+        return beam_text(widths)
+
+    def reports(self, regions, beams):
+        reports = reports_on("".join([*beams, *map(self.chronology, regions)]))
+        assert len(reports) == len(beams)
+        return reports
 
 
 CLIMATES = [
@@ -76,14 +80,6 @@ CYCLES = [
 LOOSE_CYCLE = Climate(0.15, factor=2, spell=2, cycle=(12, 14))
 
 
-def reports_on(climate, regions, beams):
-    text = "".join([*beams, *map(climate.chronology, regions)])
-    output = subprocess.check_output([os.environ["PROGRAM"], "date", "-"], input=text, text=True)
-    reports = output.split("\n\n")[:-1]
-    assert len(reports) == len(beams)
-    return reports
-
-
 def matched_year(report):
     """Returns the last ring of a beam that's clearly dated, or would be but for a recount, or else None."""
     found = re.search(r"(?:Last ring|If not, the last ring is) (\d+)", report)
@@ -93,7 +89,7 @@ def matched_year(report):
 def check_few_strangers_are_dated(climate, regions, percent):
     sizes = [random.randint(50, 180) for _ in range(3000)]
     beams = [climate.beam(climate.weather(size), random.sample(range(size), climate.absent)) for size in sizes]
-    dated = sum(matched_year(report) is not None for report in reports_on(climate, regions, beams))
+    dated = sum(matched_year(report) is not None for report in climate.reports(regions, beams))
     assert dated < percent * len(beams) / 100, (climate, len(regions), dated)
 
 
@@ -106,7 +102,7 @@ def check_natives_get_their_dates(climate, regions, percent, noise=0.6, least_ri
         growth = [factor * math.exp(random.gauss(0, noise * climate.swing)) for factor in home[end - size : end]]
         beams.append(climate.beam(growth, []))
         truths.append(end)
-    reports = reports_on(climate, regions, beams)
+    reports = climate.reports(regions, beams)
     years = [matched_year(report) for report in reports]
     assert all(year in (None, truth) for year, truth in zip(years, truths)), climate
     assert years.count(None) <= (100 - percent) * len(beams) / 100, (climate, len(regions), years.count(None))
@@ -117,13 +113,13 @@ def check_natives_get_their_dates(climate, regions, percent, noise=0.6, least_ri
 def check_copies_keep_their_dates_under_a_steep_trend(swing, left_off, seem_cyclic):
     """Each tree adds the same area of wood each year, from the pith on. Each year's weather is its own."""
     regions = [[math.exp(random.gauss(0, swing)) for _ in range(2000)] for _ in range(20)]
-    text = "".join(f"chronology c\nfirst-year 1\n{' '.join(map(str, region))}\n" for region in regions)
+    text = "".join(map(chronology_text, regions))
     for rings in [60] * 1000 + [*range(61, 301)]:
         end = random.randint(rings, 2000)
         copy = random.choice(regions)[end - rings : end]
         widths = [factor * (math.sqrt(age + 1) - math.sqrt(age)) for age, factor in enumerate(copy)]
-        text += f"beam {end}\nouter bark\n{' '.join(map(str, widths[left_off:]))}\n"
-    listed = subprocess.check_output([os.environ["PROGRAM"], "date", "--list", "-"], input=text, text=True)
+        text += beam_text(widths[left_off:], name=end)
+    listed = run("date", "--list", "-", text=text)
     unclear = re.findall(r"^(\d+): NO CONVINCING MATCH\. Only if the last ring is \1:", listed, re.M)
     assert [int(end) for end in unclear] == seem_cyclic, (swing, left_off, unclear)
     assert len(re.findall(r"^(\d+): felled in \1 ", listed, re.M)) == 1240 - len(unclear), (swing, left_off)

@@ -1,30 +1,10 @@
 #!/usr/bin/env python3
 """Runs the built program, $PROGRAM, at full size, and checks it against the sample's true dates."""
 import math
-import os
 import re
-import subprocess
 import time
 
-
-def attempt(*arguments, text="", **variables):
-    command = [os.environ["PROGRAM"], *map(str, arguments)]
-    return subprocess.run(command, input=text, capture_output=True, text=True, env=os.environ | variables)
-
-
-def run(*arguments, **options):
-    result = attempt(*arguments, **options)
-    result.check_returncode()
-    return result.stdout
-
-
-def sample(beams, chronologies, years):
-    return run("sample", "--beams", beams, "--chronologies", chronologies, "--years", years)
-
-
-def reports_on(timbers):
-    """Returns the report on each beam."""
-    return run("date", "-", text=timbers).split("\n\n")[:-1]
+from helpers import attempt, beam_text, reports_on, run, sample
 
 
 def with_truths(timbers):
@@ -71,8 +51,7 @@ def check_under_one_stranger_in_a_hundred_is_dated():
 
 def check_a_whole_long_chronology_matches_itself():
     timbers = sample(0, 2, 20_000)
-    widths = " ".join(map(str, widths_under("chronology region-2", timbers)))
-    [report] = reports_on(f"{timbers}beam copy\nouter bark\n{widths}\n")
+    [report] = reports_on(timbers + beam_text(widths_under("chronology region-2", timbers)))
     assert is_clear(report) and re.search(r"best +2020 +\S+ +1\.000 +20000 +region-2", report), report
 
 

@@ -1,12 +1,12 @@
 #!/usr/bin/env python3
 """Compares `date --list`, by the built program, $PROGRAM, with a list that's copied out of the full report."""
 import math
-import os
 import random
 import re
-import subprocess
 import time
 from collections import Counter, namedtuple
+
+from helpers import beam_text, chronology_text, run, sample
 
 # `doubt` is empty if the year is settled.
 Date = namedtuple("Date", "doubt last_ring felled")
@@ -20,11 +20,6 @@ DOUBTS = [
     "BEAMS DISAGREE.",
     "BEYOND THE CHRONOLOGY.",
 ]
-
-
-def run(*arguments, text="", **variables):
-    command = [os.environ["PROGRAM"], *arguments]
-    return subprocess.check_output(command, input=text, text=True, env=os.environ | variables)
 
 
 def doubt_in(heading):
@@ -85,22 +80,22 @@ def checked_list(timbers, *options):
 
 
 def widths_of(growth, noise):
-    return " ".join(str(round(200 * math.exp(each + random.gauss(0, noise)))) for each in growth)
+    return [round(200 * math.exp(each + random.gauss(0, noise))) for each in growth]
 
 
 def awkward_barn():
     """It's felled around 1 BC. Some beams are short, miscounted or unrelated, and a chronology may be misdated."""
     region, elsewhere = ([random.gauss(0, 0.2) for _ in range(260)] for _ in range(2))
-    text = f"chronology home\nfirst-year 220 BC\n{widths_of(region[: random.choice([170, 260])], 0.15)}\n"
+    text = chronology_text(widths_of(region[: random.choice([170, 260])], 0.15), "home", "220 BC")
     if random.random() < 0.5:
-        text += f"chronology misdated\nfirst-year 500\n{widths_of(region[170:], 0.15)}\n"
+        text += chronology_text(widths_of(region[170:], 0.15), "misdated", 500)
     for number in range(random.randint(1, 8)):
         end = random.randint(170, 250)
         growth = (elsewhere if random.random() < 0.1 else region)[end - random.randint(40, 140) : end]
         if random.random() < 0.2:
             del growth[-20]
         outer = random.choice(["bark", "bark", "missing", f"missing {random.randint(1, 30)}"])
-        text += f"beam b{number}\nouter {outer}\n{widths_of(growth, random.choice([0.1, 0.2, 0.3]))}\n"
+        text += beam_text(widths_of(growth, random.choice([0.1, 0.2, 0.3])), f"b{number}", outer)
     return text
 
 
@@ -115,7 +110,7 @@ def check_awkward_barns():
 
 
 def check_a_large_file_is_listed_in_seconds_on_any_number_of_cores():
-    timbers = run("sample", "--beams", "30000", "--chronologies", "20", "--years", "2000")
+    timbers = sample(30_000, 20, 2000)
     listed = checked_list(timbers)
     started = time.monotonic()
     assert run("date", "--list", "-", text=timbers, STET_CORES="1") == listed
@@ -124,5 +119,5 @@ def check_a_large_file_is_listed_in_seconds_on_any_number_of_cores():
 
 random.seed(1)
 check_awkward_barns()
-checked_list(run("sample", "--beams", "200", "--chronologies", "20", "--years", "2000"), "--together")
+checked_list(sample(200, 20, 2000), "--together")
 check_a_large_file_is_listed_in_seconds_on_any_number_of_cores()

@@ -3,29 +3,16 @@
 
 It prints the figures for README.md's table of miscounts, and fails if they get much worse.
 """
-import os
 import random
 import re
-import subprocess
-from collections import Counter
 
-
-def run(*arguments, text=""):
-    return subprocess.check_output([os.environ["PROGRAM"], *map(str, arguments)], input=text, text=True)
+from helpers import beam_text, counted_twice, overlooked, percentages, reports_on, sample
 
 
 def sound_beams(timbers):
     """Returns the true last ring and the widths of each beam that was counted right."""
     found = re.findall(r"# Truth: last ring (\d+).*\nbeam .*\nouter .*\n([\d \n]+)", timbers)
     return [(int(year), [int(word) for word in widths.split()]) for year, widths in found]
-
-
-def overlooked(widths, at):
-    return widths[:at] + widths[at + 1 :]
-
-
-def counted_twice(widths, at):
-    return widths[:at] + [widths[at] / 2] * 2 + widths[at + 1 :]
 
 
 def outcome(report, truth):
@@ -35,43 +22,39 @@ def outcome(report, truth):
     return f"{'right' if int(found[2]) == truth else 'wrong'} {'date' if found[1] == 'Last ring' else 'recount'}"
 
 
-def percentages(title, beams, chronologies):
-    text = "".join(f"beam b\nouter bark\n{' '.join(map(str, widths))}\n" for _, widths in beams)
-    reports = run("date", "-", text=text + chronologies).split("\n\n")[:-1]
+def shares_dated(title, beams, chronologies):
+    reports = reports_on("".join(beam_text(widths) for _, widths in beams) + chronologies)
     assert len(reports) == len(beams) > 0
-    counts = Counter(outcome(report, truth) for report, (truth, _) in zip(reports, beams))
-    shares = Counter({name: 100 * count / len(beams) for name, count in sorted(counts.items())})
-    print(f"{title}: " + ", ".join(f"{name} {share:.1f}%" for name, share in shares.items()))
-    return shares
+    return percentages(title, [outcome(report, truth) for report, (truth, _) in zip(reports, beams)], len(beams))
 
 
 def check_sound_beams_are_seldom_recounted(beams, chronologies):
-    shares = percentages("counted right", beams, chronologies)
+    shares = shares_dated("counted right", beams, chronologies)
     assert shares["wrong recount"] < 1 and shares["right date"] > 95 and shares["wrong date"] == 0
 
 
 def check_miscounts_seldom_get_a_wrong_date(slip, beams, chronologies):
     slipped = [(year, slip(widths, random.randrange(len(widths)))) for year, widths in beams]
-    shares = percentages(f"{slip.__name__}, anywhere", slipped, chronologies)
+    shares = shares_dated(f"{slip.__name__}, anywhere", slipped, chronologies)
     assert shares["wrong date"] < 8 and shares["right recount"] > 17 and shares["wrong recount"] < 2
 
     # The youngest ring is 1 from the end.
     for nearest, furthest, most in [(1, 5, 95), (6, 10, 58), (11, 20, 17), (21, 70, 1)]:
         slipped = [(year, slip(widths, len(widths) - random.randint(nearest, furthest))) for year, widths in beams]
-        shares = percentages(f"{slip.__name__}, {nearest} to {furthest} from the end", slipped, chronologies)
+        shares = shares_dated(f"{slip.__name__}, {nearest} to {furthest} from the end", slipped, chronologies)
         assert shares["wrong date"] <= most
 
 
 def check_a_long_beam_has_its_slip_found():
-    timbers = run("sample", "--beams", 0, "--chronologies", 1, "--years", 20_000)
+    timbers = sample(0, 1, 20_000)
     widths = overlooked(timbers.split(" BC\n")[1].split(), 18_000)
-    report = run("date", "-", text=f"{timbers}beam long\nouter bark\n{' '.join(widths)}\n")
+    [report] = reports_on(timbers + beam_text(widths))
     found = re.search(r"overlooked near ring (\d+),(\d{3})\.\n  If so, the last ring is 2020:", report)
     assert found and abs(int(found[1] + found[2]) - 18_001) <= 2, report
 
 
 random.seed(1)
-timbers = run("sample", "--beams", 4500)
+timbers = sample(4500)
 beams, chronologies = sound_beams(timbers), timbers[timbers.index("\nchronology ") :]
 check_sound_beams_are_seldom_recounted(beams, chronologies)
 check_miscounts_seldom_get_a_wrong_date(overlooked, beams, chronologies)

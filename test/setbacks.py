@@ -5,14 +5,12 @@ Unrelated beams must hardly ever get a settled year, and sound ones must keep th
 figures on setbacks come from `test/setbacks.py 5`, which tries five times as many strangers.
 """
 import math
-import os
 import random
 import re
-import subprocess
-import sys
 from dataclasses import dataclass
 
-SCALE = int(sys.argv[1]) if sys.argv[1:] else 1
+from helpers import SCALE, beam_text, chronology_text, reports_on, run
+
 failures = []
 
 
@@ -42,16 +40,19 @@ def piece_of(growth, rings, noise):
     return end, with_noise(growth[end - rings : end], noise)
 
 
-def report_on(regions, beams, *options):
-    headed = [("chronology c\nfirst-year 1", region) for region in regions]
-    headed += [(f"beam b{at}\nouter bark", beam) for at, beam in enumerate(beams)]
-    text = "".join(f"{heading}\n{' '.join(str(round(200 * each)) for each in growth)}\n" for heading, growth in headed)
-    return subprocess.check_output([os.environ["PROGRAM"], "date", "-", *options], input=text, text=True)
+def widths_of(growth):
+    return [round(200 * each) for each in growth]
+
+
+def timbers_of(regions, beams):
+    chronologies = "".join(chronology_text(widths_of(region)) for region in regions)
+    return chronologies + "".join(beam_text(widths_of(beam), f"b{at}") for at, beam in enumerate(beams))
 
 
 def settled_years(regions, beams, *options):
     """Returns each beam's settled felling year, or None."""
-    years = dict(re.findall(r"^b(\d+): felled in (\d+(?: BC)?)", report_on(regions, beams, "--list", *options), re.M))
+    listed = run("date", "--list", "-", *options, text=timbers_of(regions, beams))
+    years = dict(re.findall(r"^b(\d+): felled in (\d+(?: BC)?)", listed, re.M))
     return [years.get(str(at)) for at in range(len(beams))]
 
 
@@ -67,7 +68,7 @@ def check_strangers_alone(wood, count, span, most):
     for _ in range(SCALE * 20):
         regions = [wood.grow(span) for _ in range(count)]
         beams = [wood.grow(random.randint(50, 180)) for _ in range(100)]
-        for report in report_on(regions, beams).split("\n\n")[:-1]:
+        for report in reports_on(timbers_of(regions, beams)):
             dated.append("CLEAR MATCH" in report)
             assert not ("NO CONVINCING" in report and re.search(r"tr(y|ies): (under|0\.)", report)), report
     check_share(f"strangers dated, {wood}, {count} of {span} years", dated, most=most)
