@@ -110,8 +110,13 @@ def check_natives_get_their_dates(climate, regions, percent, noise=0.6, least_ri
     assert recounts <= (0.05 * len(beams) if noise else 0), (climate, len(regions), recounts)
 
 
-def check_copies_keep_their_dates_under_a_steep_trend(swing, left_off, seem_cyclic):
-    """Each tree adds the same area of wood each year, from the pith on. Each year's weather is its own."""
+def check_copies_keep_their_dates_under_a_steep_trend(swing, left_off, seed, seem_cyclic=()):
+    """Each tree adds the same area of wood each year, from the pith on. Each year's weather is its own.
+
+    `seem_cyclic` has the last rings of the copies that share a rhythm with their chronology by accident,
+    and so aren't clear. They depend on the seed alone, and not on what other checks have drawn.
+    """
+    random.seed(seed)
     regions = [[math.exp(random.gauss(0, swing)) for _ in range(2000)] for _ in range(20)]
     text = "".join(map(chronology_text, regions))
     for rings in [60] * 1000 + [*range(61, 301)]:
@@ -121,7 +126,7 @@ def check_copies_keep_their_dates_under_a_steep_trend(swing, left_off, seem_cycl
         text += beam_text(widths[left_off:], name=end)
     listed = run("date", "--list", "-", text=text)
     unclear = re.findall(r"^(\d+): NO CONVINCING MATCH\. Only if the last ring is \1:", listed, re.M)
-    assert [int(end) for end in unclear] == seem_cyclic, (swing, left_off, unclear)
+    assert tuple(map(int, unclear)) == seem_cyclic, (swing, left_off, unclear)
     assert len(re.findall(r"^(\d+): felled in \1 ", listed, re.M)) == 1240 - len(unclear), (swing, left_off)
 
 
@@ -143,8 +148,11 @@ for climate in [*CYCLES, LOOSE_CYCLE]:
         check_natives_get_their_dates(climate, regions, percent=65)
         check_natives_get_their_dates(climate, regions, percent=100, noise=0, least_rings=100)
 
-# The copies that end in these years share a rhythm with their chronology by accident, and the
-# allowance for cycles costs them their clear dates. See NOTES.md's open question.
-SEEM_CYCLIC = {(0.1, 0): [1408, 1412], (0.005, 10): [368]}
-for trial in [(0.1, 0), (0.15, 0), (0.28, 0), (0.005, 10), (0.02, 10), (0.05, 10), (0.1, 10)]:
-    check_copies_keep_their_dates_under_a_steep_trend(*trial, SEEM_CYCLIC.get(trial, []))
+STEEP_TRIALS = [(0.1, 0), (0.15, 0), (0.28, 0), (0.005, 10), (0.02, 10), (0.05, 10), (0.1, 10)]
+for seed, (swing, left_off) in enumerate(STEEP_TRIALS, 1):
+    check_copies_keep_their_dates_under_a_steep_trend(swing, left_off, seed)
+
+# About one seed in a hundred has a copy that seems cyclic, which NOTES.md's rule 2 allows. It still
+# has to get its true year.
+check_copies_keep_their_dates_under_a_steep_trend(0.1, 0, seed=75, seem_cyclic=(119,))
+check_copies_keep_their_dates_under_a_steep_trend(0.005, 10, seed=58, seem_cyclic=(1199,))
