@@ -1,7 +1,7 @@
 // The correlation of two series of indexes, built up a pair at a time.
 import ./sliding { spread_of }
 
-pub fn whole(index: F64) -> i32 {
+pub inline fn whole(index: F64) -> i32 {
   i32(index.to_int(-32_768, 32_768) else panic("indexes are small whole numbers"))
 }
 
@@ -24,9 +24,10 @@ pub inline fn PairSums.add(edit self, ring: Int, year: Int) {
 
 // Pairs a ring that was added already with another year.
 pub inline fn PairSums.change_year(edit self, ring: Int, from: Int, to: Int) {
-  @years += to - from
-  @year_squares += to * to - from * from
-  @products += ring * to - ring * from
+  change = to - from
+  @years += change
+  @year_squares += change * (to + from)
+  @products += change * ring
 }
 
 // It's 0 if the years are flat.

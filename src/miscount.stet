@@ -71,10 +71,10 @@ fn whole_rings(alignment: Alignment) -> List<i32> { alignment.beam.map(index => 
 
 // The chronology's index for each year that one of those rings could be moved to.
 fn whole_years(alignment: Alignment) -> List<i32> {
-  var indexes = List<i32>()
-  indexes.reserve(alignment.chronology.size + 1)
-  for index in alignment.chronology { indexes.push(whole(F64(index))) }
-  if alignment.following is some(index) { indexes.push(whole(F64(index))) }
+  size = alignment.chronology.size
+  var indexes = List.filled(size + Int(alignment.following is not none), i32(0))
+  for at, index in alignment.chronology { indexes[at] = whole(F64(index)) }
+  if alignment.following is some(index) { indexes[size] = whole(F64(index)) }
   indexes
 }
 
@@ -86,14 +86,25 @@ fn best_move(rings: [i32], years: [i32]) -> Move? {
   require rings.size <= years.size
   claim if result is some(best) { best.is_best(rings, years) } else { rings.size <= 5 }
 
-  later = try best_move_for(:overlooked, rings, years)
-  earlier = try best_move_for(:counted_twice, rings, years)
+  if rings.size <= min_stretch { return none }
+
+  // Both slips start from the sums with nothing moved, but one of them may leave out the last ring.
+  var sums = PairSums {}
+  for at in 0..rings.size - 1 {
+    invariant are_unmoved(sums, rings, years, at)
+
+    sums.add(rings[at], years[at])
+  }
+
+  later = try best_move_for(:overlooked, rings, years, sums)
+  earlier = try best_move_for(:counted_twice, rings, years, sums)
   if (earlier.t_value, earlier.oldest) > (later.t_value, later.oldest) { earlier } else { later }
 }
 
 // The stretch grows by a ring at a time, so each score only takes a change to the sums.
-fn best_move_for(slip: Slip, rings: [i32], years: [i32]) -> Move? {
-  require rings.size <= years.size
+fn best_move_for(slip: Slip, rings: [i32], years: [i32], unmoved: PairSums) -> Move? {
+  require min_stretch < rings.size <= years.size
+  proved require are_unmoved(unmoved, rings, years, rings.size - 1)
   claim if result is some(best) { best.is_real(rings, years) and best.slip == slip }
   claim every oldest: Int {
     if is_stretch(rings.size, oldest) {
@@ -101,16 +112,10 @@ fn best_move_for(slip: Slip, rings: [i32], years: [i32]) -> Move? {
     }
   }
 
-  if rings.size <= min_stretch { return none }
-
   // A ring that would move past the chronology's end is left out.
   count = min(rings.size, years.size - slip.years)
-  var sums = PairSums {}, best: Move? = none
-  for at in 0..count {
-    invariant sums.pairs == at and are_equal(sums, moved_sums(rings, years, count, slip, at))
-
-    sums.add(rings[at], years[at])
-  }
+  var sums = unmoved, best: Move? = none
+  if count == rings.size { sums.add(rings[count - 1], years[count - 1]) }
 
   for oldest in reverse 1..count {
     invariant sums.pairs == count and are_equal(sums, moved_sums(rings, years, oldest, slip, count))

@@ -3,6 +3,7 @@
 // Pollarding or insects narrow several rings in a row. Unrelated wood will line up a few such
 // setbacks somewhere, and each sways so many indexes that even their ranks agree. But only wood of
 // the right years also matches in between.
+import math
 import ./alignment { Alignment }
 import ./confidence
 import ./correlation { PairSums, whole }
@@ -35,7 +36,7 @@ fn near_jumps(beam: [F64], chronology: [F32]) -> List<Bool> {
     (beam[at + 1] + F64(chronology[at + 1]) - (beam[at] + F64(chronology[at]))).abs()
   })
 
-  limit = jump_ratio * changes.sum() / F64(changes.size)
+  limit = jump_ratio * math.sum(changes) / F64(changes.size)
   var is_near = List.filled(beam.size, false)
 
   // Growth can fall as steeply from the pith as it does in a setback.

@@ -80,6 +80,15 @@ spec fn are_equal(kept: PairSums, afresh: MovedSums) -> Bool {
     and kept.products == afresh.products
 }
 
+// Whether these are the sums of the first `count` pairs, which no later stretch affects.
+spec fn are_unmoved(kept: PairSums, rings: [i32], years: [i32], count: Int) -> Bool {
+  kept.pairs == count and every oldest: Int, slip: Slip {
+    if oldest >= count {
+      are_equal(kept, moved_sums(rings, years, oldest, slip, count))
+    }
+  }
+}
+
 // Adding a ring to the stretch changes only that ring's year.
 proof fn move_one_more(rings: [i32], years: [i32], oldest: Int, slip: Slip, count: Int) {
   require 1 <= oldest < rings.size <= years.size, oldest + years_later(slip) < years.size
