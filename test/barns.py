@@ -1,7 +1,7 @@
 #!/usr/bin/env python3
 """Dates made-up barns with `--together`, by the built program, $PROGRAM.
 
-It fails if the figures in README.md's section on groups get much worse. Those come from
+It fails if README.md's figures on groups get much worse. Those come from
 `test/barns.py 5`, which tries five times as many barns.
 """
 import math

@@ -1,7 +1,7 @@
 #!/usr/bin/env python3
 """Miscounts `sample`'s sound beams, and measures what the built program, $PROGRAM, makes of them.
 
-It prints the figures for README.md's table of miscounts, and fails if they get much worse.
+It prints the first column of figures in README.md's table of miscounts, and fails if they get much worse.
 """
 import random
 import re
