@@ -27,44 +27,32 @@
 
 ## Other rules
 - A wrong date costs more than a missing one. So a few extreme years aren't enough for a clear date,
-  even for a copy whose other widths are nearly all equal, and a shared cycle counts against a match,
-  even though that costs sound beams their dates.
-- The check for setbacks may cost ordinary wood about 2 clear dates in 100 at most. A beam that fails it
-  is still free to join a group.
-- Extreme years keep their full weight in the scores. So an absent ring that the chronology doesn't
-  show can cost a sound beam its clear date, above all in calm wood.
-- Nothing is added for sapwood, which the user's own count of lost rings covers. The earliest felling
-  year adds only the rings that the beam's record says are lost, and one if it gives no number.
-- A position may be scored roughly, so long as the report is the one that full scores would give.
-- The two rings at each end of an overlap count toward it, but aren't compared themselves. So the
-  least overlap that can be asked for is 7 rings.
+  even for a copy whose other widths are nearly all equal.
+- The check for setbacks may cost ordinary wood about 2 clear dates in 100 at most.
+- The two rings at each end of an overlap count toward it, but aren't compared themselves.
 - A position at which either series is flat has a correlation of 0.
 - A t-value is worked out as if at least 2% of the variance were unexplained, so an exact copy has a
-  finite score, and a near copy elsewhere is too close to call against it.
+  finite score.
 - In the correlation of ranks, tied years are no evidence. Years can tie if their differences from
   their neighbors are within an eighth of each other.
-- Widths can't always reveal a miscount. One that the check misses can put a date a year out, and
-  then an earliest felling year too, even another beam's in its group. README.md says which ones those are.
 - In the check of the count, a ring that moves past the chronology's last comparable year is left out
   of that correlation and of its t-value's count. Rings that weren't compared stay out, even if a move
   would bring them in. Among equal t-values the shorter stretch wins, and then the move later.
 - Among equal scores, the chronology that was given first is listed first, and then the earlier year.
 - If only one year has enough overlap, there's no lead, and the chance of luck alone decides.
-- A beam may overhang a chronology's end, so a year can be in the future, even in a clear match.
 - There's no year 0: 1 BC is followed by 1. A first year, or a count of lost rings, has to fit in 32 bits.
 - The first mistake in any file stops the run with no report. So does having no beam or no chronology.
 - A lone CR, or any other odd line ending, is a mistake inside a comment, a heading, or an `outer` or
   `first-year` line. Between widths, a lone CR or a form feed counts as a space.
-- Names needn't be unique. The report has the beams in the order that they were given.
+- The report has the beams in the order that they were given. Names needn't be unique, and a beam that's
+  given twice counts as two, in a mean and toward the limit of 200.
 - A group's mean is rounded as a beam's detrended values are, to 1 part in 32,768 of their full scale.
-- "Left out" has a line for each beam that was free when the group was finished, even if the group is
-  NOT DATED. Such a beam can still join a later group, and be dated there.
-- Every beam whose own date makes its group disagree is left out of the last line's count, though only
-  the first is named. A group that wouldn't be clear anyway takes no beam out of the count.
-- Only a clear group says BEYOND THE CHRONOLOGY, so one whose beams disagree doesn't. Rings that a beam
-  shares with any other chronology don't count, even if that one gives the group the same year.
-- A beam that's given twice counts as two, in a mean and toward the limit of 200.
-- The list settles a year for just the beams that the report's last line counts as clearly dated. So a
-  beam whose own date makes its group disagree has its own year there, but not as settled.
-- A beam that's sent for a recount is listed by its "If not" year, which goes with the count as it stands.
-- In the list, a beam whose group is NOT DATED has whatever it got alone.
+- "Left out" goes by the beams that were free when the group was finished, and is printed even if the
+  group is NOT DATED.
+- The list settles a year for just the beams that the report's last line counts as clearly dated. Every
+  beam whose own date makes its group disagree is left out of both, though only the first is named. A
+  group that wouldn't be clear anyway takes no beam out.
+- A group whose beams disagree doesn't say BEYOND THE CHRONOLOGY. Rings that a beam shares with any
+  chronology but the best row's don't count, even if that one gives the group the same year.
+- In the list, a beam that's sent for a recount has its "If not" year, and a beam whose group is NOT DATED
+  has whatever it got alone.
