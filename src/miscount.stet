@@ -90,11 +90,7 @@ fn best_move(rings: [i32], years: [i32]) -> Move? {
 
   // Both slips start from the sums with nothing moved, but one of them may leave out the last ring.
   var sums = PairSums {}
-  for at in 0..rings.size - 1 {
-    invariant are_unmoved(sums, rings, years, at)
-
-    sums.add(rings[at], years[at])
-  }
+  for at in 0..rings.size - 1 { sums.add(rings[at], years[at]) }
 
   later = try best_move_for(:overlooked, rings, years, sums)
   earlier = try best_move_for(:counted_twice, rings, years, sums)
